@@ -1,0 +1,67 @@
+// Handles one connection: it runs each line that arrives, and sends what's in the guest's outbox.
+import net
+import shared_state
+import tasks
+import server/listener
+import ./command
+import ./mail { GuestId }
+import ./waterfront { Shared }
+
+const max_line_size = 256
+
+// A player may wait a long time for friends, or for their turn, without typing.
+pub const options: listener.Options = listener.Options {
+  idle_timeout: 1h,
+  read_timeout: 3m,
+  shutdown_timeout: 4s,
+  files_per_connection: 0,
+  memory_per_connection: 2 * waterfront.max_outbox_size,
+  limits: tasks.Limits { cpu: :per_slice(10s), memory: 4 << 20 },
+}
+
+// However the connection ends, even in a panic, its Visit is dropped, and that runs the cleanup.
+unique type Visit { guest: GuestId } cleanup disconnect(guest)
+
+fn disconnect(guest: GuestId) {
+  shared_state.change(Shared, (state, tx) => state.disconnect(edit tx, guest))
+}
+
+pub fn handle_connection(edit connection: listener.Connection) {
+  visit = Visit { guest: shared_state.change(Shared, (state, _) => state.arrive()) }
+  loop {
+    outbox = shared_state.change(Shared, (state, _) => state.take_outbox(visit.guest))
+    connection.send(outbox.text)
+    if outbox.is_last { return }
+
+    connection.mark_idle()  // A shutdown doesn't wait for a connection that is between commands.
+    line = connection.read_line_or(
+      max_line_size,
+      waterfront.doorbell(visit.guest),
+      () => shared_state.read(Shared, state => state.has_output(visit.guest)),
+    ) else continue
+
+    run_line(visit.guest, line.utf8_lossy())
+  }
+}
+
+// People mistype, so a line that isn't a command is refused and doesn't end the connection.
+fn run_line(guest: GuestId, line: Str) {
+  if line.is_blank() { return }
+  shared_state.change(
+    Shared,
+    (state, tx) => state.run(edit tx, guest, command.parse(line)),
+  ) catch refusal {
+    shared_state.change(Shared, (state, tx) => state.tell(edit tx, guest, "! {refusal.message}"))
+  }
+}
+
+// The listener calls this whenever a connection ends, unless handle_connection returned normally.
+pub fn send_goodbye(socket: net.Conn, reason: listener.EndReason) {
+  match reason {
+    :full => _ = Net.write(socket, "The waterfront is full. Try again later.\n")
+    :draining => _ = Net.write(socket, "The waterfront is closing. Kwaheri!\n")
+    :idle => _ = Net.write(socket, "You've been quiet for too long. Kwaheri!\n")
+    :too_long => _ = Net.write(socket, "That line is too long. Kwaheri!\n")
+    :stopped(_) | :closed | :aborted => {}
+  }
+}

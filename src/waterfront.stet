@@ -1,0 +1,103 @@
+// The state that all connections share: the markets, and each guest's outbox. A change runs on a
+// draft, so if it's refused or panics, the state stays as it was and nobody is told anything.
+import shared_state { SharedState, Table, Tx, Visitor }
+import tasks
+import ./command { Command, Name }
+import ./help
+import ./mail { GuestId, Mail }
+import ./market { Market }
+import ./refusal { Refusal }
+
+// A guest who falls further behind than this is disconnected.
+pub const max_outbox_size = 64 << 10
+
+const output_added = tasks.Notify.new()
+
+pub shared port Shared = SharedState<Waterfront>
+
+// What a guest has yet to be sent. If `is_last` is set, their connection ends after that.
+pub data Outbox { text: Text = "", is_last: Bool = false }
+
+data Guest { outbox: Outbox = Outbox {}, market: Name? = none }
+
+pub type Waterfront {
+  guests: Table<GuestId, Guest> = Table(),
+  markets: Table<Name, Market> = Table(),
+  arrivals: Int = 0,
+}
+
+fn Waterfront.visit_tables(edit self, edit visitor: Visitor) {
+  @guests.visit(edit visitor)
+  @markets.visit(edit visitor)
+}
+
+pub fn new() -> SharedState<Waterfront> { shared_state.new(Waterfront {}, Waterfront.visit_tables) }
+
+// Is woken whenever something is added to this guest's outbox.
+pub fn doorbell(guest: GuestId) -> tasks.Notify { output_added.derive(Int(guest)) }
+
+pub fn Waterfront.arrive(edit self) -> GuestId {
+  @arrivals += 1
+  guest = GuestId(@arrivals)
+  @guests.put(guest, Guest { outbox: Outbox { text: "{help.welcome}\n" } })
+  guest
+}
+
+pub fn Waterfront.disconnect(edit self, edit tx: Tx, guest: GuestId) {
+  var mail = Mail.new()
+  @leave(edit mail, guest)
+  @deliver(edit tx, mail)
+  @guests.remove(guest)
+}
+
+pub fn Waterfront.has_output(self, guest: GuestId) -> Bool { @guests.at(guest).outbox.text != "" }
+
+pub fn Waterfront.take_outbox(edit self, guest: GuestId) -> Outbox {
+  replace(edit @guests.at_to_edit(guest).outbox, Outbox {})
+}
+
+pub fn Waterfront.run(edit self, edit tx: Tx, guest: GuestId, command: Command) fails Refusal {
+  var mail = Mail.new()
+  match command {
+    :help => mail.send(guest, help.commands)
+    :join(market, cook) => @join(edit mail, guest, market, cook)
+    :leave => {
+      if @guests.at(guest).market is none { fail Refusal.not_seated }
+      @leave(edit mail, guest)
+    }
+    :quit => {
+      @leave(edit mail, guest)
+      mail.send(guest, "Kwaheri!")
+    }
+  }
+
+  @deliver(edit tx, mail)
+  if command is :quit { @guests.at_to_edit(guest).outbox.is_last = true }
+}
+
+// Adds a line to the guest's outbox.
+pub fn Waterfront.tell(edit self, edit tx: Tx, guest: GuestId, text: Str) {
+  edit outbox = @guests.at_to_edit(guest).outbox
+  if outbox.is_last { return }
+  outbox.is_last = outbox.text.size + text.size > max_outbox_size
+  outbox.text.add(if outbox.is_last { "You fell too far behind." } else { text })
+  outbox.text.add("\n")
+  tx.wake_all(doorbell(guest))
+}
+
+fn Waterfront.deliver(edit self, edit tx: Tx, mail: Mail) {
+  for letter in mail.letters { @tell(edit tx, letter.to, letter.text) }
+}
+
+fn Waterfront.join(edit self, edit mail: Mail, guest: GuestId, name: Name, cook: Name) {
+  if @guests.at(guest).market is not none { fail Refusal.already_seated }
+  @markets.get_or_insert(name, Market.new(name)).join(edit mail, guest, cook)
+  @guests.at_to_edit(guest).market = name
+}
+
+// Does nothing if the guest isn't in a market.
+fn Waterfront.leave(edit self, edit mail: Mail, guest: GuestId) {
+  name = @guests.at_to_edit(guest).market.take() else return
+  @markets.at_to_edit(name).leave(edit mail, guest)
+  if @markets.at(name).is_deserted() { @markets.remove(name) }
+}
