@@ -6,4 +6,5 @@ pub table Refusal | message: Str {
   already_seated  | "You're in a market already. Type leave first."
   name_taken      | "A cook in that market has that name."
   market_full     | "That market has five cooks already."
+  not_your_skewer | "That skewer isn't on your grill."
 }
