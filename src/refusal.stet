@@ -1,10 +1,37 @@
 // Each reason that a command can be refused, and what the player is told.
-pub table Refusal | message: Str {
-  not_a_command   | "That isn't a command. Type help to list them."
-  bad_join        | "Type join MARKET NAME. Each is a word of up to 16 letters and digits."
-  not_seated      | "You aren't in a market. Type join MARKET NAME."
-  already_seated  | "You're in a market already. Type leave first."
-  name_taken      | "A cook in that market has that name."
-  market_full     | "That market has five cooks already."
-  not_your_skewer | "That skewer isn't on your grill."
+pub type Refusal =
+  | not_a_command
+  | bad_join
+  | not_seated
+  | already_seated
+  | name_taken
+  | market_full
+  | not_your_skewer
+  | wrong_portion_count(cooks: Int)
+  | wrong_portion_size
+  | not_on_tray(number: Int)
+  | left_out(number: Int)
+  | used_twice(number: Int)
+  | not_your_pick
+  | no_such_portion
+  | portion_taken
+
+pub fn Refusal.message(self) -> Text {
+  match self {
+    :not_a_command => "That isn't a command. Type help to list them."
+    :bad_join => "Type join MARKET NAME. Each is a word of up to 16 letters and digits."
+    :not_seated => "You aren't in a market. Type join MARKET NAME."
+    :already_seated => "You're in a market already. Type leave first."
+    :name_taken => "A cook in that market has that name."
+    :market_full => "That market has five cooks already."
+    :not_your_skewer => "That skewer isn't on your grill."
+    :wrong_portion_count(cooks) => "Make {cooks} portions, with a / between them."
+    :wrong_portion_size => "A portion has to fit a grill, so it holds one to six skewers."
+    :not_on_tray(number) => "The tray has no skewer {number}."
+    :left_out(number) => "Skewer {number} isn't in any portion."
+    :used_twice(number) => "Skewer {number} is listed more than once."
+    :not_your_pick => "It isn't your turn to pick."
+    :no_such_portion => "There's no such portion."
+    :portion_taken => "That portion is taken."
+  }
 }

@@ -1,0 +1,128 @@
+// The division of a tray into portions, and the picks that follow. Cooks are numbered from 0 in the
+// order of their seats.
+import ./food { Skewer }
+import ./grill { spot_count }
+import ./refusal { Refusal }
+
+pub const min_cooks = 2
+pub const max_cooks = 5
+
+pub type CookCount = Int where min_cooks <= it <= max_cooks
+
+pub data Pick { cook: Int, portion: Int }
+
+// A portion is a list of skewers' numbers. `picks` is in the order that they were made.
+pub type Draft {
+  pub readonly tray: List<Skewer>,
+  pub readonly cooks: CookCount,
+  pub readonly divider: Int,
+  pub readonly portions: List<List<Int>>,
+  pub readonly picks: List<Pick> = [],
+}
+  claim 0 <= @divider < @cooks and @portions.size == @cooks and @picks.size <= @cooks
+
+  // Every skewer on the tray is in exactly one portion, and nothing else is in any.
+  claim every number in 1..=@tray.size {
+    @portions.sum(portion => portion.count(each => each == number)) == 1
+  }
+  claim every portion in @portions {
+    every number in portion { 1 <= number <= @tray.size }
+  }
+
+  // Everyone gets something, and it fits their grill.
+  claim every portion in @portions { 1 <= portion.size <= 6 }
+
+  // The divider picks last, and only last.
+  claim every turn, pick in @picks { (pick.cook == @divider) == (turn == @cooks - 1) }
+
+  // No cook picks twice, and no portion is picked twice.
+  claim every pick in @picks { 0 <= pick.cook < @cooks and 0 <= pick.portion < @cooks }
+  claim every turn, pick in @picks {
+    every earlier in @picks[..turn] {
+      earlier.cook != pick.cook and earlier.portion != pick.portion
+    }
+  }
+  claim every turn, pick in @picks { pick.cook == picker_at(@cooks, @divider, turn) }
+
+// The picks go around the seats, beginning after the divider's.
+fn picker_at(cooks: CookCount, divider: Int, turn: Int) -> Int { (divider + 1 + turn) % cooks }
+
+// If `listed` is one portion short, the skewers that it leaves out make up the last one.
+pub fn divide(tray: [Skewer], cooks: CookCount, divider: Int, listed: [List<Int>]) -> Draft
+    fails Refusal {
+  require 0 <= divider < cooks
+  claim if succeeds {
+    result.tray == tray
+      and result.cooks == cooks
+      and result.divider == divider
+      and result.portions[..listed.size] == listed
+      and result.picks.is_empty()
+  }
+
+  var portions = copy listed
+  if listed.size == cooks - 1 {
+    numbers = List.filled_by(tray.size, at => at + 1)
+    portions.push(numbers.filter(number => times_listed(listed, number) == 0))
+  }
+
+  if portions.size != cooks { fail Refusal.wrong_portion_count(cooks) }
+  for portion in portions {
+    for number in portion {
+      if not 1 <= number <= tray.size { fail Refusal.not_on_tray(number) }
+    }
+  }
+
+  for number in 1..tray.size + 1 {
+    times = times_listed(portions, number)
+    if times == 0 { fail Refusal.left_out(number) }
+    if times > 1 { fail Refusal.used_twice(number) }
+  }
+
+  if not portions.all(portion => 1 <= portion.size <= spot_count) {
+    fail Refusal.wrong_portion_size
+  }
+
+  Draft { tray: copy tray, cooks, divider, portions }
+}
+
+fn times_listed(portions: [List<Int>], number: Int) -> Int {
+  portions.sum(portion => portion.count(each => each == number))
+}
+
+// Whose pick it is, or none if everyone has picked.
+pub fn Draft.picker(self) -> Int? {
+  if @picks.size < @cooks { picker_at(@cooks, @divider, @picks.size) } else { none }
+}
+
+// The cook who picked this portion, if anyone has.
+pub fn Draft.owner(self, portion: Int) -> Int? {
+  @picks.first_where(pick => pick.portion == portion)?.cook
+}
+
+pub fn Draft.free_portions(self) -> List<Int> {
+  List.filled_by(@cooks, portion => portion).filter(portion => @owner(portion) is none)
+}
+
+pub fn Draft.pick(edit self, cook: Int, portion: Int) fails Refusal {
+  // On your turn you can have any portion that's free, and nobody can pick out of turn.
+  claim succeeds
+    == (old @picker() == cook
+      and 0 <= portion < @cooks
+      and not (old @picks).any(earlier => earlier.portion == portion))
+  claim @picks == if succeeds { old @picks + [Pick { cook, portion }] } else { old @picks }
+  claim identical(self, Draft { ..old self, picks: @picks })
+
+  if @picker() != cook { fail Refusal.not_your_pick }
+  if not 0 <= portion < @cooks { fail Refusal.no_such_portion }
+  if @owner(portion) is not none { fail Refusal.portion_taken }
+  @picks.push(Pick { cook, portion })
+}
+
+pub fn Draft.skewers_in(self, portion: Int) -> List<Skewer> {
+  @portions[portion].map(number => @tray[number - 1])
+}
+
+// The skewers that a cook has picked, or none if they've yet to pick.
+pub fn Draft.share(self, cook: Int) -> List<Skewer>? {
+  @skewers_in(try @picks.first_where(pick => pick.cook == cook)?.portion)
+}
