@@ -15,6 +15,9 @@ pub type Refusal =
   | not_your_pick
   | no_such_portion
   | portion_taken
+  | not_your_tray
+  | not_grilling
+  | already_ready
 
 pub fn Refusal.message(self) -> Text {
   match self {
@@ -33,5 +36,8 @@ pub fn Refusal.message(self) -> Text {
     :not_your_pick => "It isn't your turn to pick."
     :no_such_portion => "There's no such portion."
     :portion_taken => "That portion is taken."
+    :not_your_tray => "It isn't your turn to divide."
+    :not_grilling => "It isn't time to grill."
+    :already_ready => "You've said ready, so your grill is set."
   }
 }

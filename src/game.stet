@@ -1,0 +1,147 @@
+// One night's play. Each round is divided, picked and grilled, and then the crowd is served.
+import random { Rng }
+import ./crowd { Offer, Sales }
+import ./deal { Deal }
+import ./draft { CookCount, Draft }
+import ./grill { Flip, Grill, Spot }
+import ./refusal { Refusal }
+
+pub type Move =
+  | divide(portions: List<List<Int>>)
+  | pick(portion: Int)
+  | put(skewer: Int, spot: Spot)
+  | flip(skewer: Int, beat: Flip)
+  | ready
+
+// What a move led to. `:drafted` follows the last pick, and `:served` the last `:ready`.
+pub type Outcome = divided | picked | drafted | rearranged | readied | served
+
+pub data Stall { grill: Grill, is_ready: Bool = false }
+
+pub type Stage =
+  | dividing
+  | picking(draft: Draft)
+  | grilling(draft: Draft, stalls: List<Stall>)
+  | over
+
+// `history` has the sales of each round that's finished.
+pub type Game {
+  pub readonly cooks: CookCount,
+  pub readonly deal: Deal,
+  pub readonly stage: Stage = :dividing,
+  pub readonly history: List<Sales> = [],
+  rng: Rng,
+}
+
+pub fn Game.new(cooks: CookCount, seed: i128) -> Game {
+  var rng = random.new(seed)
+  first = deal.deal(edit rng, cooks)
+  Game { cooks, deal: first, rng }
+}
+
+// Every cook divides equally often.
+pub fn Game.round_count(self) -> Int {
+  if @cooks <= 3 { 2 * @cooks } else { @cooks }
+}
+
+pub fn Game.divider(self) -> Int { @history.size % @cooks }
+
+pub fn Game.takings(self, cook: Int) -> Int { @history.sum(sales => sales.takings(cook)) }
+
+pub fn Game.all_cooks(self) -> List<Int> { List.filled_by(@cooks, cook => cook) }
+
+// The cooks with the highest takings.
+pub fn Game.leaders(self) -> List<Int> {
+  @all_cooks().filter(cook => @all_cooks().all(rival => @takings(rival) <= @takings(cook)))
+}
+
+// Whether the game is waiting for a move from this cook.
+pub fn Game.awaits(self, cook: Int) -> Bool {
+  match @stage {
+    :dividing => cook == @divider()
+    :picking(draft) => draft.picker() == cook
+    :grilling(_, stalls) => stalls.get(cook) is some(stall) and not stall.is_ready
+    :over => false
+  }
+}
+
+// A cook's stall, while the game is at the grills.
+pub fn Game.stall(self, cook: Int) -> read Stall? {
+  :grilling(_, stalls) = @stage else return none
+  stalls.get(cook)
+}
+
+pub fn Game.play(edit self, cook: Int, move: Move) -> Outcome fails Refusal {
+  // Nobody moves out of turn.
+  claim if succeeds { old @awaits(cook) }
+
+  // Until the crowd is served, nobody's move touches another cook's grill or readies it.
+  claim every other: Int {
+    if other != cook and old @stage is :grilling(_, _) and (fails or result != :served) {
+      @stall(other) == (old self).stall(other)
+    }
+  }
+
+  match move {
+    :divide(portions) => {
+      if @stage is not :dividing or cook != @divider() { fail Refusal.not_your_tray }
+      @stage = :picking(draft.divide(@deal.tray, @cooks, cook, portions))
+      :divided
+    }
+    :pick(portion) => @pick(cook, portion)
+    :put(skewer, spot) => {
+      @open_stall(cook).grill.put(skewer, spot)
+      :rearranged
+    }
+    :flip(skewer, beat) => {
+      @open_stall(cook).grill.set_flip(skewer, beat)
+      :rearranged
+    }
+    :ready => {
+      @open_stall(cook).is_ready = true
+      @serve_if_ready()
+    }
+  }
+}
+
+fn Game.pick(edit self, cook: Int, portion: Int) -> Outcome fails Refusal {
+  :picking(draft) = edit @stage else fail Refusal.not_your_pick
+  draft.pick(cook, portion)
+  [last_portion] = draft.free_portions() else return :picked
+
+  // The divider has no choice left, so isn't asked.
+  draft.pick(draft.divider, last_portion) catch _ { panic("the last pick is the divider's") }
+  stalls = List.filled_by(@cooks, owner => Stall {
+    grill: Grill.new(@deal.coals[owner], draft.share(owner) else panic("everyone has picked")),
+  })
+
+  @stage = :grilling(draft, stalls)
+  :drafted
+}
+
+fn Game.open_stall(edit self, cook: Int) -> edit Stall fails Refusal {
+  :grilling(_, stalls) = edit @stage else fail Refusal.not_grilling
+  if stalls[cook].is_ready { fail Refusal.already_ready }
+  stalls[cook]
+}
+
+fn Game.serve_if_ready(edit self) -> Outcome {
+  :grilling(draft, stalls) = @stage else panic("a stall was just readied")
+  if not stalls.all(stall => stall.is_ready) { return :readied }
+
+  // The earlier offer wins a tie, which makes up a little for having picked later.
+  offers = draft.picks.reversed().flat_map(pick => offers_from(pick.cook, stalls[pick.cook].grill))
+  @history.push(crowd.serve(@deal.crowd, offers))
+  if @history.size == @round_count() {
+    @stage = :over
+  } else {
+    @deal = deal.deal(edit @rng, @cooks)
+    @stage = :dividing
+  }
+
+  :served
+}
+
+pub fn offers_from(cook: Int, grill: Grill) -> List<Offer> {
+  grill.cook().map(cooked => Offer { cook, skewer: cooked.skewer, sides: cooked.sides })
+}
