@@ -1,0 +1,104 @@
+// The house cook, who plays a seat that no player is at. It never looks at a rival's grill.
+import ./crowd { Customer }
+import ./deal { Deal }
+import ./draft { CookCount, Draft }
+import ./food { Skewer }
+import ./game { Game, Move }
+import ./grill { Cooked, Flip, Grill, beat_count, spot_count }
+
+// The moves that finish this cook's turn.
+pub fn moves(game: Game, cook: Int) -> List<Move> {
+  require game.awaits(cook)
+
+  match game.stage {
+    :dividing => [:divide(even_portions(game.deal, game.cooks))]
+    :picking(draft) => [:pick(best_portion(game.deal, draft, cook))]
+    :grilling(_, stalls) => moves_to_lay(improved(stalls[cook].grill, game.deal.crowd))
+    :over => panic("a game that's over awaits nobody")
+  }
+}
+
+// The divider gets what nobody else wanted, so it makes the portions as equal in worth as it can.
+fn even_portions(deal: Deal, cooks: CookCount) -> List<List<Int>> {
+  var portions = List.filled(cooks, List<Skewer>())
+  for skewer in deal.tray.sorted_by(each => -worth(each, deal.crowd)) {
+    poorest = portions.find_min_by(
+      portion => (portion.size == spot_count, portion.sum(each => worth(each, deal.crowd)))
+    ) else panic("a game has cooks")
+    portions[poorest].push(skewer)
+  }
+
+  portions.map(portion => portion.map(skewer => skewer.number).sorted())
+}
+
+// The most that anyone in the crowd would pay for it.
+fn worth(skewer: Skewer, crowd: [Customer]) -> Int {
+  crowd.filter(customer => customer.wants(skewer.food)).map(customer => customer.price).max() else 0
+}
+
+fn best_portion(deal: Deal, draft: Draft, cook: Int) -> Int {
+  draft.free_portions().max_by(portion => {
+    grill = Grill.new(deal.coals[cook], draft.skewers_in(portion))
+    takings_without_rivals(improved(grill, deal.crowd), deal.crowd)
+  }) else panic("a portion is free until everyone has picked")
+}
+
+// Tries each skewer once on each spot, and keeps whatever helps. That often misses the best layout,
+// which leaves a careful player room to win.
+fn improved(start: Grill, crowd: [Customer]) -> Grill {
+  var best = evenly_flipped(start), most = takings_without_rivals(best, crowd)
+  for laid in start.spots.filter_map(laid => laid) {
+    for spot in 0..spot_count {
+      var trial = copy best
+      trial.put(laid.skewer.number, spot) catch _ { panic("moving a skewer keeps it on the grill") }
+      trial = evenly_flipped(trial)
+      takings = takings_without_rivals(trial, crowd)
+      if takings > most {
+        best = trial
+        most = takings
+      }
+    }
+  }
+
+  best
+}
+
+fn takings_without_rivals(grill: Grill, customers: [Customer]) -> Int {
+  crowd.serve(customers, game.offers_from(0, grill)).takings(0)
+}
+
+// A flip doesn't change when fat melts, so each skewer's can be chosen by itself.
+fn evenly_flipped(start: Grill) -> Grill {
+  var grill = copy start
+  for cooked in start.cook() {
+    grill.set_flip(cooked.skewer.number, even_flip(cooked)) catch _ {
+      panic("a cooked skewer is on the grill")
+    }
+  }
+
+  grill
+}
+
+fn even_flip(cooked: Cooked) -> Flip {
+  var best: Flip = 1
+  for flip in 2..beat_count {
+    if unevenness(cooked.heats, flip) < unevenness(cooked.heats, best) { best = flip }
+  }
+
+  best
+}
+
+fn unevenness(heats: [Int], flip: Flip) -> Int { (heats[..flip].sum() - heats[flip..].sum()).abs() }
+
+// No two skewers have the same spot, so a later move never displaces one that's already been put.
+fn moves_to_lay(grill: Grill) -> List<Move> {
+  var moves = List<Move>()
+  for spot in 0..spot_count {
+    laid = grill.spots[spot] else continue
+    moves.push(:put(laid.skewer.number, spot))
+    moves.push(:flip(laid.skewer.number, laid.flip))
+  }
+
+  moves.push(:ready)
+  moves
+}

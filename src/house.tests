@@ -1,0 +1,41 @@
+import random
+
+// Plays a whole night with the house in every seat, except that `idler` leaves their grill as it
+// is.
+fn play_night(cooks: CookCount, seed: Int, idler: Int? = none) -> Game {
+  var night = Game.new(cooks, seed)
+  while night.all_cooks().first_where(each => night.awaits(each)) is some(cook) {
+    is_idle = cook == idler and night.stage is :grilling(_, _)
+    turn: List<Move> = if is_idle { [:ready] } else { moves(night, cook) }
+    for move in turn { _ = night.play(cook, move) }
+  }
+
+  night
+}
+
+test "the house's moves are always allowed, and finish the night" {
+  expect play_night(each(2..=5), each(0..10)).stage is :over
+}
+
+test "the house's division is allowed on any deal" (seed: Int, cooks: CookCount) {
+  var night = Game.new(cooks, seed)
+  expect night.play(0, moves(night, 0)[0]) == :divided
+}
+
+test "its moves lay the grill as it planned" (seed: Int) {
+  var rng = random.new(seed)
+  dealt = deal.deal(edit rng, 2)
+  var grill = Grill.new(dealt.coals[0], dealt.tray[..5])
+  plan = improved(grill, dealt.crowd)
+  for move in moves_to_lay(plan) {
+    if move is :put(skewer, spot) { grill.put(skewer, spot) }
+    if move is :flip(skewer, beat) { grill.set_flip(skewer, beat) }
+  }
+
+  expect grill == plan
+}
+
+test "a cook who lays the grill with care takes far more than one who doesn't" {
+  nights = List.filled_by(20, seed => play_night(2, seed, idler: 0))
+  expect nights.sum(night => night.takings(1)) > 2 * nights.sum(night => night.takings(0))
+}
