@@ -129,8 +129,9 @@ fn Game.serve_if_ready(edit self) -> Outcome {
   :grilling(draft, stalls) = @stage else panic("a stall was just readied")
   if not stalls.all(stall => stall.is_ready) { return :readied }
 
-  // The earlier offer wins a tie, which makes up a little for having picked later.
-  offers = draft.picks.reversed().flat_map(pick => offers_from(pick.cook, stalls[pick.cook].grill))
+  // The earlier offer wins a tie, so it goes to whoever has taken less, and then to the later pick.
+  sellers = draft.picks.reversed().map(pick => pick.cook).sorted_by(cook => @takings(cook))
+  offers = sellers.flat_map(cook => offers_from(cook, stalls[cook].grill))
   @history.push(crowd.serve(@deal.crowd, offers))
   if @history.size == @round_count() {
     @stage = :over

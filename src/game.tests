@@ -36,6 +36,20 @@ test "a round is divided, picked, grilled and served" {
   expect game.all_cooks().filter(cook => game.awaits(cook)) == [1]
 }
 
+test "a tie goes to the cook who is behind, even if they picked first" {
+  var game = small_game()
+  for divider in 0..2 {
+    game.deal = small_game().deal
+    _ = game.play(divider, :divide([[1], [2]]))
+
+    // Cooks 0 and 2 each get a naan, and cook 2 picks before cook 0.
+    for cook in [divider + 1, (divider + 2) % 3] { _ = game.play(cook, :pick([0, 2, 1][cook])) }
+    for cook in 0..3 { _ = game.play(cook, :ready) }
+  }
+
+  expect game.history.map(sales => sales.purchase(1)?.cook) == [0, 2]
+}
+
 test "every cook divides equally often, and each skewer is cooked by whoever picked it" (
   seed: Int,
   cooks: CookCount,
