@@ -99,6 +99,10 @@ pub fn Draft.owner(self, portion: Int) -> Int? {
   @picks.first_where(pick => pick.portion == portion)?.cook
 }
 
+pub fn Draft.portion_of(self, cook: Int) -> Int? {
+  @picks.first_where(pick => pick.cook == cook)?.portion
+}
+
 pub fn Draft.free_portions(self) -> List<Int> {
   List.filled_by(@cooks, portion => portion).filter(portion => @owner(portion) is none)
 }
@@ -123,6 +127,4 @@ pub fn Draft.skewers_in(self, portion: Int) -> List<Skewer> {
 }
 
 // The skewers that a cook has picked, or none if they've yet to pick.
-pub fn Draft.share(self, cook: Int) -> List<Skewer>? {
-  @skewers_in(try @picks.first_where(pick => pick.cook == cook)?.portion)
-}
+pub fn Draft.share(self, cook: Int) -> List<Skewer>? { @skewers_in(try @portion_of(cook)) }

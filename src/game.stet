@@ -65,6 +65,16 @@ pub fn Game.awaits(self, cook: Int) -> Bool {
   }
 }
 
+pub fn Game.awaited(self) -> List<Int> { @all_cooks().filter(cook => @awaits(cook)) }
+
+// The round's draft, once the tray has been divided.
+pub fn Game.draft(self) -> read Draft? {
+  match @stage {
+    :picking(draft) | :grilling(draft, _) => draft
+    :dividing | :over => none
+  }
+}
+
 // A cook's stall, while the game is at the grills.
 pub fn Game.stall(self, cook: Int) -> read Stall? {
   :grilling(_, stalls) = @stage else return none

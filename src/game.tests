@@ -33,7 +33,7 @@ test "a round is divided, picked, grilled and served" {
   // Both naans were as Tatu likes them, and the tie went to the divider.
   expect game.all_cooks().map(cook => game.takings(cook)) == [2000, 6000, 0]
   expect game.leaders() == [1]
-  expect game.all_cooks().filter(cook => game.awaits(cook)) == [1]
+  expect game.awaited() == [1]
 }
 
 test "a tie goes to the cook who is behind, even if they picked first" {

@@ -9,8 +9,8 @@ pub const beat_count = 8
 // A fatty skewer drips once its two sides add up to this.
 pub const melting_point = 6
 
-// The spots are a1, a2, a3 and then b1, b2, b3.
 pub type Spot = Int where 0 <= it < spot_count
+pub const spot_names: [Str; spot_count] = ["a1", "a2", "a3", "b1", "b2", "b3"]
 
 pub type Heat = Int where 1 <= it <= 3
 pub type Coals = [Heat; spot_count]

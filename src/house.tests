@@ -4,7 +4,7 @@ import random
 // is.
 fn play_night(cooks: CookCount, seed: Int, idler: Int? = none) -> Game {
   var night = Game.new(cooks, seed)
-  while night.all_cooks().first_where(each => night.awaits(each)) is some(cook) {
+  while night.awaited().first() is some(cook) {
     is_idle = cook == idler and night.stage is :grilling(_, _)
     turn: List<Move> = if is_idle { [:ready] } else { moves(night, cook) }
     for move in turn { _ = night.play(cook, move) }

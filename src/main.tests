@@ -3,6 +3,7 @@
 import tasks
 import server/scenarios { checkpoint, close, send_sigterm, write_bytes }
 import ./help
+import ./narrator
 
 fn with_server(scenario: fn()) {
   scenarios.run(main, settings: ["--listen", "127.0.0.1:8090"], scenario)
@@ -21,10 +22,37 @@ fn seat(cooks: [Str]) {
   for cook in cooks { _ = receive(cook) }
 }
 
+// Seats ann and bo, and plays until both are at their grills. Bo has skewers 1 to 4.
+fn reach_the_grills() {
+  seat(["ann", "bo"])
+  _ = send("ann", "start\ndivide 1 2 3 4")
+  _ = send("bo", "pick a")
+  _ = receive("ann")
+}
+
+// The simplest answer to the prompt that `text` has, if it has one.
+fn answer(text: Str) -> Text? {
+  prompt = try text.lines().last_where(line => line.starts_with("> "))
+  if prompt.starts_with("> Lay") { return "ready" }
+  (try prompt.cut_text(": ").1).cut(',').0
+}
+
+// Starts a night, answers each prompt, and returns all that the player was told.
+fn play_alone(client: Str, start: Str) -> Text {
+  var latest = send(client, start), told = copy latest
+  while answer(latest) is some(line) {
+    latest = send(client, line)
+    told.add(latest)
+  }
+
+  told
+}
+
 test "cooks hear who joins and leaves their own market" with scenarios {
   with_server(() => {
     expect receive("ann") == "{help.welcome}\n"
-    expect send("ann", "join pier ann") == "ann sets up a stall at pier. Cooks: ann.\n"
+    expect send("ann", "join pier ann")
+      == "ann sets up a stall at pier. Cooks: ann.\n{narrator.how_to_start}\n"
     _ = send("cy", "join fort cy")
     _ = send("bo", "join pier bo")
     expect receive("ann") == "bo sets up a stall at pier. Cooks: ann, bo.\n"
@@ -56,6 +84,81 @@ test "when seven cooks join at once, five get a stall" with scenarios {
     replies = simulate(only: [], () => tasks.map_index(7, i => send("c{i}", "join pier c{i}")))
     expect replies.count(reply => reply.contains("sets up a stall")) == 5
     expect replies.count(reply => reply.contains("! That market has five cooks already.")) == 2
+  })
+}
+
+test "a night needs two cooks, and takes no more once it has begun" with scenarios {
+  with_server(() => {
+    seat(["ann"])
+    expect send("ann", "ready") == "! The night hasn't begun. Type start.\n"
+    expect send("ann", "start").starts_with("! You're the only cook here.")
+    seat(["bo", "cy"])
+    expect send("bo", "start 2") == "! There are 3 cooks here already.\n"
+    expect send("bo", "start").contains("== Round 1 of 6: ann divides ==")
+    expect send("bo", "start") == "! That market's night is under way.\n"
+    expect send("di", "join pier di").ends_with("! That market's night is under way.\n")
+  })
+}
+
+test "the divider is left the last portion" with scenarios {
+  with_server(() => {
+    seat(["ann", "bo", "cy"])
+    expect send("ann", "start").contains("> Divide the tray into 3 portions")
+    expect send("bo", "divide 1 2 3 / 4 5 6").ends_with("! It isn't your turn to divide.\n")
+    expect send("ann", "divide 1 2 3 / 3 4 5 6") == "! Skewer 3 is listed more than once.\n"
+    expect send("ann", "divide 1 2 3 / 4 5 6").ends_with("Waiting for bo.\n")
+    expect send("ann", "pick a") == "! It isn't your turn to pick.\n"
+    expect send("bo", "pick c").ends_with("bo picks C. Waiting for cy.\n")
+    expect send("ann", "pick a").ends_with("! It isn't your turn to pick.\n")
+    expect receive("cy").ends_with("> Pick a portion: pick A, pick B\n")
+    expect send("cy", "pick a").contains("  B (ann)  4 ")
+  })
+}
+
+test "nobody sees or moves another cook's skewers" with scenarios {
+  with_server(() => {
+    reach_the_grills()
+    before = send("ann", "look")
+    expect send("bo", "put 1 b3\nflip 1 2").contains("[1 ")
+    expect send("ann", "look") == before
+    expect not before.contains("[1 ")
+    expect send("ann", "put 1 a1") == "! That skewer isn't on your grill.\n"
+    expect send("bo", "ready") == "bo is ready. Waiting for ann.\n"
+    expect send("bo", "put 1 a1") == "! You've said ready, so your grill is set.\n"
+  })
+}
+
+test "when cooks say ready at once, the crowd is served once" with scenarios {
+  with_server(() => {
+    reach_the_grills()
+    cooks = ["ann", "bo"]
+    replies = simulate(only: [], () => tasks.map(cooks, cook => send(cook, "ready\nready")))
+    for at, cook in cooks {
+      told = replies[at] + receive(cook)
+      expect told.count("The skewers come off the coals") == 1
+      expect told.count("== Round 2 of 4: bo divides ==") == 1
+    }
+  })
+}
+
+test "a player can play whole nights against the house" with scenarios {
+  with_server(() => {
+    seat(["ann"])
+    for (cooks, rounds) in [(2, 4), (3, 6), (4, 4), (5, 5)] {
+      told = play_alone("ann", "start {cooks}")
+      expect told.count("The skewers come off the coals") == rounds
+      expect told.ends_with(" the night! ==\nType start to play another night, or leave.\n")
+      expect send("ann", "look").starts_with("Cooks at pier: ann.\n")
+    }
+  })
+}
+
+test "the house takes over from a cook who leaves" with scenarios {
+  with_server(() => {
+    reach_the_grills()
+    _ = send("ann", "ready")
+    _ = send("bo", "quit")
+    expect play_alone("ann", "").count("The skewers come off the coals") == 4
   })
 }
 

@@ -1,30 +1,107 @@
-// One market: its seats, and what the players in them are told.
+// One market: its seats, the night that's being played there, and what its players are told.
 import ./command { Name }
+import ./draft { CookCount, max_cooks }
+import ./game { Game, Move }
+import ./house
 import ./mail { GuestId, Mail }
+import ./narrator
 import ./refusal { Refusal }
 
-const max_cooks = 5
+// A player's name can't have a hyphen, so it's never one of these.
+const house_names: List<Text> = ["mama-zuhura", "mzee-juma", "bibi-mosi", "babu-ali"]
 
-data Seat { name: Name, guest: GuestId }
+// The house plays a seat that has no guest. Between nights, every seat has one.
+data Seat { name: Text, guest: GuestId? }
 
-pub type Market { name: Name, seats: List<Seat> = [] }
+// During a night, a seat's position is its cook's number in the game.
+pub type Market { name: Name, seats: List<Seat> = [], night: Game? = none }
 
 pub fn Market.new(name: Name) -> Market { Market { name } }
 
-pub fn Market.is_deserted(self) -> Bool { @seats.is_empty() }
+pub fn Market.is_deserted(self) -> Bool { @seats.all(seat => seat.guest is none) }
 
 pub fn Market.join(edit self, edit mail: Mail, guest: GuestId, name: Name) fails Refusal {
+  if @night is not none { fail Refusal.under_way }
   if @seats.any(seat => seat.name == name) { fail Refusal.name_taken }
   if @seats.size == max_cooks { fail Refusal.market_full }
   @seats.push(Seat { name, guest })
   @announce(edit mail, "{name} sets up a stall at {@name}. Cooks: {@names().join(", ")}.")
+  mail.send(guest, narrator.how_to_start)
 }
 
 pub fn Market.leave(edit self, edit mail: Mail, guest: GuestId) {
   cook = @seat_of(guest)
-  @announce(edit mail, "{@seats[cook].name} leaves {@name}.")
-  _ = @seats.remove(cook)
+  if @night is none {
+    @announce(edit mail, "{@seats[cook].name} leaves {@name}.")
+    _ = @seats.remove(cook)
+  } else {
+    @announce(edit mail, "{@seats[cook].name} leaves {@name}, and a house cook takes the stall.")
+    @seats[cook].guest = none
+    @let_house_play(edit mail)
+  }
 }
+
+// With `wanted`, house cooks make up that number.
+pub fn Market.start(edit self, edit mail: Mail, wanted: CookCount?) fails Refusal {
+  if @night is not none { fail Refusal.under_way }
+  cooks = wanted else CookCount.of(@seats.size) else fail Refusal.alone
+  if cooks < @seats.size { fail Refusal.too_few_stalls(@seats.size) }
+  for name in house_names[..cooks - @seats.size] { @seats.push(Seat { name, guest: none }) }
+
+  @night = Game.new(cooks, Random.bytes(8).load_le64(0))
+  @announce(edit mail, narrator.opening(@game(), @names()))
+  @begin_turn(edit mail)
+}
+
+pub fn Market.play(edit self, edit mail: Mail, guest: GuestId, move: Move) fails Refusal {
+  @apply(edit mail, @seat_of(guest), move)
+  @let_house_play(edit mail)
+}
+
+pub fn Market.look(self, guest: GuestId) -> Text {
+  night = @night else return "Cooks at {@name}: {@names().join(", ")}.\n{narrator.how_to_start}"
+  narrator.recap(night, @names(), @seat_of(guest))
+}
+
+// Every move comes through here, whoever makes it.
+fn Market.apply(edit self, edit mail: Mail, cook: Int, move: Move) fails Refusal {
+  edit night = @night else fail Refusal.not_started
+  outcome = night.play(cook, move)
+  if narrator.news(@game(), @names(), cook, outcome) is some(news) { @announce(edit mail, news) }
+
+  match outcome {
+    :rearranged => @tell(edit mail, cook, narrator.own_grill(@game(), cook))
+    :readied => {}
+    :served if @game().stage is :over => @end_night(edit mail)
+    :divided | :picked | :drafted | :served => @begin_turn(edit mail)
+  }
+}
+
+fn Market.begin_turn(edit self, edit mail: Mail) {
+  for cook in @awaited() { @tell(edit mail, cook, narrator.prompt(@game(), cook)) }
+}
+
+fn Market.end_night(edit self, edit mail: Mail) {
+  @night = none
+  @seats.retain(seat => seat.guest is not none)
+  @announce(edit mail, "Type start to play another night, or leave.")
+}
+
+// Plays on until the game is waiting only for players.
+fn Market.let_house_play(edit self, edit mail: Mail) {
+  if @is_deserted() { return }
+  while @awaited().first_where(each => @seats[each].guest is none) is some(cook) {
+    for move in house.moves(@game(), cook) {
+      @apply(edit mail, cook, move) catch _ { panic("the house only makes moves that are allowed") }
+    }
+  }
+}
+
+fn Market.awaited(self) -> List<Int> {
+  if @night is some(night) { night.awaited() } else { [] }
+}
+
+fn Market.game(self) -> read Game { @night else panic("a night is under way") }
 
 fn Market.names(self) -> List<Text> { @seats.map(seat => seat.name) }
 
@@ -32,6 +109,10 @@ fn Market.seat_of(self, guest: GuestId) -> Int {
   @seats.find_where(seat => seat.guest == guest) else panic("a guest's market has their seat")
 }
 
+fn Market.tell(self, edit mail: Mail, cook: Int, text: Str) {
+  if @seats[cook].guest is some(guest) { mail.send(guest, text) }
+}
+
 fn Market.announce(self, edit mail: Mail, text: Str) {
-  for seat in @seats { mail.send(seat.guest, text) }
+  for cook in 0..@seats.size { @tell(edit mail, cook, text) }
 }

@@ -18,6 +18,15 @@ pub type Refusal =
   | not_your_tray
   | not_grilling
   | already_ready
+  | bad_start
+  | bad_divide
+  | bad_pick
+  | bad_put
+  | bad_flip
+  | alone
+  | too_few_stalls(players: Int)
+  | under_way
+  | not_started
 
 pub fn Refusal.message(self) -> Text {
   match self {
@@ -39,5 +48,14 @@ pub fn Refusal.message(self) -> Text {
     :not_your_tray => "It isn't your turn to divide."
     :not_grilling => "It isn't time to grill."
     :already_ready => "You've said ready, so your grill is set."
+    :bad_start => "Type start, or start and a number of cooks from 2 to 5."
+    :bad_divide => "Type divide and each portion's skewers by number, as in divide 1 2 5 / 3 4 6."
+    :bad_pick => "Type pick and a portion's letter, as in pick A."
+    :bad_put => "Type put, a skewer's number and a spot from a1 to b3, as in put 4 b2."
+    :bad_flip => "Type flip, a skewer's number and a beat from 1 to 7, as in flip 4 5."
+    :alone => "You're the only cook here. Wait for another, or type start 2 to play the house."
+    :too_few_stalls(players) => "There are {players} cooks here already."
+    :under_way => "That market's night is under way."
+    :not_started => "The night hasn't begun. Type start."
   }
 }

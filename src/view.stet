@@ -5,7 +5,7 @@ import ./crowd { Customer, Offer, Sales }
 import ./draft { Draft }
 import ./food { Sides, Skewer }
 import ./game { Game }
-import ./grill { Cooked, Grill, Spot, columns }
+import ./grill { Cooked, Grill, columns, spot_names }
 
 pub fn round(game: Game, names: [Text]) -> Text {
   coals = game.all_cooks().map(cook => coals_row(names[cook], game.deal.coals[cook]))
@@ -36,14 +36,14 @@ pub fn forecast(grill: Grill, crowd: [Customer]) -> Text {
   picture = List.filled_by(2, row => List.filled_by(columns, column => {
     spot = row * columns + column
     lying = if grill.spots[spot] is some(laid) { label(laid.skewer) } else { "" }
-    "{spot_name(spot)} {"^".repeat(grill.coals[spot]).pad_end(3)} [{lying.pad_end(13)}]"
+    "{spot_names[spot]} {"^".repeat(grill.coals[spot]).pad_end(3)} [{lying.pad_end(13)}]"
   }))
 
   var rows: List<List<Text>> = [["skewer", "spot", "heat by beat", "sides", "would please"]]
   for cooked in grill.cook().sorted_by(each => each.skewer.number) {
     rows.push([
       label(cooked.skewer),
-      spot_name(cooked.spot),
+      spot_names[cooked.spot],
       heat_line(cooked),
       sides_text(cooked.sides),
       takers(cooked, crowd),
@@ -118,10 +118,6 @@ fn label(skewer: Skewer) -> Text {
   "{skewer.number} {skewer.food.name}{"*".repeat(skewer.food.fat)}"
 }
 
-fn spot_name(spot: Spot) -> Text {
-  "{if spot < columns { "a" } else { "b" }}{spot % columns + 1}"
-}
-
 // The bar marks the flip.
 fn heat_line(cooked: Cooked) -> Text {
   heats = cooked.heats.map(heat => "{heat}")
@@ -134,7 +130,7 @@ fn takers(cooked: Cooked, crowd: [Customer]) -> Text {
   if not pleased.is_empty() { return pleased.map(customer => customer.name).join(", ") }
 
   var ranges = List<Text>()
-  for customer in crowd {
+  for customer in crowd.sorted_by(each => (each.low, each.high)) {
     if customer.wants(cooked.skewer.food) { ranges.push_unique(range_text(customer)) }
   }
 

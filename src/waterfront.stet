@@ -61,6 +61,9 @@ pub fn Waterfront.run(edit self, edit tx: Tx, guest: GuestId, command: Command) 
   match command {
     :help => mail.send(guest, help.commands)
     :join(market, cook) => @join(edit mail, guest, market, cook)
+    :start(cooks) => @markets.at_to_edit(@market_of(guest)).start(edit mail, cooks)
+    :play(move) => @markets.at_to_edit(@market_of(guest)).play(edit mail, guest, move)
+    :look => mail.send(guest, @markets.at(@market_of(guest)).look(guest))
     :leave => {
       if @guests.at(guest).market is none { fail Refusal.not_seated }
       @leave(edit mail, guest)
@@ -87,6 +90,10 @@ pub fn Waterfront.tell(edit self, edit tx: Tx, guest: GuestId, text: Str) {
 
 fn Waterfront.deliver(edit self, edit tx: Tx, mail: Mail) {
   for letter in mail.letters { @tell(edit tx, letter.to, letter.text) }
+}
+
+fn Waterfront.market_of(self, guest: GuestId) -> Name fails Refusal {
+  @guests.at(guest).market else fail Refusal.not_seated
 }
 
 fn Waterfront.join(edit self, edit mail: Mail, guest: GuestId, name: Name, cook: Name) {
