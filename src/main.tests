@@ -1,12 +1,12 @@
 // These tests run the real main on a simulated network and clock, so a wait takes no time and a
 // race can be repeated.
 import tasks
-import server/scenarios { checkpoint, close, send_sigterm, write_bytes }
+import server/scenarios { checkpoint, close, send_sigterm, wait, write_bytes }
 import ./help
 import ./narrator
 
 fn with_server(scenario: fn()) {
-  scenarios.run(main, settings: ["--listen", "127.0.0.1:8090"], scenario)
+  scenarios.run(main, settings: ["--listen", "127.0.0.1:8090", "--turn-time", "1m"], scenario)
 }
 
 // Returns what arrives on the named connection within a second. The first use of a name connects.
@@ -29,6 +29,9 @@ fn reach_the_grills() {
   _ = send("bo", "pick a")
   _ = receive("ann")
 }
+
+// All that `look` shows, apart from the clock.
+fn look(client: Str) -> Text { send(client, "look").cut_text("This turn ends").0 }
 
 // The simplest answer to the prompt that `text` has, if it has one.
 fn answer(text: Str) -> Text? {
@@ -110,7 +113,8 @@ test "the divider is left the last portion" with scenarios {
     expect send("ann", "pick a") == "! It isn't your turn to pick.\n"
     expect send("bo", "pick c").ends_with("bo picks C. Waiting for cy.\n")
     expect send("ann", "pick a").ends_with("! It isn't your turn to pick.\n")
-    expect receive("cy").ends_with("> Pick a portion: pick A, pick B\n")
+    expect receive("cy")
+      .ends_with("> Pick a portion: pick A, pick B\nThis turn ends in 60 seconds.\n")
     expect send("cy", "pick a").contains("  B (ann)  4 ")
   })
 }
@@ -118,9 +122,9 @@ test "the divider is left the last portion" with scenarios {
 test "nobody sees or moves another cook's skewers" with scenarios {
   with_server(() => {
     reach_the_grills()
-    before = send("ann", "look")
+    before = look("ann")
     expect send("bo", "put 1 b3\nflip 1 2").contains("[1 ")
-    expect send("ann", "look") == before
+    expect look("ann") == before
     expect not before.contains("[1 ")
     expect send("ann", "put 1 a1") == "! That skewer isn't on your grill.\n"
     expect send("bo", "ready") == "bo is ready. Waiting for ann.\n"
@@ -159,6 +163,50 @@ test "the house takes over from a cook who leaves" with scenarios {
     _ = send("ann", "ready")
     _ = send("bo", "quit")
     expect play_alone("ann", "").count("The skewers come off the coals") == 4
+  })
+}
+
+test "a night ends by the clock even if nobody moves" with scenarios {
+  with_server(() => {
+    seat(["ann", "bo"])
+    _ = send("ann", "start")
+    wait(58s)
+    expect receive("ann") == ""
+    wait(2s)
+    expect receive("ann").starts_with("ann is out of time.\nann has divided the tray.")
+
+    for _ in 0..11 { wait(61s) }
+    expect receive("bo").ends_with("Type start to play another night, or leave.\n")
+    wait(2m)
+    expect receive("bo") == ""
+  })
+}
+
+test "moving skewers buys no time, and a late grill is cooked as it lies" with scenarios {
+  with_server(() => {
+    reach_the_grills()
+    _ = send("ann", "ready")
+    wait(50s)
+
+    // Its row in the forecast is like "1 prawns  a1  1 | 1 1 1 1 1 1 1  1/7  nobody".
+    forecast = send("bo", "flip 1 1").lines()
+    row = (forecast.first_where(line => line.starts_with("  1 ")) else panic("no row")).words()
+      .list()
+    wait(10s)
+    told = receive("bo")
+    expect told.starts_with("bo is out of time.")
+    expect told.contains("bo's {row[1].trim_chars("*")} {row[12]}")
+  })
+}
+
+test "a pick that races the clock is made once" with scenarios {
+  with_server(() => {
+    seat(["ann", "bo"])
+    _ = send("ann", "start\ndivide 1 2 3 4")
+    wait(59s + 100ms * each(0..20))
+    told = send("bo", "pick a") + receive("bo")
+    expect told.count("bo picks ") == 1
+    expect told.contains("bo is out of time.") == told.contains("! It isn't your turn to pick.")
   })
 }
 

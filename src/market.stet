@@ -14,9 +14,15 @@ const house_names: List<Text> = ["mama-zuhura", "mzee-juma", "bibi-mosi", "babu-
 data Seat { name: Text, guest: GuestId? }
 
 // During a night, a seat's position is its cook's number in the game.
-pub type Market { name: Name, seats: List<Seat> = [], night: Game? = none }
+pub type Market {
+  name: Name,
+  turn_time: Duration,
+  seats: List<Seat> = [],
+  night: Game? = none,
+  deadline: MonotonicTime? = none,  // when the current turn ends
+}
 
-pub fn Market.new(name: Name) -> Market { Market { name } }
+pub fn Market.new(name: Name, turn_time: Duration) -> Market { Market { name, turn_time } }
 
 pub fn Market.is_deserted(self) -> Bool { @seats.all(seat => seat.guest is none) }
 
@@ -58,9 +64,24 @@ pub fn Market.play(edit self, edit mail: Mail, guest: GuestId, move: Move) fails
   @let_house_play(edit mail)
 }
 
+pub fn Market.is_overdue(self, now: MonotonicTime) -> Bool {
+  @deadline is some(deadline) and deadline <= now
+}
+
+// Finishes the turn of everyone whom the game is waiting for. A grill is cooked as it lies.
+pub fn Market.call_time(edit self, edit mail: Mail) {
+  for cook in @awaited() {
+    @announce(edit mail, "{@seats[cook].name} is out of time.")
+    is_grilling = @game().stall(cook) is not none
+    @play_for(edit mail, cook, if is_grilling { [:ready] } else { house.moves(@game(), cook) })
+  }
+
+  @let_house_play(edit mail)
+}
+
 pub fn Market.look(self, guest: GuestId) -> Text {
   night = @night else return "Cooks at {@name}: {@names().join(", ")}.\n{narrator.how_to_start}"
-  narrator.recap(night, @names(), @seat_of(guest))
+  "{narrator.recap(night, @names(), @seat_of(guest))}\n{@time_left()}"
 }
 
 // Every move comes through here, whoever makes it.
@@ -78,11 +99,23 @@ fn Market.apply(edit self, edit mail: Mail, cook: Int, move: Move) fails Refusal
 }
 
 fn Market.begin_turn(edit self, edit mail: Mail) {
-  for cook in @awaited() { @tell(edit mail, cook, narrator.prompt(@game(), cook)) }
+  @deadline = Clock.monotonic() + @turn_time
+  for cook in @awaited() {
+    @tell(edit mail, cook, "{narrator.prompt(@game(), cook)}\n{@time_left()}")
+  }
+}
+
+fn Market.time_left(self) -> Text {
+  deadline = @deadline else panic("every turn has a deadline")
+
+  // The deadline may have passed since the clock last ticked.
+  seconds = max((deadline - Clock.monotonic()).ms().ceil_div(1000), 0)
+  "This turn ends in {seconds.with_noun("second", "seconds")}."
 }
 
 fn Market.end_night(edit self, edit mail: Mail) {
   @night = none
+  @deadline = none
   @seats.retain(seat => seat.guest is not none)
   @announce(edit mail, "Type start to play another night, or leave.")
 }
@@ -91,9 +124,13 @@ fn Market.end_night(edit self, edit mail: Mail) {
 fn Market.let_house_play(edit self, edit mail: Mail) {
   if @is_deserted() { return }
   while @awaited().first_where(each => @seats[each].guest is none) is some(cook) {
-    for move in house.moves(@game(), cook) {
-      @apply(edit mail, cook, move) catch _ { panic("the house only makes moves that are allowed") }
-    }
+    @play_for(edit mail, cook, house.moves(@game(), cook))
+  }
+}
+
+fn Market.play_for(edit self, edit mail: Mail, cook: Int, moves: [Move]) {
+  for move in moves {
+    @apply(edit mail, cook, move) catch _ { panic("the house only makes moves that are allowed") }
   }
 }
 

@@ -21,6 +21,7 @@ pub data Outbox { text: Text = "", is_last: Bool = false }
 data Guest { outbox: Outbox = Outbox {}, market: Name? = none }
 
 pub type Waterfront {
+  turn_time: Duration,
   guests: Table<GuestId, Guest> = Table(),
   markets: Table<Name, Market> = Table(),
   arrivals: Int = 0,
@@ -31,7 +32,27 @@ fn Waterfront.visit_tables(edit self, edit visitor: Visitor) {
   @markets.visit(edit visitor)
 }
 
-pub fn new() -> SharedState<Waterfront> { shared_state.new(Waterfront {}, Waterfront.visit_tables) }
+pub fn new(turn_time: Duration) -> SharedState<Waterfront> {
+  shared_state.new(Waterfront { turn_time }, Waterfront.visit_tables)
+}
+
+// Ends each turn that has run out of time. It returns when it's canceled.
+pub fn keep_time() {
+  while tasks.sleep(1s) is :woke {
+    now = Clock.monotonic()
+    overdue = shared_state.read(
+      Shared,
+      state => state.markets.keys_where((_, each) => each.is_overdue(now)),
+    )
+    for name in overdue {
+      tasks.isolated(
+        () => shared_state.change(Shared, (state, tx) => state.call_time(edit tx, name, now))
+      ) catch why {
+        Log.line("couldn't end a turn in {name}: {why}")
+      }
+    }
+  }
+}
 
 // Is woken whenever something is added to this guest's outbox.
 pub fn doorbell(guest: GuestId) -> tasks.Notify { output_added.derive(Int(guest)) }
@@ -88,6 +109,14 @@ pub fn Waterfront.tell(edit self, edit tx: Tx, guest: GuestId, text: Str) {
   tx.wake_all(doorbell(guest))
 }
 
+// The market may have moved on, or closed, since it was found to be overdue.
+fn Waterfront.call_time(edit self, edit tx: Tx, name: Name, now: MonotonicTime) {
+  if @markets.get(name)?.is_overdue(now) != true { return }
+  var mail = Mail.new()
+  @markets.at_to_edit(name).call_time(edit mail)
+  @deliver(edit tx, mail)
+}
+
 fn Waterfront.deliver(edit self, edit tx: Tx, mail: Mail) {
   for letter in mail.letters { @tell(edit tx, letter.to, letter.text) }
 }
@@ -98,7 +127,7 @@ fn Waterfront.market_of(self, guest: GuestId) -> Name fails Refusal {
 
 fn Waterfront.join(edit self, edit mail: Mail, guest: GuestId, name: Name, cook: Name) {
   if @guests.at(guest).market is not none { fail Refusal.already_seated }
-  @markets.get_or_insert(name, Market.new(name)).join(edit mail, guest, cook)
+  @markets.get_or_insert(name, Market.new(name, @turn_time)).join(edit mail, guest, cook)
   @guests.at_to_edit(guest).market = name
 }
 
