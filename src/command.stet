@@ -15,6 +15,7 @@ fn is_name(word: Str) -> Bool {
 pub type Command =
   | help
   | join(market: Name, cook: Name)
+  | resume(market: Name, ticket: Text)
   | start(cooks: CookCount?)
   | play(move: Move)
   | look
@@ -28,6 +29,8 @@ pub fn parse(line: Str) -> Command fails Refusal {
     ["join", market, cook] =>
       :join(Name.of(market) else fail Refusal.bad_join, Name.of(cook) else fail Refusal.bad_join)
     ["join", ..] => fail Refusal.bad_join
+    ["resume", market, ticket] => :resume(Name.of(market) else fail Refusal.bad_resume, ticket)
+    ["resume", ..] => fail Refusal.bad_resume
     ["start"] => :start(none)
     ["start", cooks] => :start(parse_cook_count(cooks) else fail Refusal.bad_start)
     ["start", ..] => fail Refusal.bad_start

@@ -15,6 +15,7 @@ pub const commands = """
   flip 4 5           turn skewer 4 over after beat 5
   ready              set your grill
   look               show the round again
+  resume ...         get your stall back after you were cut off, with the line that you were given
   leave              give up your stall
   quit               give up your stall and disconnect
   """

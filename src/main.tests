@@ -30,6 +30,11 @@ fn reach_the_grills() {
   _ = receive("ann")
 }
 
+// The line that `told` gives for getting a stall back.
+fn resume_line(told: Str) -> Text {
+  (told.cut_text("connect again and type: ").1 else panic("no ticket")).cut('\n').0
+}
+
 // All that `look` shows, apart from the clock.
 fn look(client: Str) -> Text { send(client, "look").cut_text("This turn ends").0 }
 
@@ -207,6 +212,62 @@ test "a pick that races the clock is made once" with scenarios {
     told = send("bo", "pick a") + receive("bo")
     expect told.count("bo picks ") == 1
     expect told.contains("bo is out of time.") == told.contains("! It isn't your turn to pick.")
+  })
+}
+
+test "the house minds a stall until its cook comes back with the ticket" with scenarios {
+  with_server(() => {
+    seat(["ann", "bo"])
+    line = resume_line(send("ann", "start"))
+    expect not receive("bo").contains(line)
+    close("ann")
+    expect receive("bo")
+      .starts_with("ann is cut off, and a house cook minds the stall.\nann has divided")
+
+    guess = write_bytes("eve", "resume pier {"0".repeat(32)}\n{line}\n", 1s)
+    expect guess.bytes().ends_with("! No stall has that ticket.\n") and guess.is_closed()
+
+    expect send("ann", line).contains("Waiting for bo.")
+    expect send("bo", "pick a").starts_with("ann is back.")
+    expect receive("ann").contains("> Lay your grill")
+  })
+}
+
+test "when several connections show one ticket, only one of them has the stall" with scenarios {
+  with_server(() => {
+    seat(["ann", "bo"])
+    line = resume_line(send("ann", "start"))
+    _ = simulate(only: [], () => tasks.map(["x", "y"], client => send(client, line)))
+    replies = ["ann", "x", "y"].map(client => send(client, "look"))
+    expect replies.count(reply => reply.contains("> Divide the tray")) == 1
+    expect replies.count(reply => reply.contains("! You aren't in a market.")) == 2
+  })
+}
+
+test "a night that everyone was cut off from waits for ten minutes" with scenarios {
+  with_server(() => {
+    seat(["ann"])
+    line = resume_line(send("ann", "start 2"))
+    before = look("ann")
+    close("ann")
+    wait(9m)
+    expect send("ann", line).ends_with("{before}This turn ends in 60 seconds.\n")
+    close("ann")
+    wait(10m)
+    wait(2s)
+    expect send("ann", line).ends_with("! No stall has that ticket.\n")
+    expect send("bo", "join pier bo").contains("Cooks: bo.")
+  })
+}
+
+test "a ticket is void once its cook has left, or its night is over" with scenarios {
+  with_server(() => {
+    seat(["ann", "bo"])
+    anns = resume_line(send("ann", "start"))
+    bos = resume_line(send("bo", "leave"))
+    expect send("bo", bos) == "! No stall has that ticket.\n"
+    _ = play_alone("ann", "look")
+    expect send("eve", anns).ends_with("! No stall has that ticket.\n")
   })
 }
 

@@ -1,4 +1,6 @@
 // One market: its seats, the night that's being played there, and what its players are told.
+import codec
+import sha256
 import ./command { Name }
 import ./draft { CookCount, max_cooks }
 import ./game { Game, Move }
@@ -10,8 +12,15 @@ import ./refusal { Refusal }
 // A player's name can't have a hyphen, so it's never one of these.
 const house_names: List<Text> = ["mama-zuhura", "mzee-juma", "bibi-mosi", "babu-ali"]
 
-// The house plays a seat that has no guest. Between nights, every seat has one.
-data Seat { name: Text, guest: GuestId? }
+// How long a night is kept once all of its players have been cut off.
+const pause_time = 10m
+
+// The house plays a seat that has no guest. Between nights, every seat has one. During a night, a
+// player's seat has a ticket, and whoever shows that gets the seat.
+data Seat { name: Text, guest: GuestId?, ticket: Text? = none }
+
+// A player who is cut off may come back, and one who has left may not.
+pub type Departure = left | cut_off
 
 // During a night, a seat's position is its cook's number in the game.
 pub type Market {
@@ -19,12 +28,17 @@ pub type Market {
   turn_time: Duration,
   seats: List<Seat> = [],
   night: Game? = none,
-  deadline: MonotonicTime? = none,  // when the current turn ends
+  deadline: MonotonicTime? = none,  // when the turn ends, or when a deserted market closes
 }
 
 pub fn Market.new(name: Name, turn_time: Duration) -> Market { Market { name, turn_time } }
 
 pub fn Market.is_deserted(self) -> Bool { @seats.all(seat => seat.guest is none) }
+
+// Whether nobody is here, and nobody can come back.
+pub fn Market.is_abandoned(self) -> Bool {
+  @is_deserted() and @seats.all(seat => seat.ticket is none)
+}
 
 pub fn Market.join(edit self, edit mail: Mail, guest: GuestId, name: Name) fails Refusal {
   if @night is not none { fail Refusal.under_way }
@@ -35,16 +49,45 @@ pub fn Market.join(edit self, edit mail: Mail, guest: GuestId, name: Name) fails
   mail.send(guest, narrator.how_to_start)
 }
 
-pub fn Market.leave(edit self, edit mail: Mail, guest: GuestId) {
+pub fn Market.leave(edit self, edit mail: Mail, guest: GuestId, departure: Departure) {
   cook = @seat_of(guest)
+  name = @seats[cook].name
   if @night is none {
-    @announce(edit mail, "{@seats[cook].name} leaves {@name}.")
+    @announce(edit mail, "{name} leaves {@name}.")
     _ = @seats.remove(cook)
+    return
+  }
+
+  match departure {
+    :left => {
+      @announce(edit mail, "{name} leaves {@name}, and a house cook takes the stall.")
+      @seats[cook].ticket = none
+    }
+    :cut_off => @announce(edit mail, "{name} is cut off, and a house cook minds the stall.")
+  }
+
+  @seats[cook].guest = none
+  if @is_deserted() {
+    @deadline = Clock.monotonic() + pause_time
   } else {
-    @announce(edit mail, "{@seats[cook].name} leaves {@name}, and a house cook takes the stall.")
-    @seats[cook].guest = none
     @let_house_play(edit mail)
   }
+}
+
+// Returns the guest who had the seat, if any, since a dead connection can go unnoticed for a while.
+pub fn Market.resume(edit self, edit mail: Mail, guest: GuestId, ticket: Str) -> GuestId?
+    fails Refusal {
+  cook = @seats.find_where(seat => seat.has_ticket(ticket)) else fail Refusal.wrong_ticket
+  if @is_deserted() { @deadline = Clock.monotonic() + @turn_time }
+  displaced = replace(edit @seats[cook].guest, guest)
+  @announce(edit mail, "{@seats[cook].name} is back.")
+  mail.send(guest, @look(guest))
+  @let_house_play(edit mail)
+  displaced
+}
+
+fn Seat.has_ticket(self, shown: Str) -> Bool {
+  @ticket is some(ticket) and sha256.constant_time_eq(ticket, shown)
 }
 
 // With `wanted`, house cooks make up that number.
@@ -53,6 +96,13 @@ pub fn Market.start(edit self, edit mail: Mail, wanted: CookCount?) fails Refusa
   cooks = wanted else CookCount.of(@seats.size) else fail Refusal.alone
   if cooks < @seats.size { fail Refusal.too_few_stalls(@seats.size) }
   for name in house_names[..cooks - @seats.size] { @seats.push(Seat { name, guest: none }) }
+
+  for edit seat in @seats {
+    guest = seat.guest else continue
+    ticket = codec.hex(Random.bytes(16))
+    mail.send(guest, "If you're cut off, connect again and type: resume {@name} {ticket}")
+    seat.ticket = ticket
+  }
 
   @night = Game.new(cooks, Random.bytes(8).load_le64(0))
   @announce(edit mail, narrator.opening(@game(), @names()))
@@ -117,12 +167,12 @@ fn Market.end_night(edit self, edit mail: Mail) {
   @night = none
   @deadline = none
   @seats.retain(seat => seat.guest is not none)
+  for edit seat in @seats { seat.ticket = none }
   @announce(edit mail, "Type start to play another night, or leave.")
 }
 
 // Plays on until the game is waiting only for players.
 fn Market.let_house_play(edit self, edit mail: Mail) {
-  if @is_deserted() { return }
   while @awaited().first_where(each => @seats[each].guest is none) is some(cook) {
     @play_for(edit mail, cook, house.moves(@game(), cook))
   }

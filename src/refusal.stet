@@ -27,6 +27,8 @@ pub type Refusal =
   | too_few_stalls(players: Int)
   | under_way
   | not_started
+  | bad_resume
+  | wrong_ticket
 
 pub fn Refusal.message(self) -> Text {
   match self {
@@ -57,5 +59,7 @@ pub fn Refusal.message(self) -> Text {
     :too_few_stalls(players) => "There are {players} cooks here already."
     :under_way => "That market's night is under way."
     :not_started => "The night hasn't begun. Type start."
+    :bad_resume => "Type resume MARKET TICKET, as you were told when the night began."
+    :wrong_ticket => "No stall has that ticket."
   }
 }

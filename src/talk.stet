@@ -51,7 +51,7 @@ fn run_line(guest: GuestId, line: Str) {
     Shared,
     (state, tx) => state.run(edit tx, guest, command.parse(line)),
   ) catch refusal {
-    shared_state.change(Shared, (state, tx) => state.tell(edit tx, guest, "! {refusal.message()}"))
+    shared_state.change(Shared, (state, tx) => state.refuse(edit tx, guest, refusal))
   }
 }
 

@@ -5,7 +5,7 @@ import tasks
 import ./command { Command, Name }
 import ./help
 import ./mail { GuestId, Mail }
-import ./market { Market }
+import ./market { Departure, Market }
 import ./refusal { Refusal }
 
 // A guest who falls further behind than this is disconnected.
@@ -36,7 +36,7 @@ pub fn new(turn_time: Duration) -> SharedState<Waterfront> {
   shared_state.new(Waterfront { turn_time }, Waterfront.visit_tables)
 }
 
-// Ends each turn that has run out of time. It returns when it's canceled.
+// Ends each turn that has run out of time, and closes each market that nobody came back to.
 pub fn keep_time() {
   while tasks.sleep(1s) is :woke {
     now = Clock.monotonic()
@@ -66,7 +66,7 @@ pub fn Waterfront.arrive(edit self) -> GuestId {
 
 pub fn Waterfront.disconnect(edit self, edit tx: Tx, guest: GuestId) {
   var mail = Mail.new()
-  @leave(edit mail, guest)
+  @leave(edit mail, guest, :cut_off)
   @deliver(edit tx, mail)
   @guests.remove(guest)
 }
@@ -82,25 +82,34 @@ pub fn Waterfront.run(edit self, edit tx: Tx, guest: GuestId, command: Command) 
   match command {
     :help => mail.send(guest, help.commands)
     :join(market, cook) => @join(edit mail, guest, market, cook)
+    :resume(market, ticket) => @resume(edit mail, guest, market, ticket)
     :start(cooks) => @markets.at_to_edit(@market_of(guest)).start(edit mail, cooks)
     :play(move) => @markets.at_to_edit(@market_of(guest)).play(edit mail, guest, move)
     :look => mail.send(guest, @markets.at(@market_of(guest)).look(guest))
     :leave => {
       if @guests.at(guest).market is none { fail Refusal.not_seated }
-      @leave(edit mail, guest)
+      @leave(edit mail, guest, :left)
     }
     :quit => {
-      @leave(edit mail, guest)
+      @leave(edit mail, guest, :left)
       mail.send(guest, "Kwaheri!")
     }
   }
 
   @deliver(edit tx, mail)
-  if command is :quit { @guests.at_to_edit(guest).outbox.is_last = true }
+  if command is :quit { @hang_up(guest) }
 }
 
+pub fn Waterfront.refuse(edit self, edit tx: Tx, guest: GuestId, refusal: Refusal) {
+  @tell(edit tx, guest, "! {refusal.message()}")
+  if refusal is :wrong_ticket { @hang_up(guest) }
+}
+
+// Ends the guest's connection, once what they've been told has been sent.
+fn Waterfront.hang_up(edit self, guest: GuestId) { @guests.at_to_edit(guest).outbox.is_last = true }
+
 // Adds a line to the guest's outbox.
-pub fn Waterfront.tell(edit self, edit tx: Tx, guest: GuestId, text: Str) {
+fn Waterfront.tell(edit self, edit tx: Tx, guest: GuestId, text: Str) {
   edit outbox = @guests.at_to_edit(guest).outbox
   if outbox.is_last { return }
   outbox.is_last = outbox.text.size + text.size > max_outbox_size
@@ -112,6 +121,7 @@ pub fn Waterfront.tell(edit self, edit tx: Tx, guest: GuestId, text: Str) {
 // The market may have moved on, or closed, since it was found to be overdue.
 fn Waterfront.call_time(edit self, edit tx: Tx, name: Name, now: MonotonicTime) {
   if @markets.get(name)?.is_overdue(now) != true { return }
+  if @markets.at(name).is_deserted() { return @markets.remove(name) }
   var mail = Mail.new()
   @markets.at_to_edit(name).call_time(edit mail)
   @deliver(edit tx, mail)
@@ -131,9 +141,20 @@ fn Waterfront.join(edit self, edit mail: Mail, guest: GuestId, name: Name, cook:
   @guests.at_to_edit(guest).market = name
 }
 
+fn Waterfront.resume(edit self, edit mail: Mail, guest: GuestId, name: Name, ticket: Str) {
+  if @guests.at(guest).market is not none { fail Refusal.already_seated }
+  edit market = @markets.get_to_edit(name) else fail Refusal.wrong_ticket
+  if market.resume(edit mail, guest, ticket) is some(displaced) {
+    @guests.at_to_edit(displaced).market = none
+    mail.send(displaced, "Your stall has been resumed from another connection.")
+  }
+
+  @guests.at_to_edit(guest).market = name
+}
+
 // Does nothing if the guest isn't in a market.
-fn Waterfront.leave(edit self, edit mail: Mail, guest: GuestId) {
+fn Waterfront.leave(edit self, edit mail: Mail, guest: GuestId, departure: Departure) {
   name = @guests.at_to_edit(guest).market.take() else return
-  @markets.at_to_edit(name).leave(edit mail, guest)
-  if @markets.at(name).is_deserted() { @markets.remove(name) }
+  @markets.at_to_edit(name).leave(edit mail, guest, departure)
+  if @markets.at(name).is_abandoned() { @markets.remove(name) }
 }
