@@ -271,6 +271,31 @@ test "a ticket is void once its cook has left, or its night is over" with scenar
   })
 }
 
+test "a flood of lines is slowed, and none is lost" with scenarios {
+  with_server(() => {
+    seat(["ann", "bo"])
+    _ = write_bytes("bo", "leave\njoin pier bo\n".repeat(100), 0s)
+    since = checkpoint()
+    var told = ""
+    while told.count("bo sets up") < 100 and checkpoint().at - since.at < 60_000 {
+      told.add(receive("ann"))
+    }
+
+    expect told.count("bo sets up") == 100
+    expect checkpoint().at - since.at >= 14_000
+  })
+}
+
+test "a player who never reads doesn't hold up the others" with scenarios {
+  with_server(() => {
+    seat(["ann", "bo"])
+    _ = send("ann", "start\ndivide 1 2 3 4")
+    _ = write_bytes("bo", "look\n".repeat(500), 0s)
+    for _ in 0..12 { wait(61s) }
+    expect receive("ann").ends_with("Type start to play another night, or leave.\n")
+  })
+}
+
 test "a shutdown doesn't wait for an idle player" with scenarios {
   with_server(() => {
     seat(["ann"])

@@ -35,6 +35,12 @@ pub fn Market.new(name: Name, turn_time: Duration) -> Market { Market { name, tu
 
 pub fn Market.is_deserted(self) -> Bool { @seats.all(seat => seat.guest is none) }
 
+pub fn Market.closing_time(self) -> MonotonicTime {
+  require @is_deserted()
+
+  @deadline else panic("a deserted market is only kept for its night")
+}
+
 // Whether nobody is here, and nobody can come back.
 pub fn Market.is_abandoned(self) -> Bool {
   @is_deserted() and @seats.all(seat => seat.ticket is none)

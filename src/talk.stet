@@ -1,5 +1,6 @@
 // Handles one connection: it runs each line that arrives, and sends what's in the guest's outbox.
 import net
+import rate_limit { Bucket, BucketLimit }
 import shared_state
 import tasks
 import server/listener
@@ -8,6 +9,9 @@ import ./mail { GuestId }
 import ./waterfront { Shared }
 
 const max_line_size = 256
+
+// Faster lines are delayed, so that nobody can flood their rivals or keep the house cooks busy.
+const line_rate = BucketLimit { n: 10, per: 1s, burst: 50 }
 
 // A player may wait a long time for friends, or for their turn, without typing.
 pub const options: listener.Options = listener.Options {
@@ -28,6 +32,7 @@ fn disconnect(guest: GuestId) {
 
 pub fn handle_connection(edit connection: listener.Connection) {
   visit = Visit { guest: shared_state.change(Shared, (state, _) => state.arrive()) }
+  var allowance = Bucket.full(line_rate, Clock.monotonic())
   loop {
     outbox = shared_state.change(Shared, (state, _) => state.take_outbox(visit.guest))
     connection.send(outbox.text)
@@ -39,6 +44,11 @@ pub fn handle_connection(edit connection: listener.Connection) {
       waterfront.doorbell(visit.guest),
       () => shared_state.read(Shared, state => state.has_output(visit.guest)),
     ) else continue
+
+    while allowance.try_take(line_rate, Clock.monotonic()) is :wait(delay) {
+      connection.flush()
+      if tasks.sleep(delay) is not :woke { return }
+    }
 
     run_line(visit.guest, line.utf8_lossy())
   }

@@ -22,6 +22,7 @@ data Guest { outbox: Outbox = Outbox {}, market: Name? = none }
 
 pub type Waterfront {
   turn_time: Duration,
+  max_markets: Size = 10_000,
   guests: Table<GuestId, Guest> = Table(),
   markets: Table<Name, Market> = Table(),
   arrivals: Int = 0,
@@ -137,8 +138,17 @@ fn Waterfront.market_of(self, guest: GuestId) -> Name fails Refusal {
 
 fn Waterfront.join(edit self, edit mail: Mail, guest: GuestId, name: Name, cook: Name) {
   if @guests.at(guest).market is not none { fail Refusal.already_seated }
+  if not @markets.has(name) and @markets.size() >= @max_markets { @close_a_deserted_market() }
   @markets.get_or_insert(name, Market.new(name, @turn_time)).join(edit mail, guest, cook)
   @guests.at_to_edit(guest).market = name
+}
+
+// Otherwise one player could fill the waterfront, by starting nights and hanging up.
+fn Waterfront.close_a_deserted_market(edit self) fails Refusal {
+  deserted = @markets.keys_where((_, market) => market.is_deserted())
+  oldest =
+    deserted.min_by(name => @markets.at(name).closing_time()) else fail Refusal.too_many_markets
+  @markets.remove(oldest)
 }
 
 fn Waterfront.resume(edit self, edit mail: Mail, guest: GuestId, name: Name, ticket: Str) {
