@@ -14,6 +14,7 @@ fn is_name(word: Str) -> Bool {
 
 pub type Command =
   | help
+  | rules
   | join(market: Name, cook: Name)
   | resume(market: Name, ticket: Text)
   | start(cooks: CookCount?)
@@ -26,6 +27,7 @@ pub fn parse(line: Str) -> Command fails Refusal {
   lowered = line.lower_ascii()
   match lowered.words().list() {
     ["help"] => :help
+    ["rules"] => :rules
     ["join", market, cook] =>
       :join(Name.of(market) else fail Refusal.bad_join, Name.of(cook) else fail Refusal.bad_join)
     ["join", ..] => fail Refusal.bad_join

@@ -2,7 +2,7 @@
 
 pub const welcome = """
   Karibu! This is Night Market Grills, on the Zanzibar waterfront.
-  Type join MARKET NAME to set up a stall, or help to list the commands.
+  Type join MARKET NAME to set up a stall, rules to learn the game, or help.
   """
 
 pub const commands = """
@@ -16,6 +16,26 @@ pub const commands = """
   ready              set your grill
   look               show the round again
   resume ...         get your stall back after you were cut off, with the line that you were given
+  rules              explain the game
   leave              give up your stall
   quit               give up your stall and disconnect
+  """
+
+pub const rules = """
+  Two to five cooks compete for one crowd, and whoever takes the most shillings wins the night.
+  Everyone divides equally often, so a night has four to six rounds. In each round:
+
+  DIVIDE  One cook splits the whole tray into a portion for each cook, of one to six skewers.
+  PICK    The others each pick a portion, going around from the next seat. The divider picks last.
+  GRILL   Everyone lays their skewers in secret. Each spot's coals have a heat from 1 (^) to 3 (^^^).
+          The grills cook for 8 beats. On each beat, the side that's down gains its spot's heat.
+          A skewer is turned over once, after beat 4 unless you choose another.
+          Each * on a skewer is a point of fat. Once its sides add up to 6 it drips, and on every
+          later beat each * adds 1 heat to the spots left, right, above and below it.
+  SERVE   Customers buy one skewer each, from the front of the line. One who asks for 7-9 takes
+          only a skewer with both sides at 7, 8 or 9. If she has a choice, she takes the one
+          nearest the middle of her range. A tie goes to the cook with the lower takings, and then
+          to the one who picked later. The cats get whatever isn't sold.
+
+  Coals alone give even sides of 4, 8 or 12. An order that needs a flare-up pays 3,000 more.
   """

@@ -74,6 +74,12 @@ test "cooks hear who joins and leaves their own market" with scenarios {
   })
 }
 
+test "the help and the rules can be read before joining" with scenarios {
+  with_server(() => {
+    expect send("ann", "help\nrules") == "{help.welcome}\n{help.commands}\n{help.rules}\n"
+  })
+}
+
 test "a mistake is explained, and only an overlong line ends the connection" with scenarios {
   with_server(() => {
     seat(["ann"])

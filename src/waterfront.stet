@@ -82,6 +82,7 @@ pub fn Waterfront.run(edit self, edit tx: Tx, guest: GuestId, command: Command) 
   var mail = Mail.new()
   match command {
     :help => mail.send(guest, help.commands)
+    :rules => mail.send(guest, help.rules)
     :join(market, cook) => @join(edit mail, guest, market, cook)
     :resume(market, ticket) => @resume(edit mail, guest, market, ticket)
     :start(cooks) => @markets.at_to_edit(@market_of(guest)).start(edit mail, cooks)
