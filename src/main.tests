@@ -302,6 +302,16 @@ test "a player who never reads doesn't hold up the others" with scenarios {
   })
 }
 
+test "a quiet guest is disconnected, unless they have a stall" with scenarios {
+  with_server(() => {
+    seat(["ann"])
+    _ = receive("bo")
+    wait(2h)
+    expect receive("bo") == "You've been quiet for too long. Kwaheri!\n"
+    expect look("ann").starts_with("Cooks at pier: ann.")
+  })
+}
+
 test "a shutdown doesn't wait for an idle player" with scenarios {
   with_server(() => {
     seat(["ann"])

@@ -13,9 +13,9 @@ const max_line_size = 256
 // Faster lines are delayed, so that nobody can flood their rivals or keep the house cooks busy.
 const line_rate = BucketLimit { n: 10, per: 1s, burst: 50 }
 
-// A player may wait a long time for friends, or for their turn, without typing.
+// A guest with no stall may be reading the rules, so has longer than a program would need.
 pub const options: listener.Options = listener.Options {
-  idle_timeout: 1h,
+  idle_timeout: 15m,
   read_timeout: 3m,
   shutdown_timeout: 4s,
   files_per_connection: 0,
@@ -38,6 +38,9 @@ pub fn handle_connection(edit connection: listener.Connection) {
     connection.send(outbox.text)
     if outbox.is_last { return }
 
+    // A cook may wait any time for friends or for their turn. TCP keepalive drops a dead one.
+    is_seated = shared_state.read(Shared, state => state.is_seated(visit.guest))
+    connection.idle_timeout = if is_seated { forever } else { options.idle_timeout }
     connection.mark_idle()  // A shutdown doesn't wait for a connection that is between commands.
     line = connection.read_line_or(
       max_line_size,

@@ -72,6 +72,8 @@ pub fn Waterfront.disconnect(edit self, edit tx: Tx, guest: GuestId) {
   @guests.remove(guest)
 }
 
+pub fn Waterfront.is_seated(self, guest: GuestId) -> Bool { @guests.at(guest).market is not none }
+
 pub fn Waterfront.has_output(self, guest: GuestId) -> Bool { @guests.at(guest).outbox.text != "" }
 
 pub fn Waterfront.take_outbox(edit self, guest: GuestId) -> Outbox {
@@ -89,7 +91,7 @@ pub fn Waterfront.run(edit self, edit tx: Tx, guest: GuestId, command: Command) 
     :play(move) => @markets.at_to_edit(@market_of(guest)).play(edit mail, guest, move)
     :look => mail.send(guest, @markets.at(@market_of(guest)).look(guest))
     :leave => {
-      if @guests.at(guest).market is none { fail Refusal.not_seated }
+      if not @is_seated(guest) { fail Refusal.not_seated }
       @leave(edit mail, guest, :left)
     }
     :quit => {
@@ -138,7 +140,7 @@ fn Waterfront.market_of(self, guest: GuestId) -> Name fails Refusal {
 }
 
 fn Waterfront.join(edit self, edit mail: Mail, guest: GuestId, name: Name, cook: Name) {
-  if @guests.at(guest).market is not none { fail Refusal.already_seated }
+  if @is_seated(guest) { fail Refusal.already_seated }
   if not @markets.has(name) and @markets.size() >= @max_markets { @close_a_deserted_market() }
   @markets.get_or_insert(name, Market.new(name, @turn_time)).join(edit mail, guest, cook)
   @guests.at_to_edit(guest).market = name
@@ -153,7 +155,7 @@ fn Waterfront.close_a_deserted_market(edit self) fails Refusal {
 }
 
 fn Waterfront.resume(edit self, edit mail: Mail, guest: GuestId, name: Name, ticket: Str) {
-  if @guests.at(guest).market is not none { fail Refusal.already_seated }
+  if @is_seated(guest) { fail Refusal.already_seated }
   edit market = @markets.get_to_edit(name) else fail Refusal.wrong_ticket
   if market.resume(edit mail, guest, ticket) is some(displaced) {
     @guests.at_to_edit(displaced).market = none
