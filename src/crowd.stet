@@ -88,10 +88,20 @@ fn Customer.choose(self, offers: [Offer], sold: [Int?]) -> Int? {
 pub fn Sales.purchase(self, at: Int) -> Offer? { @offers[try @bought[at]] }
 
 pub fn Sales.takings(self, cook: Int) -> Int {
+  claim result == range_list(0, @crowd.size).sum(at => paid_to(self, cook, at))
+
   var total = 0
   for at, customer in @crowd {
     if @purchase(at)?.cook == cook { total += customer.price }
   }
 
   total
+}
+
+// What the customer at this place in the line paid this cook.
+spec fn paid_to(sales: Sales, cook: Int, at: Int) -> Int {
+  customer = sales.crowd.get(at) else return 0
+  purchase = sales.bought.get(at) else return 0
+  position = purchase else return 0
+  if sales.offers.get(position)?.cook == cook { customer.price } else { 0 }
 }

@@ -22,9 +22,7 @@ pub type Draft {
   claim 0 <= @divider < @cooks and @portions.size == @cooks and @picks.size <= @cooks
 
   // Every skewer on the tray is in exactly one portion, and nothing else is in any.
-  claim every number in 1..=@tray.size {
-    @portions.sum(portion => portion.count(each => each == number)) == 1
-  }
+  claim every number in 1..=@tray.size { appearances(@portions, number) == 1 }
   claim every portion in @portions {
     every number in portion { 1 <= number <= @tray.size }
   }
@@ -59,6 +57,9 @@ pub fn divide(tray: [Skewer], cooks: CookCount, divider: Int, listed: [List<Int>
       and result.picks.is_empty()
   }
 
+  // A whole division that keeps the rules is never refused.
+  claim if listed.size == cooks and is_division(listed, tray.size) { succeeds }
+
   var portions = copy listed
   if listed.size == cooks - 1 {
     numbers = List.filled_by(tray.size, at => at + 1)
@@ -85,7 +86,22 @@ pub fn divide(tray: [Skewer], cooks: CookCount, divider: Int, listed: [List<Int>
   Draft { tray: copy tray, cooks, divider, portions }
 }
 
+spec fn is_division(portions: [List<Int>], tray_size: Int) -> Bool {
+  (every portion in portions { 1 <= portion.size <= 6 })
+    and (every portion in portions {
+      every number in portion { 1 <= number <= tray_size }
+    })
+    and every number in 1..=tray_size { appearances(portions, number) == 1 }
+}
+
+// It's kept apart from `times_listed`, which it checks.
+spec fn appearances(portions: [List<Int>], number: Int) -> Int {
+  portions.sum(portion => portion.count(each => each == number))
+}
+
 fn times_listed(portions: [List<Int>], number: Int) -> Int {
+  claim result == appearances(portions, number)
+
   portions.sum(portion => portion.count(each => each == number))
 }
 

@@ -33,6 +33,9 @@ pub fn Grill.new(coals: Coals, share: [Skewer]) -> Grill {
 
 // Moves a skewer. If the spot is taken, the two skewers change places.
 pub fn Grill.put(edit self, number: Int, spot: Spot) fails Refusal {
+  // Rearranging never loses, copies or changes a skewer.
+  claim is_permutation(@spots, old @spots) and @coals == old @coals
+
   @spots.swap(@spot_of(number), spot)
 }
 
@@ -50,8 +53,22 @@ pub data Cooked { skewer: Skewer, spot: Spot, flip: Flip, heats: [Int; beat_coun
 
 // Cooks the grill from raw to the last beat, and returns its skewers in the order of their spots.
 pub fn Grill.cook(self) -> List<Cooked> {
+  // Each side comes off at least as done as the coals alone would make it.
+  claim every one in result {
+    one.sides.first >= one.flip * @coals[one.spot]
+      and one.sides.second >= (beat_count - one.flip) * @coals[one.spot]
+  }
+
   var cooking = Cooking { grill: self }, heats = [[0; beat_count]; spot_count]
   for beat in 0..beat_count {
+    invariant cooking.grill == self
+    invariant every spot in 0..spot_count {
+      if @spots[spot] is some(laid) {
+        cooking.sides[spot].first >= min(beat, laid.flip) * @coals[spot]
+          and cooking.sides[spot].second >= max(beat - laid.flip, 0) * @coals[spot]
+      }
+    }
+
     for spot, heat in cooking.advance(beat) { heats[spot][beat] = heat }
   }
 
