@@ -61,7 +61,6 @@ pub fn Grill.cook(self) -> List<Cooked> {
 
   var cooking = Cooking { grill: self }, heats = [[0; beat_count]; spot_count]
   for beat in 0..beat_count {
-    invariant cooking.grill == self
     invariant every spot in 0..spot_count {
       if @spots[spot] is some(laid) {
         cooking.sides[spot].first >= min(beat, laid.flip) * @coals[spot]
