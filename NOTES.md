@@ -13,4 +13,21 @@ SPEC.md is a short brief, so the foods, the numbers and the protocol are ours. T
 4. A customer accepts a skewer only when both sides are within the range that she asked for.
 5. No skewer is sold twice, no customer pays twice, and my takings are just what my customers paid.
 6. Nobody else can make my move or see how I've laid my grill.
-7. A cook who stalls or disconnects can't hold up the night for the rest of us.
+7. A cook who stalls or disconnects can't hold up the rest of us for longer than the turn clock.
+
+## Other rules
+The `rules` page in src/help.stet gives the game itself, and the table in src/food.stet has the menu.
+- Seats are in the order of joining, and the first seat divides first. Any seated player may start. Nobody joins during a night.
+- Two cooks play four rounds, three play six, four play four and five play five. Cooks with equal takings share the win.
+- A tray has three skewers for each cook and two more, always with some seafood, meat and bread. The crowd has three customers for each cook, and is new each round.
+- Customers who pay more stand nearer the front. One pays her food's price, or her kind's lowest price if any of that kind will do. A range of three pays 1,000 more than a range of five.
+- Every grill has coals of 1, 1, 2, 2, 3 and 3, shuffled each round. Everyone sees all the coals.
+- The divider is given the last portion without being asked. A share starts out on the first spots, and can't be taken off the grill. `ready` is final.
+- When time runs out, the house divides or picks for you, and your grill is cooked as it lies.
+- If you leave or are cut off during a night, the house plays your stall at once, and may rearrange a grill that isn't ready. The stall can still win.
+- A ticket gets a stall back until its cook leaves or the night ends, and unseats any connection that has it. A wrong ticket ends the connection.
+- A night with no players connected waits ten minutes for a ticket. After a night, the players who are connected stay seated for another.
+- Commands and names ignore case. A name is up to 16 ASCII letters and digits, and a cook's is unique within a market. Anyone who knows a market's name may join it.
+- A mistyped command is refused, but a line of over 256 bytes ends the connection. So does falling 64 KB behind, taking three minutes over part of a line, or being quiet for 15 minutes without a stall.
+- After a burst of 50 lines, a connection is slowed to 10 a second.
+- There are at most 10,000 markets. A new one then replaces the one that has been deserted longest, or is refused if none is deserted.
