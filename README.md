@@ -50,7 +50,7 @@ Games are kept in memory, so they end when the server stops. Connections aren't 
   your total, and that the text you're sent matches all this. test/run.stet audits the sales of
   forty nights at once from that text alone.
 - How much heat a flare-up adds and where, which is compared with a plain model.
-- Which of several suitable skewers a customer prefers.
+- Which of several suitable skewers a customer prefers, and that cooks take turns to divide.
 - That a connection plays only its own seat and sees only its own grill, even when players act at
   once. Also tickets, the turn clock, the limits, the deal and the house cook.
 
