@@ -60,10 +60,13 @@ pub fn divide(tray: [Skewer], cooks: CookCount, divider: Int, listed: [List<Int>
   // A whole division that keeps the rules is never refused.
   claim if listed.size == cooks and is_division(listed, tray.size) { succeeds }
 
+  // Nor is the short form, if it names no skewer twice and leaves a rest that fits a grill.
+  claim if listed.size == cooks - 1 and is_short_division(listed, tray.size) { succeeds }
+
   var portions = copy listed
   if listed.size == cooks - 1 {
-    numbers = List.filled_by(tray.size, at => at + 1)
-    portions.push(numbers.filter(number => times_listed(listed, number) == 0))
+    portions.push(unlisted(listed, tray.size))
+    prove if is_short_division(listed, tray.size) { is_division(portions, tray.size) }
   }
 
   if portions.size != cooks { fail Refusal.wrong_portion_count(cooks) }
@@ -86,12 +89,47 @@ pub fn divide(tray: [Skewer], cooks: CookCount, divider: Int, listed: [List<Int>
   Draft { tray: copy tray, cooks, divider, portions }
 }
 
+// The numbers on the tray that are in none of the portions.
+fn unlisted(listed: [List<Int>], tray_size: Size) -> List<Int> {
+  claim result.size == unlisted_count(listed, tray_size)
+  claim every number in result { 1 <= number <= tray_size }
+  claim every number in 1..=tray_size {
+    result.count(each => each == number) == Int(appearances(listed, number) == 0)
+  }
+
+  var rest = List<Int>()
+  for number in 1..tray_size + 1 {
+    invariant rest.size == unlisted_count(listed, number - 1)
+    invariant every each in rest { 1 <= each < number }
+    invariant every other in 1..=tray_size {
+      rest.count(each => each == other) == Int(other < number and appearances(listed, other) == 0)
+    }
+
+    if times_listed(listed, number) == 0 { rest.push(number) }
+  }
+
+  rest
+}
+
 spec fn is_division(portions: [List<Int>], tray_size: Int) -> Bool {
   (every portion in portions { 1 <= portion.size <= 6 })
     and (every portion in portions {
       every number in portion { 1 <= number <= tray_size }
     })
     and every number in 1..=tray_size { appearances(portions, number) == 1 }
+}
+
+spec fn is_short_division(listed: [List<Int>], tray_size: Int) -> Bool {
+  (every portion in listed { 1 <= portion.size <= 6 })
+    and (every portion in listed {
+      every number in portion { 1 <= number <= tray_size }
+    })
+    and (every number in 1..=tray_size { appearances(listed, number) <= 1 })
+    and 1 <= unlisted_count(listed, tray_size) <= 6
+}
+
+spec fn unlisted_count(listed: [List<Int>], tray_size: Int) -> Int {
+  range_list(1, tray_size + 1).count(number => appearances(listed, number) == 0)
 }
 
 // It's kept apart from `times_listed`, which it checks.
@@ -144,3 +182,19 @@ pub fn Draft.skewers_in(self, portion: Int) -> List<Skewer> {
 
 // The skewers that a cook has picked, or none if they've yet to pick.
 pub fn Draft.share(self, cook: Int) -> List<Skewer>? { @skewers_in(try @portion_of(cook)) }
+
+// With the type's claims, this means that each portion goes to exactly one cook.
+pub proof fn nothing_is_left_over(draft: Draft) {
+  require draft.picks.size == draft.cooks
+
+  claim every portion in 0..draft.cooks {
+    any pick in draft.picks { pick.portion == portion }
+  }
+
+  claim every cook in 0..draft.cooks {
+    any pick in draft.picks { pick.cook == cook }
+  }
+
+  pigeonhole_in_range(draft.picks, pick => pick.portion, 0, draft.cooks)
+  pigeonhole_in_range(draft.picks, pick => pick.cook, 0, draft.cooks)
+}
