@@ -22,9 +22,13 @@ pub data Laid { skewer: Skewer, flip: Flip = beat_count / 2 }
 
 pub type Grill { pub readonly coals: Coals, pub readonly spots: [Laid?; spot_count] }
 
+// What lies on the grill, in the order of the spots.
+pub spec fn Grill.skewers(self) -> List<Skewer> { @spots.filter_map(laid => laid?.skewer) }
+
 // Lays a share on the first spots, so that there's something to cook even if its cook does nothing.
 pub fn Grill.new(coals: Coals, share: [Skewer]) -> Grill {
   require share.size <= spot_count
+  claim result.coals == coals and result.skewers() == share
 
   var spots: [Laid?; spot_count] = [none; spot_count]
   for spot, skewer in share { spots[spot] = Laid { skewer } }
@@ -35,11 +39,43 @@ pub fn Grill.new(coals: Coals, share: [Skewer]) -> Grill {
 pub fn Grill.put(edit self, number: Int, spot: Spot) fails Refusal {
   // Rearranging never loses, copies or changes a skewer.
   claim is_permutation(@spots, old @spots) and @coals == old @coals
+  claim is_permutation(@skewers(), (old self).skewers()) by { same_skewers(@spots, old @spots) }
+
+  // Any skewer that's on the grill can be put on any spot.
+  claim succeeds == (old @spots).any(laid => laid?.skewer.number == number)
+  claim if succeeds { @spots[spot]?.skewer.number == number } else { self == old self }
 
   @spots.swap(@spot_of(number), spot)
 }
 
+proof fn same_skewers(a: [Laid?], b: [Laid?]) {
+  require is_permutation(a, b)
+  claim is_permutation(a.filter_map(laid => laid?.skewer), b.filter_map(laid => laid?.skewer))
+
+  prove every skewer in a.filter_map(laid => laid?.skewer) + b.filter_map(laid => laid?.skewer) {
+    a.filter_map(laid => laid?.skewer).count_of(skewer)
+      == b.filter_map(laid => laid?.skewer).count_of(skewer)
+  } by {
+    times_laid(a, skewer)
+    times_laid(b, skewer)
+    permutation_sum(a, b, laid => Int(laid?.skewer == skewer))
+  }
+}
+
+proof fn times_laid(spots: [Laid?], skewer: Skewer) {
+  claim spots.filter_map(laid => laid?.skewer).count_of(skewer)
+    == spots.sum(laid => Int(laid?.skewer == skewer))
+}
+
 pub fn Grill.set_flip(edit self, number: Int, flip: Flip) fails Refusal {
+  claim @skewers() == (old self).skewers() and @coals == old @coals
+  claim succeeds == (old @spots).any(laid => laid?.skewer.number == number)
+  claim if succeeds {
+    @spots.any(laid => laid?.skewer.number == number and laid?.flip == flip)
+  } else {
+    self == old self
+  }
+
   spot = @spot_of(number)
   if edit @spots[spot] is some(laid) { laid.flip = flip }
 }
@@ -53,6 +89,22 @@ pub data Cooked { skewer: Skewer, spot: Spot, flip: Flip, heats: [Int; beat_coun
 
 // Cooks the grill from raw to the last beat, and returns its skewers in the order of their spots.
 pub fn Grill.cook(self) -> List<Cooked> {
+  // Every skewer comes off once, from where it was laid.
+  claim result.map(one => one.skewer) == @skewers()
+  claim every one in result {
+    @spots[one.spot] == Laid { skewer: one.skewer, flip: one.flip }
+  }
+
+  // Each side is the total of the heats of its beats, and no beat is cooler than the coals.
+  claim every one in result {
+    one.sides.first == one.heats[..one.flip].sum()
+      and one.sides.second == one.heats[one.flip..].sum()
+  }
+
+  claim every one in result {
+    every heat in one.heats { heat >= @coals[one.spot] }
+  }
+
   // Each side comes off at least as done as the coals alone would make it.
   claim every one in result {
     one.sides.first >= one.flip * @coals[one.spot]
@@ -68,11 +120,28 @@ pub fn Grill.cook(self) -> List<Cooked> {
       }
     }
 
+    invariant every spot in 0..spot_count {
+      if @spots[spot] is some(laid) {
+        cooking.sides[spot].first == heats[spot][..laid.flip].sum()
+          and cooking.sides[spot].second == heats[spot][laid.flip..].sum()
+      }
+    }
+
+    invariant every spot in 0..spot_count {
+      every earlier in 0..beat { heats[spot][earlier] >= @coals[spot] }
+    }
+
+    invariant every spot in 0..spot_count {
+      every later in beat..beat_count { heats[spot][later] == 0 }
+    }
+
     for spot, heat in cooking.advance(beat) { heats[spot][beat] = heat }
   }
 
   var cooked = List<Cooked>()
   for spot in 0..spot_count {
+    invariant cooked.map(one => one.skewer) == @spots[..spot].filter_map(laid => laid?.skewer)
+
     Laid { skewer, flip } = @spots[spot] else continue
     cooked.push(Cooked { skewer, spot, flip, heats: heats[spot], sides: cooking.sides[spot] })
   }
