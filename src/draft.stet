@@ -111,7 +111,7 @@ fn unlisted(listed: [List<Int>], tray_size: Size) -> List<Int> {
   rest
 }
 
-spec fn is_division(portions: [List<Int>], tray_size: Int) -> Bool {
+pub spec fn is_division(portions: [List<Int>], tray_size: Int) -> Bool {
   (every portion in portions { 1 <= portion.size <= 6 })
     and (every portion in portions {
       every number in portion { 1 <= number <= tray_size }
@@ -119,7 +119,7 @@ spec fn is_division(portions: [List<Int>], tray_size: Int) -> Bool {
     and every number in 1..=tray_size { appearances(portions, number) == 1 }
 }
 
-spec fn is_short_division(listed: [List<Int>], tray_size: Int) -> Bool {
+pub spec fn is_short_division(listed: [List<Int>], tray_size: Int) -> Bool {
   (every portion in listed { 1 <= portion.size <= 6 })
     and (every portion in listed {
       every number in portion { 1 <= number <= tray_size }
@@ -176,7 +176,13 @@ pub fn Draft.pick(edit self, cook: Int, portion: Int) fails Refusal {
   @picks.push(Pick { cook, portion })
 }
 
+pub spec fn Draft.skewers_numbered(self, numbers: [Int]) -> List<Skewer> {
+  numbers.filter_map(number => @tray.get(number - 1))
+}
+
 pub fn Draft.skewers_in(self, portion: Int) -> List<Skewer> {
+  claim result == @skewers_numbered(@portions[portion])
+
   @portions[portion].map(number => @tray[number - 1])
 }
 

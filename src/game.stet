@@ -2,7 +2,7 @@
 import random { Rng }
 import ./crowd { Offer, Sales }
 import ./deal { Deal }
-import ./draft { CookCount, Draft }
+import ./draft { CookCount, Draft, Pick }
 import ./grill { Flip, Grill, Spot }
 import ./refusal { Refusal }
 
@@ -31,6 +31,22 @@ pub type Game {
   pub readonly stage: Stage = :dividing,
   pub readonly history: List<Sales> = [],
   rng: Rng,
+}
+  // What's drafted is this round's tray, and the cooks take turns to divide it.
+  claim if @stage is :picking(draft) | :grilling(draft, _) {
+    draft.tray == @deal.tray and draft.cooks == @cooks and draft.divider == @history.size % @cooks
+  }
+
+  // Each cook grills on their own coals, and has just the portion that they picked.
+  claim if @stage is :grilling(draft, stalls) { are_as_picked(stalls, draft, @deal) }
+
+spec fn are_as_picked(stalls: [Stall], draft: Draft, deal: Deal) -> Bool {
+  stalls.size == draft.cooks and draft.picks.size == draft.cooks and every pick in draft.picks {
+    stalls.get(pick.cook) is some(stall)
+      and stall.grill.coals == deal.coals.get(pick.cook)
+      and draft.portions.get(pick.portion) is some(portion)
+      and is_permutation(stall.grill.skewers(), draft.skewers_numbered(portion))
+  }
 }
 
 pub fn Game.new(cooks: CookCount, seed: i128) -> Game {
@@ -82,8 +98,41 @@ pub fn Game.stall(self, cook: Int) -> read Stall? {
 }
 
 pub fn Game.play(edit self, cook: Int, move: Move) -> Outcome fails Refusal {
-  // Nobody moves out of turn.
-  claim if succeeds { old @awaits(cook) }
+  // Nobody moves out of turn, and a move that's refused changes nothing.
+  claim if succeeds { old @awaits(cook) } else { identical(self, old self) }
+
+  // The divider can make any good division, in full or in the short form, and gets just that one.
+  claim if move is :divide(listed) and old @stage is :dividing and cook == old @divider() {
+    if listed.size == @cooks and draft.is_division(listed, old @deal.tray.size) { succeeds }
+  }
+
+  claim if move is :divide(listed) and old @stage is :dividing and cook == old @divider() {
+    if listed.size == @cooks - 1 and draft.is_short_division(listed, old @deal.tray.size) {
+      succeeds
+    }
+  }
+
+  claim if move is :divide(listed) and succeeds {
+    @stage is :picking(made) and listed.is_prefix_of(made.portions) and made.picks.is_empty()
+  }
+
+  // On their turn a cook can have any portion that's free, and gets the one that they asked for.
+  claim if move is :pick(portion) and old @stage is :picking(before) {
+    succeeds
+      == (before.picker() == cook and 0 <= portion < @cooks and before.owner(portion) is none)
+  }
+
+  claim if move is :pick(portion) and succeeds {
+    old @stage is :picking(before)
+      and @draft() is some(after)
+      and after.portions == before.portions
+      and (before.picks + [Pick { cook, portion }]).is_prefix_of(after.picks)
+  }
+
+  // The draft is settled once the cooks are at the grills.
+  claim if old @stage is :grilling(before, _) and (fails or result != :served) {
+    @stage is :grilling(after, _) and after == before
+  }
 
   // Until the crowd is served, nobody's move touches another cook's grill or readies it.
   claim every other: Int {
@@ -142,8 +191,9 @@ fn Game.serve_if_ready(edit self) -> Outcome {
   // The earlier offer wins a tie, so it goes to whoever has taken less, and then to the later pick.
   sellers = draft.picks.reversed().map(pick => pick.cook).sorted_by(cook => @takings(cook))
   offers = sellers.flat_map(cook => offers_from(cook, stalls[cook].grill))
+  is_last_round = @history.size + 1 == @round_count()
   @history.push(crowd.serve(@deal.crowd, offers))
-  if @history.size == @round_count() {
+  if is_last_round {
     @stage = :over
   } else {
     @deal = deal.deal(edit @rng, @cooks)

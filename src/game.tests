@@ -69,6 +69,7 @@ test "every cook divides equally often, and each skewer is cooked by whoever pic
     for turn in 0..cooks - 1 { _ = game.play((divider + 1 + turn) % cooks, :pick(turn)) }
     for turn in 0..cooks {
       cook = (divider + 1 + turn) % cooks
+      expect game.stall(cook)?.grill.coals == game.deal.coals[cook]
       for number in portions[turn] { _ = game.play(cook, :put(number, rng.below(6))) }
       _ = game.play(cook, :ready)
     }
