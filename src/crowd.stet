@@ -88,7 +88,7 @@ fn Customer.choose(self, offers: [Offer], sold: [Int?]) -> Int? {
 pub fn Sales.purchase(self, at: Int) -> Offer? { @offers[try @bought[at]] }
 
 pub fn Sales.takings(self, cook: Int) -> Int {
-  claim result == range_list(0, @crowd.size).sum(at => paid_to(self, cook, at))
+  claim result == @paid(cook)
 
   var total = 0
   for at, customer in @crowd {
@@ -96,6 +96,11 @@ pub fn Sales.takings(self, cook: Int) -> Int {
   }
 
   total
+}
+
+// What the whole crowd paid this cook.
+pub spec fn Sales.paid(self, cook: Int) -> Int {
+  range_list(0, @crowd.size).sum(at => paid_to(self, cook, at))
 }
 
 // What the customer at this place in the line paid this cook.

@@ -53,7 +53,7 @@ pub fn divide(tray: [Skewer], cooks: CookCount, divider: Int, listed: [List<Int>
     result.tray == tray
       and result.cooks == cooks
       and result.divider == divider
-      and result.portions[..listed.size] == listed
+      and listed.is_prefix_of(result.portions)
       and result.picks.is_empty()
   }
 

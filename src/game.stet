@@ -2,8 +2,8 @@
 import random { Rng }
 import ./crowd { Offer, Sales }
 import ./deal { Deal }
-import ./draft { CookCount, Draft, Pick }
-import ./grill { Flip, Grill, Spot }
+import ./draft { CookCount, Draft, Pick, nothing_is_left_over }
+import ./grill { Cooked, Flip, Grill, Spot }
 import ./refusal { Refusal }
 
 pub type Move =
@@ -62,7 +62,11 @@ pub fn Game.round_count(self) -> Int {
 
 pub fn Game.divider(self) -> Int { @history.size % @cooks }
 
-pub fn Game.takings(self, cook: Int) -> Int { @history.sum(sales => sales.takings(cook)) }
+pub fn Game.takings(self, cook: Int) -> Int {
+  claim result == @history.sum(sales => sales.paid(cook))
+
+  @history.sum(sales => sales.takings(cook))
+}
 
 pub fn Game.all_cooks(self) -> List<Int> { List.filled_by(@cooks, cook => cook) }
 
@@ -141,6 +145,27 @@ pub fn Game.play(edit self, cook: Int, move: Move) -> Outcome fails Refusal {
     }
   }
 
+  // A cook at the grills can always say ready, and the last one to do so has the crowd served.
+  claim if move is :ready and old @stage is :grilling(_, _) and old @awaits(cook) { succeeds }
+  claim if succeeds {
+    (result == :served)
+      == (move is :ready
+        and every other in 0..@cooks { other == cook or not (old self).awaits(other) })
+  }
+
+  // This round's crowd is offered just what comes off the grills, as they were last laid. Nothing
+  // else adds to the history or deals again.
+  claim if succeeds and result == :served {
+    old @stage is :grilling(_, stalls)
+      and @history.last() is some(sales)
+      and @history == old @history + [sales]
+      and sales.crowd == old @deal.crowd
+      and (every offer in sales.offers { 0 <= offer.cook < @cooks })
+      and every seller, stall in stalls { sells(seller, stall.grill.cook(), sales.offers) }
+  } else {
+    @history == old @history and @deal == old @deal
+  }
+
   match move {
     :divide(portions) => {
       if @stage is not :dividing or cook != @divider() { fail Refusal.not_your_tray }
@@ -161,6 +186,12 @@ pub fn Game.play(edit self, cook: Int, move: Move) -> Outcome fails Refusal {
       @serve_if_ready()
     }
   }
+}
+
+// Whether this cook's offers are the skewers that were cooked, each once and with the same sides.
+spec fn sells(cook: Int, cooked: [Cooked], offers: [Offer]) -> Bool {
+  offers.filter(offer => offer.cook == cook)
+    == cooked.map(one => Offer { cook, skewer: one.skewer, sides: one.sides })
 }
 
 fn Game.pick(edit self, cook: Int, portion: Int) -> Outcome fails Refusal {
@@ -190,7 +221,13 @@ fn Game.serve_if_ready(edit self) -> Outcome {
 
   // The earlier offer wins a tie, so it goes to whoever has taken less, and then to the later pick.
   sellers = draft.picks.reversed().map(pick => pick.cook).sorted_by(cook => @takings(cook))
-  offers = sellers.flat_map(cook => offers_from(cook, stalls[cook].grill))
+
+  // Every cook sells, and none twice.
+  prove sellers.all_distinct(cook => cook)
+  prove every cook in 0..@cooks { sellers.has(cook) } by { nothing_is_left_over(draft) }
+  prove every cook in sellers { 0 <= cook < @cooks }
+
+  offers = offers_in_order(sellers, stalls)
   is_last_round = @history.size + 1 == @round_count()
   @history.push(crowd.serve(@deal.crowd, offers))
   if is_last_round {
@@ -203,6 +240,29 @@ fn Game.serve_if_ready(edit self) -> Outcome {
   :served
 }
 
+fn offers_in_order(sellers: [Int], stalls: [Stall]) -> List<Offer> {
+  proved require sellers.all_distinct(cook => cook)
+  claim every offer in result { sellers.has(offer.cook) }
+  claim every cook, stall in stalls {
+    if sellers.has(cook) { sells(cook, stall.grill.cook(), result) }
+  }
+
+  var offers = List<Offer>()
+  for done, seller in sellers {
+    invariant every offer in offers { sellers[..done].has(offer.cook) }
+    invariant every cook, stall in stalls {
+      if sellers[..done].has(cook) { sells(cook, stall.grill.cook(), offers) }
+    }
+
+    offers.append(offers_from(seller, stalls[seller].grill))
+  }
+
+  offers
+}
+
 pub fn offers_from(cook: Int, grill: Grill) -> List<Offer> {
+  claim every offer in result { offer.cook == cook }
+  claim sells(cook, grill.cook(), result)
+
   grill.cook().map(cooked => Offer { cook, skewer: cooked.skewer, sides: cooked.sides })
 }
