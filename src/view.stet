@@ -39,18 +39,28 @@ pub fn forecast(grill: Grill, crowd: [Customer]) -> Text {
     "{spot_names[spot]} {"^".repeat(grill.coals[spot]).pad_end(3)} [{lying.pad_end(13)}]"
   }))
 
-  var rows: List<List<Text>> = [["skewer", "spot", "heat by beat", "sides", "would please"]]
-  for cooked in grill.cook().sorted_by(each => each.skewer.number) {
-    rows.push([
-      label(cooked.skewer),
-      spot_names[cooked.spot],
-      heat_line(cooked),
-      sides_text(cooked.sides),
-      takers(cooked, crowd),
-    ])
+  heading = cells(["skewer", "spot", "heat by beat", "sides", "would please"])
+  "Your grill:\n{indented(picture)}\n\n{indented([heading] + forecast_rows(grill, crowd))}"
+}
+
+fn forecast_rows(grill: Grill, crowd: [Customer]) -> List<List<Text>> {
+  // Each skewer has one row, with the sides that `Game.play` will offer to the crowd.
+  claim result.size == grill.cook().size
+  claim every cooked in grill.cook() {
+    any row in result {
+      row is [name, _, _, sides, _]
+        and name == label(cooked.skewer)
+        and sides == "{cooked.sides.first}/{cooked.sides.second}"
+    }
   }
 
-  "Your grill:\n{indented(picture)}\n\n{indented(rows)}"
+  grill.cook().sorted_by(each => each.skewer.number).map(cooked => cells([
+    label(cooked.skewer),
+    spot_names[cooked.spot],
+    heat_line(cooked),
+    sides_text(cooked.sides),
+    takers(cooked, crowd),
+  ]))
 }
 
 pub fn sales(sales: Sales, names: [Text]) -> Text {

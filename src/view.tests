@@ -54,3 +54,28 @@ test "cooks with equal takings share the night" {
   expect result(Game.new(2, 0), names)
     == "== The coals die down, and ann and bo share the night! =="
 }
+
+test "the round's page has the crowd, each cook's own coals and the whole tray" (
+  seed: Int,
+  cooks: draft.CookCount,
+) {
+  night = Game.new(cooks, seed)
+  seated: List<Text> = ["ann", "bo", "cy", "di", "ed"]
+  page = round(night, seated).lines().map(line => line.words().list().join(" "))
+  crowd_end = 2 + night.deal.crowd.size
+
+  for at, customer in night.deal.crowd {
+    expect page[2 + at].starts_with("{customer.name} ")
+    expect page[2 + at].ends_with(" {customer.low}-{customer.high} {customer.price.with_commas()}")
+  }
+
+  expect page[crowd_end] == "Coals:"
+  for cook, bed in night.deal.coals {
+    expect page[crowd_end + 1 + cook]
+      == "{seated[cook]} a: {bed[0]} {bed[1]} {bed[2]} b: {bed[3]} {bed[4]} {bed[5]}"
+  }
+
+  expect page[crowd_end + 1 + cooks] == "The tray:"
+  expect page[crowd_end + 2 + cooks..].join(" ").replace("*", "")
+    == night.deal.tray.map(skewer => "{skewer.number} {skewer.food.name}").join(" ")
+}
