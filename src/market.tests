@@ -1,0 +1,100 @@
+import random { Rng }
+
+// A market whose players are cook0, cook1 and so on. `told` has the lines that each was sent.
+type Pier { market: Market, told: List<List<Text>> }
+
+fn Pier.new(players: Int) -> Pier {
+  var market = Market.new("pier", 1m), mail = Mail.new()
+  for cook in 0..players { market.join(edit mail, GuestId(cook), "cook{cook}") }
+  Pier { market, told: List.filled(players, List<Text>()) }
+}
+
+fn Pier.deliver(edit self, mail: Mail) {
+  for letter in mail.letters {
+    @told[Int(letter.to)].append(letter.text.lines().map(line => line.words().list().join(" ")))
+  }
+}
+
+fn Pier.start(edit self, cooks: CookCount) {
+  var mail = Mail.new()
+  @market.start(edit mail, cooks)
+  @deliver(mail)
+}
+
+fn Pier.play(edit self, cook: Int, move: Move) {
+  var mail = Mail.new()
+  @market.play(edit mail, GuestId(cook), move)
+  @deliver(mail)
+}
+
+// Any move that's allowed. At the grills, one in six is `ready`.
+fn random_move(edit rng: Rng, night: Game, cook: Int) -> Move {
+  match night.stage {
+    :dividing => {
+      var tray = copy night.deal.tray, portions = List.filled(night.cooks, List<Int>())
+      rng.shuffle(edit tray)
+      for at, skewer in tray { portions[at % night.cooks].push(skewer.number) }
+      :divide(portions.first_items(night.cooks - rng.below(2)))
+    }
+    :picking(draft) => :pick(rng.sample(draft.free_portions(), 1)[0])
+    :grilling(_, stalls) => {
+      skewer = rng.sample(stalls[cook].grill.spots.filter_map(laid => laid?.skewer.number), 1)[0]
+      match rng.below(6) {
+        0 => :ready
+        1..=3 => :put(skewer, rng.below(6))
+        else => :flip(skewer, rng.between(1, 7))
+      }
+    }
+    :over => panic("a game that's over awaits nobody")
+  }
+}
+
+// The lines below the last one that is `heading`.
+fn below(lines: [Text], heading: Str) -> [Text] {
+  lines[(lines.find_last_where(line => line == heading) else panic("no {heading}")) + 1..]
+}
+
+// Follows one cook's share through the text of one round.
+fn audit_round(lines: [Text], name: Str) {
+  // The picture's two rows are like "a1 ^ [1 prawns ] a2 ^^^ [ ] a3 ^^ [3 naan ]".
+  grill = below(lines, "Your grill:")
+  heats = grill[..2].map(
+    row => row.words().filter(word => word.starts_with("^")).map(word => "{word.size}").join(" ")
+  )
+  expect below(lines, "Coals:").has("{name} a: {heats[0]} b: {heats[1]}")
+
+  // The forecast's rows are like "1 prawns a1 1 1 3 3 3 | 3 3 3 11/9 Asha".
+  rows = grill.filter(line => line.contains(" | ")).map(line => line.words().map(word => "{word}"))
+  portion = below(lines, "Portions:").filter_map(line => line.cut_text("({name}) ").1)[0]
+  expect portion.split_text(", ").map(label => "{label}").sorted()
+    == rows.map(row => "{row[0]} {row[1]}").sorted()
+
+  // A sale and a leftover both have the form "cook0's prawns 11/9".
+  words = below(lines, "The skewers come off the coals:").flat_map(line => line.words().list())
+  var served = List<Text>()
+  for at, word in words {
+    if word == "{name}'s" { served.push("{words[at + 1]} {words[at + 2]}") }
+  }
+
+  expect served.sorted() == rows.map(row => "{row[1].trim_chars("*")} {row[12]}").sorted()
+}
+
+test "a cook is shown their own coals and portion, and sells what their last forecast showed" (
+  seed: Int,
+  cooks: CookCount,
+  has_house_cook: Bool,
+) {
+  players = cooks - Int(has_house_cook)
+  var pier = Pier.new(players), rng = random.new(seed)
+  pier.start(cooks)
+  rounds = pier.market.game().round_count()
+  while rng.choice(pier.market.awaited()) is some(cook) {
+    pier.play(cook, random_move(edit rng, pier.market.game(), cook))
+  }
+
+  for cook, lines in pier.told {
+    pages = lines.split_where(line => line.starts_with("== Round "))[1..]
+    expect pages.size == rounds
+    for page in pages { audit_round(page, "cook{cook}") }
+  }
+}
