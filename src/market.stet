@@ -83,6 +83,10 @@ pub fn Market.leave(edit self, edit mail: Mail, guest: GuestId, departure: Depar
 // Returns the guest who had the seat, if any, since a dead connection can go unnoticed for a while.
 pub fn Market.resume(edit self, edit mail: Mail, guest: GuestId, ticket: Str) -> GuestId?
     fails Refusal {
+  // A stall is given to whoever shows the whole of its ticket, and to nobody else.
+  claim succeeds == (old @seats).any(seat => seat.ticket == ticket)
+  claim if fails { identical(self, old self) and mail == old mail }
+
   cook = @seats.find_where(seat => seat.has_ticket(ticket)) else fail Refusal.wrong_ticket
   if @is_deserted() { @deadline = Clock.monotonic() + @turn_time }
   displaced = replace(edit @seats[cook].guest, guest)
@@ -98,6 +102,15 @@ fn Seat.has_ticket(self, shown: Str) -> Bool {
 
 // With `wanted`, house cooks make up that number.
 pub fn Market.start(edit self, edit mail: Mail, wanted: CookCount?) fails Refusal {
+  // Each player's ticket spells out 16 random bytes, so that nobody can guess it.
+  claim if succeeds {
+    every seat in @seats {
+      if seat.guest is not none {
+        any Random.bytes(size) returned drawn { size == 16 and seat.ticket == codec.hex(drawn) }
+      }
+    }
+  }
+
   if @night is not none { fail Refusal.under_way }
   cooks = wanted else CookCount.of(@seats.size) else fail Refusal.alone
   if cooks < @seats.size { fail Refusal.too_few_stalls(@seats.size) }

@@ -27,6 +27,10 @@ fn Pier.play(edit self, cook: Int, move: Move) {
   @deliver(mail)
 }
 
+fn Pier.ticket(self, cook: Int) -> Text {
+  @told[cook].filter_map(line => line.cut_text("type: resume pier ").1)[0]
+}
+
 // Any move that's allowed. At the grills, one in six is `ready`.
 fn random_move(edit rng: Rng, night: Game, cook: Int) -> Move {
   match night.stage {
@@ -96,5 +100,34 @@ test "a cook is shown their own coals and portion, and sells what their last for
     pages = lines.split_where(line => line.starts_with("== Round "))[1..]
     expect pages.size == rounds
     for page in pages { audit_round(page, "cook{cook}") }
+  }
+}
+
+test "each player alone is told a ticket of their own, which gets just their stall" {
+  var pier = Pier.new(4)
+  pier.start(5)
+  tickets = List.filled_by(4, cook => pier.ticket(cook))
+  expect Set.of(tickets).size == 4
+  for cook, ticket in tickets {
+    expect codec.from_hex(ticket)?.size == 16
+    expect Random.bytes.calls.any(call => call.result == codec.from_hex(ticket))
+    expect pier.told.count(lines => lines.any(line => line.contains(ticket))) == 1
+
+    var mail = Mail.new()
+    expect pier.market.resume(edit mail, GuestId(10 + cook), ticket) == GuestId(cook)
+    expect pier.market.seat_of(GuestId(10 + cook)) == cook
+    expect not mail.letters.any(letter => tickets.any(secret => letter.text.contains(secret)))
+  }
+}
+
+test "a ticket that's nearly right is refused" {
+  var pier = Pier.new(1), mail = Mail.new()
+  pier.start(2)
+  ticket = pier.ticket(0)
+  for at in 0..32 {
+    changed = "{ticket[..at]}{if ticket[at] == '0' { 1 } else { 0 }}{ticket[at + 1..]}"
+    for guess in [changed, "{ticket[..at]}", "{ticket}0"] {
+      expect pier.market.resume(edit mail, GuestId(9), guess) fails :wrong_ticket
+    }
   }
 }
