@@ -129,6 +129,11 @@ pub fn Market.start(edit self, edit mail: Mail, wanted: CookCount?) fails Refusa
 }
 
 pub fn Market.play(edit self, edit mail: Mail, guest: GuestId, move: Move) fails Refusal {
+  // A player's line moves their own stall and the house's, and never another player's.
+  claim before Game.play(_, cook, _) {
+    (old @seats).get(cook) is some(seat) and (seat.guest is none or seat.guest == guest)
+  }
+
   @apply(edit mail, @seat_of(guest), move)
   @let_house_play(edit mail)
 }
@@ -139,7 +144,14 @@ pub fn Market.is_overdue(self, now: MonotonicTime) -> Bool {
 
 // Finishes the turn of everyone whom the game is waiting for. A grill is cooked as it lies.
 pub fn Market.call_time(edit self, edit mail: Mail) {
+  // The clock never moves for a player who isn't late.
+  claim before Game.play(_, cook, _) {
+    (old self).awaited().has(cook) or (old @seats).get(cook) is some(seat) and seat.guest is none
+  }
+
   for cook in @awaited() {
+    invariant @night is none or @seats == old @seats
+
     @announce(edit mail, "{@seats[cook].name} is out of time.")
     is_grilling = @game().stall(cook) is not none
     @play_for(edit mail, cook, if is_grilling { [:ready] } else { house.moves(@game(), cook) })
@@ -155,6 +167,8 @@ pub fn Market.look(self, guest: GuestId) -> Text {
 
 // Every move comes through here, whoever makes it.
 fn Market.apply(edit self, edit mail: Mail, cook: Int, move: Move) fails Refusal {
+  claim @night is none or @seats == old @seats
+
   edit night = @night else fail Refusal.not_started
   outcome = night.play(cook, move)
   if narrator.news(@game(), @names(), cook, outcome) is some(news) { @announce(edit mail, news) }
@@ -192,13 +206,23 @@ fn Market.end_night(edit self, edit mail: Mail) {
 
 // Plays on until the game is waiting only for players.
 fn Market.let_house_play(edit self, edit mail: Mail) {
+  claim before Game.play(_, cook, _) {
+    old @night is not none and (old @seats).get(cook) is some(seat) and seat.guest is none
+  }
+
   while @awaited().first_where(each => @seats[each].guest is none) is some(cook) {
+    invariant @night is none or (old @night is not none and @seats == old @seats)
+
     @play_for(edit mail, cook, house.moves(@game(), cook))
   }
 }
 
 fn Market.play_for(edit self, edit mail: Mail, cook: Int, moves: [Move]) {
+  claim @night is none or @seats == old @seats
+
   for move in moves {
+    invariant @night is none or @seats == old @seats
+
     @apply(edit mail, cook, move) catch _ { panic("the house only makes moves that are allowed") }
   }
 }
