@@ -1,4 +1,5 @@
 import random { Rng }
+import tasks
 
 // A market whose players are cook0, cook1 and so on. `told` has the lines that each was sent.
 type Pier { market: Market, told: List<List<Text>> }
@@ -129,5 +130,45 @@ test "a ticket that's nearly right is refused" {
     for guess in [changed, "{ticket[..at]}", "{ticket}0"] {
       expect pier.market.resume(edit mail, GuestId(9), guess) fails :wrong_ticket
     }
+  }
+}
+
+// Changes with each turn: the round, the number of picks so far, and whether the tray is divided.
+fn turn_of(night: Game) -> (Int, Int?) { (night.history.size, night.draft()?.picks.size) }
+
+test "whatever the cooks do, a turn lasts exactly its time and never waits for an empty stall" (
+  seed: Int,
+  cooks: CookCount,
+) {
+  var pier = Pier.new(cooks), rng = random.new(seed), mail = Mail.new()
+  pier.start(cooks)
+  var began = Clock.monotonic()
+  for _ in 0..100 {
+    (turn, was_deserted) = (turn_of(pier.market.game()), pier.market.is_deserted())
+    cook = rng.below(cooks)
+    is_here = pier.market.seats[cook].guest is not none
+    match rng.below(6) {
+      0 => if is_here { pier.market.leave(edit mail, GuestId(cook), :cut_off) }
+      1 | 2 => _ = pier.market.resume(edit mail, GuestId(cook), pier.ticket(cook))
+      3 => _ = tasks.sleep(10s * rng.between(1, 4))
+      else => if is_here and pier.market.game().awaits(cook) {
+        pier.play(cook, random_move(edit rng, pier.market.game(), cook))
+      }
+    }
+
+    if pier.market.night is none { return }
+    if pier.market.is_deserted() { continue }
+    if was_deserted or turn_of(pier.market.game()) != turn { began = Clock.monotonic() }
+
+    is_late = Clock.monotonic() - began >= 1m
+    expect pier.market.is_overdue(Clock.monotonic()) == is_late
+    if is_late {
+      pier.market.call_time(edit mail)
+      if pier.market.night is none { return }
+      expect turn_of(pier.market.game()) != turn
+      began = Clock.monotonic()
+    }
+
+    expect pier.market.awaited().all(each => pier.market.seats[each].guest is not none)
   }
 }
