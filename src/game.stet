@@ -145,6 +145,26 @@ pub fn Game.play(edit self, cook: Int, move: Move) -> Outcome fails Refusal {
     }
   }
 
+  // Until they're ready, a cook can put or flip any skewer of their own, and it lies as they asked.
+  claim if move is :put(number, _) | :flip(number, _) {
+    succeeds
+      == ((old self).stall(cook) is some(stall)
+        and not stall.is_ready
+        and stall.grill.spots.any(laid => laid?.skewer.number == number))
+  }
+
+  claim if succeeds and move is :put(number, spot) {
+    result == :rearranged
+      and @stall(cook) is some(stall)
+      and stall.grill.spots[spot]?.skewer.number == number
+  }
+
+  claim if succeeds and move is :flip(number, beat) {
+    result == :rearranged
+      and @stall(cook) is some(stall)
+      and stall.grill.spots.any(laid => laid?.skewer.number == number and laid?.flip == beat)
+  }
+
   // A cook at the grills can always say ready, and the last one to do so has the crowd served.
   claim if move is :ready and old @stage is :grilling(_, _) and old @awaits(cook) { succeeds }
   claim if succeeds {

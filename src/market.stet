@@ -1,11 +1,13 @@
 // One market: its seats, the night that's being played there, and what its players are told.
+part secrecy
+
 import codec
 import sha256
 import ./command { Name }
 import ./draft { CookCount, max_cooks }
-import ./game { Game, Move }
+import ./game { Game, Move, Outcome }
 import ./house
-import ./mail { GuestId, Mail }
+import ./mail { GuestId, Letter, Mail }
 import ./narrator
 import ./refusal { Refusal }
 
@@ -91,7 +93,7 @@ pub fn Market.resume(edit self, edit mail: Mail, guest: GuestId, ticket: Str) ->
   if @is_deserted() { @deadline = Clock.monotonic() + @turn_time }
   displaced = replace(edit @seats[cook].guest, guest)
   @announce(edit mail, "{@seats[cook].name} is back.")
-  mail.send(guest, @look(guest))
+  mail.send(guest, @look(guest, Clock.monotonic()))
   @let_house_play(edit mail)
   displaced
 }
@@ -160,9 +162,9 @@ pub fn Market.call_time(edit self, edit mail: Mail) {
   @let_house_play(edit mail)
 }
 
-pub fn Market.look(self, guest: GuestId) -> Text {
+pub fn Market.look(self, guest: GuestId, now: MonotonicTime) -> Text {
   night = @night else return "Cooks at {@name}: {@names().join(", ")}.\n{narrator.how_to_start}"
-  "{narrator.recap(night, @names(), @seat_of(guest))}\n{@time_left()}"
+  "{narrator.recap(night, @names(), @seat_of(guest))}\n{@time_left(now)}"
 }
 
 // Every move comes through here, whoever makes it.
@@ -182,17 +184,18 @@ fn Market.apply(edit self, edit mail: Mail, cook: Int, move: Move) fails Refusal
 }
 
 fn Market.begin_turn(edit self, edit mail: Mail) {
-  @deadline = Clock.monotonic() + @turn_time
+  now = Clock.monotonic()
+  @deadline = now + @turn_time
   for cook in @awaited() {
-    @tell(edit mail, cook, "{narrator.prompt(@game(), cook)}\n{@time_left()}")
+    @tell(edit mail, cook, "{narrator.prompt(@game(), cook)}\n{@time_left(now)}")
   }
 }
 
-fn Market.time_left(self) -> Text {
+fn Market.time_left(self, now: MonotonicTime) -> Text {
   deadline = @deadline else panic("every turn has a deadline")
 
   // The deadline may have passed since the clock last ticked.
-  seconds = max((deadline - Clock.monotonic()).ms().ceil_div(1000), 0)
+  seconds = max((deadline - now).ms().ceil_div(1000), 0)
   "This turn ends in {seconds.with_noun("second", "seconds")}."
 }
 
@@ -244,5 +247,15 @@ fn Market.tell(self, edit mail: Mail, cook: Int, text: Str) {
 }
 
 fn Market.announce(self, edit mail: Mail, text: Str) {
-  for cook in 0..@seats.size { @tell(edit mail, cook, text) }
+  claim mail.letters == old mail.letters + letters_to(@seats, text)
+
+  for cook in 0..@seats.size {
+    invariant mail.letters == old mail.letters + letters_to(@seats[..cook], text)
+
+    @tell(edit mail, cook, text)
+  }
+}
+
+spec fn letters_to(seats: [Seat], text: Str) -> List<Letter> {
+  seats.filter_map(seat => seat.guest).map(guest => Letter { to: guest, text })
 }

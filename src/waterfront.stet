@@ -89,7 +89,7 @@ pub fn Waterfront.run(edit self, edit tx: Tx, guest: GuestId, command: Command) 
     :resume(market, ticket) => @resume(edit mail, guest, market, ticket)
     :start(cooks) => @markets.at_to_edit(@market_of(guest)).start(edit mail, cooks)
     :play(move) => @markets.at_to_edit(@market_of(guest)).play(edit mail, guest, move)
-    :look => mail.send(guest, @markets.at(@market_of(guest)).look(guest))
+    :look => mail.send(guest, @markets.at(@market_of(guest)).look(guest, Clock.monotonic()))
     :leave => {
       if not @is_seated(guest) { fail Refusal.not_seated }
       @leave(edit mail, guest, :left)
