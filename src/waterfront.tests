@@ -1,4 +1,5 @@
 import random
+import ./draft
 
 fn Waterfront.enter(edit self, guest: GuestId, line: Str) fails Refusal {
   var tx = Tx.for_test()
@@ -92,5 +93,110 @@ test "any line is either a command or refused" (words: List<Text>, number: Int) 
   for line in ["join pier ann", "start 2"] { state.enter(guest, line) }
   for line in ["{verb} {words.join(" ")}", "{verb} {number}", "{verb} {number} {number}"] {
     state.enter(guest, line) catch refusal { expect not refusal.message().contains("\n") }
+  }
+}
+
+// What can happen while the cooks are at the grills.
+type Event = types(guest: GuestId, line: Text) | cut_off(guest: GuestId) | time_is_up
+
+// Runs a line as the server does: on a draft, which is dropped if the line is refused.
+fn Waterfront.undergo(edit self, event: Event) {
+  var tx = Tx.for_test()
+  match event {
+    :types(guest, line) => {
+      var draft = copy self
+      draft.enter(guest, line) catch refusal { return @refuse(edit tx, guest, refusal) }
+      self = draft
+    }
+    :cut_off(guest) => {
+      var mail = Mail.new()
+      @leave(edit mail, guest, :cut_off)
+      @deliver(edit tx, mail)
+    }
+    :time_is_up => @call_time(edit tx, "pier", Clock.monotonic() + 2m)
+  }
+}
+
+// A put or a flip of any skewer on the tray, so it's often somebody else's.
+fn laying_line(edit rng: random.Rng, cooks: Int) -> Text {
+  skewer = rng.between(1, 3 * cooks + 2)
+  if rng.below(2) == 0 { return "flip {skewer} {rng.between(1, 7)}" }
+  "put {skewer} {["a", "b"][rng.below(2)]}{rng.between(1, 3)}"
+}
+
+// Each skewer that was sold or went to the cats, as in "cook0's prawns 11/9".
+fn served_skewers(sales: Str) -> List<Text> {
+  words = sales.words().list()
+  var served = List<Text>()
+  for at, word in words {
+    if word.ends_with("'s") { served.push(words[at..at + 3].join(" ")) }
+  }
+
+  served.sorted()
+}
+
+const serving = "The skewers come off the coals"
+
+// Two copies of a waterfront go through the same events, except that one cook lays their grill in
+// different ways. The last guest has no stall.
+test "nobody else is sent a line, and no house cook makes a move, that depends on a grill" (
+  seed: Int,
+  cooks: draft.CookCount,
+) {
+  var state = Waterfront { turn_time: 1m }, rng = random.new(seed)
+  players = rng.between(2, cooks)
+  guests = List.filled_by(players + 1, _ => state.arrive())
+  for cook in 0..players { state.enter(guests[cook], "join pier cook{cook}") }
+  state.enter(guests[0], "start {cooks}")
+
+  // The clock divides, and then picks for each player but the divider.
+  for _ in 0..players { state.undergo(:time_is_up) }
+  told = guests.map(guest => state.take_outbox(guest).text)
+  expect told[..players].all(text => text.contains("> Lay your grill"))
+  resume_lines =
+    told.map(text => "resume {(text.cut_text("type: resume ").1 else "pier 0").cut('\n').0}")
+
+  owner = rng.below(players)
+  var worlds = [state, state]
+  for _ in 0..60 {
+    for edit world in worlds {
+      for _ in 0..rng.below(4) {
+        world.undergo(:types(guests[owner], laying_line(edit rng, cooks)))
+      }
+    }
+
+    at = rng.below(players + 1)
+    event: Event = match rng.below(40) {
+      0 => :time_is_up
+      1 => :types(guests[at], "leave")
+      2 | 3 => :cut_off(guests[at])
+      4..=6 => :types(guests[at], "ready")
+      7..=10 => :types(guests[at], resume_lines[at])
+      11..=14 => :types(guests[at], ["join pier eve", "start", "pick a", "divide 1"][rng.below(4)])
+      15..=24 => :types(guests[at], "look")
+      else => :types(guests[at], laying_line(edit rng, cooks))
+    }
+
+    for edit world in worlds { world.undergo(event) }
+
+    var is_served = false
+    for cook, guest in guests {
+      (first, second) = (worlds[0].take_outbox(guest).text, worlds[1].take_outbox(guest).text)
+      ((before, sales), (other_before, other_sales)) =
+        (first.cut_text(serving), second.cut_text(serving))
+      if cook != owner { expect before == other_before }
+      if sales is none { continue }
+
+      // Only the owner's skewers come out differently, though the house may have laid the rest.
+      is_served = true
+      rivals = [sales, other_sales].map(text => {
+        served_skewers((text else "").cut_text("Takings").0)
+          .filter(each => not each.starts_with("cook{owner}'s"))
+      })
+
+      expect rivals[0] == rivals[1]
+    }
+
+    if is_served { return }
   }
 }
