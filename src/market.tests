@@ -1,6 +1,9 @@
 import random { Rng }
 import tasks
 
+// The guest at each seat that has one.
+pub fn guests_at(market: Market) -> List<GuestId> { market.seats.filter_map(seat => seat.guest) }
+
 // A market whose players are cook0, cook1 and so on. `told` has the lines that each was sent.
 type Pier { market: Market, told: List<List<Text>> }
 

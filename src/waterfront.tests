@@ -76,6 +76,14 @@ test "whatever guests do, nothing panics and nothing is left behind" (seed: Int)
     }
 
     for guest in guests {
+      // src/secrecy.stet relies on this: a guest has just one seat, in the market that they're in.
+      seats = state.markets.keys().flat_map(
+        name => market.guests_at(state.markets.at(name))
+          .filter(each => each == guest)
+          .map(_ => name)
+      )
+      expect seats.size <= 1 and seats.first() == state.guests.at(guest).market
+
       told = state.take_outbox(guest).text
       if told.cut_text("and type: ").1 is some(rest) { tickets = [rest.cut('\n').0] }
     }
