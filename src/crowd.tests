@@ -39,3 +39,8 @@ test "each cook takes what their own customers paid" {
     serve(crowd, [offers(0, :naan, 5, 5), offers(1, :prawns, 4, 4), offers(0, :chicken, 9, 9)])
   expect [0, 1, 2].map(cook => sales.takings(cook)) == [8000, 7000, 0]
 }
+
+test "both sides count toward which skewer is nearer the middle" {
+  (near, far) = (offers(1, :naan, 5, 5), each(offers(0, :naan, 6, 9), offers(0, :naan, 9, 6)))
+  expect serve([asks(:any_of(:bread), 3, 9)], [far, near]).bought == [1]
+}

@@ -78,3 +78,30 @@ test "a deal has every kind of food, and a skewer for each customer" (seed: Int,
   expect crowd.map(customer => -customer.price).is_sorted()
   expect coals.map(bed => bed.sorted()) == List.filled(cooks, [1, 1, 2, 2, 3, 3])
 }
+
+// The prices here come from NOTES.md and the rules page.
+test "an order's price follows from its food and its range" (seed: Int, cooks: CookCount) {
+  var rng = random.new(seed)
+  for Customer { wish, low, high, price, .. } in deal(edit rng, cooks).crowd {
+    usual = match wish {
+      :exactly(food) => food.price
+      :any_of(:seafood) => 5000
+      :any_of(:meat) => 4000
+      :any_of(:bread) => 2000
+    }
+
+    width = high - low + 1
+    coals_will_do = low <= 4 <= high or low <= 8 <= high or low <= 12 <= high
+    expect width == 3 or width == 5
+    expect price
+      == usual + (if width == 3 { 1000 } else { 0 }) + if coals_will_do { 0 } else { 3000 }
+  }
+}
+
+test "each cook's coals are shuffled separately" {
+  var rng = random.new(1)
+  beds = List.filled_by(20, _ => deal(edit rng, 5).coals).flat_map(coals => coals)
+
+  // There are 90 ways to rake a bed, and 100 fair shuffles find about 60 of them.
+  expect Set.of(beds).size > 45
+}

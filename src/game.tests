@@ -57,6 +57,7 @@ test "every cook divides equally often, and each skewer is cooked by whoever pic
   var game = Game.new(cooks, seed), rng = random.new(seed), times_divided = List.filled(cooks, 0)
   while game.stage is not :over {
     tray = game.deal.tray
+    expect game.history.all(sales => sales.crowd != game.deal.crowd)
     divider = game.divider()
     times_divided[divider] += 1
 

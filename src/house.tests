@@ -39,3 +39,14 @@ test "a cook who lays the grill with care takes far more than one who doesn't" {
   nights = List.filled_by(20, seed => play_night(2, seed, idler: 0))
   expect nights.sum(night => night.takings(1)) > 2 * nights.sum(night => night.takings(0))
 }
+
+test "the house picks the portion that suits its own coals" {
+  tray = [Skewer { number: 1, food: :naan }, Skewer { number: 2, food: :octopus }]
+  crowd = [
+    Customer { name: "Asha", wish: :exactly(:naan), low: 3, high: 5, price: 3000 },
+    Customer { name: "Tatu", wish: :exactly(:octopus), low: 11, high: 13, price: 3000 },
+  ]
+  dealt = Deal { tray: copy tray, crowd: copy crowd, coals: [[1; 6], [3; 6]] }
+  expect best_portion(dealt, draft.divide(tray, 2, 1, [[1]]), 0) == 0
+  expect best_portion(dealt, draft.divide(tray, 2, 0, [[1]]), 1) == 1
+}

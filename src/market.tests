@@ -175,3 +175,9 @@ test "whatever the cooks do, a turn lasts exactly its time and never waits for a
     expect pier.market.awaited().all(each => pier.market.seats[each].guest is not none)
   }
 }
+
+test "each night has a deal of its own" {
+  var piers = [Pier.new(2), Pier.new(2)]
+  for edit pier in piers { pier.start(2) }
+  expect piers[0].market.game().deal != piers[1].market.game().deal
+}
