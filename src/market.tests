@@ -57,6 +57,19 @@ fn random_move(edit rng: Rng, night: Game, cook: Int) -> Move {
   }
 }
 
+fn Pier.play_night(edit self, cooks: CookCount, seed: Int) {
+  var rng = random.new(seed)
+  @start(cooks)
+  while rng.choice(@market.awaited()) is some(cook) {
+    @play(cook, random_move(edit rng, @market.game(), cook))
+  }
+}
+
+// The lines that a player was sent in each round, after its heading.
+fn Pier.rounds(self, cook: Int) -> List<List<Text>> {
+  @told[cook].split_where(line => line.starts_with("== Round "))[1..].map(lines => copy lines)
+}
+
 // The lines below the last one that is `heading`.
 fn below(lines: [Text], heading: Str) -> [Text] {
   lines[(lines.find_last_where(line => line == heading) else panic("no {heading}")) + 1..]
@@ -93,17 +106,11 @@ test "a cook is shown their own coals and portion, and sells what their last for
   has_house_cook: Bool,
 ) {
   players = cooks - Int(has_house_cook)
-  var pier = Pier.new(players), rng = random.new(seed)
-  pier.start(cooks)
-  rounds = pier.market.game().round_count()
-  while rng.choice(pier.market.awaited()) is some(cook) {
-    pier.play(cook, random_move(edit rng, pier.market.game(), cook))
-  }
-
-  for cook, lines in pier.told {
-    pages = lines.split_where(line => line.starts_with("== Round "))[1..]
-    expect pages.size == rounds
-    for page in pages { audit_round(page, "cook{cook}") }
+  var pier = Pier.new(players)
+  pier.play_night(cooks, seed)
+  for cook in 0..players {
+    expect pier.rounds(cook).size == [4, 6, 4, 5][cooks - 2]
+    for page in pier.rounds(cook) { audit_round(page, "cook{cook}") }
   }
 }
 
@@ -180,4 +187,60 @@ test "each night has a deal of its own" {
   var piers = [Pier.new(2), Pier.new(2)]
   for edit pier in piers { pier.start(2) }
   expect piers[0].market.game().deal != piers[1].market.game().deal
+}
+
+test "the news names the portion that was picked, and everyone who is awaited" (
+  seed: Int,
+  cooks: CookCount,
+) {
+  var pier = Pier.new(cooks), rng = random.new(seed)
+  pier.start(cooks)
+  while pier.market.game().history.is_empty() {
+    cook = rng.sample(pier.market.awaited(), 1)[0]
+    move = random_move(edit rng, pier.market.game(), cook)
+    pier.told = List.filled(cooks, List<Text>())
+    pier.play(cook, move)
+    if move is :put(_, _) | :flip(_, _) or not pier.market.game().history.is_empty() { continue }
+
+    waiting = "Waiting for {pier.market.awaited().map(each => "cook{each}").join(", ")}."
+    for lines in pier.told {
+      expect lines.any(line => line.ends_with(waiting))
+      if move is :pick(portion) {
+        expect lines[0].starts_with("cook{cook} picks {"ABCDE"[portion..portion + 1]}.")
+      }
+    }
+  }
+}
+
+// What the sales in one round's text paid this cook. A sale ends like "6,000 buys bo's naan 8/8".
+fn paid_in(lines: [Text], name: Str) -> Int {
+  lines.sum(line => {
+    [price, "buys", seller, _, _] = line.words().list().last_items(5) else return 0
+    if seller == "{name}'s" { price.replace(",", "").to_int() else panic("no price") } else { 0 }
+  })
+}
+
+test "the scoreboard adds up the sales, and whoever is at its top wins" (
+  seed: Int,
+  cooks: CookCount,
+) {
+  var pier = Pier.new(cooks), totals = List.filled(cooks, 0)
+  pier.play_night(cooks, seed)
+  seats = List.filled_by(cooks, cook => cook)
+  for round, page in pier.rounds(0) {
+    expect pier.told[0].any(
+      line => line.starts_with("== Round {round + 1} ")
+        and line.ends_with(": cook{round % cooks} divides ==")
+    )
+    paid = seats.map(cook => paid_in(page, "cook{cook}"))
+    for cook in seats { totals[cook] += paid[cook] }
+    expect below(page, "Takings, in shillings:")[..cooks]
+      == seats
+        .sorted_by(cook => -totals[cook])
+        .map(cook => "cook{cook} {totals[cook].with_commas()} +{paid[cook].with_commas()}")
+  }
+
+  winners = seats.filter(cook => totals[cook] == totals.max()).map(cook => "cook{cook}")
+  verb = if winners.size == 1 { "wins" } else { "share" }
+  expect pier.told[0].has("== The coals die down, and {winners.join(" and ")} {verb} the night! ==")
 }
