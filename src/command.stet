@@ -82,6 +82,7 @@ expect parse("  JOIN Pier Ann ") == :join("pier", "ann")
 expect parse("join pier") fails :bad_join
 expect parse("join pier a\u{1b}c") fails :bad_join
 expect parse("join pier abcdefghijklmnopq") fails :bad_join
+expect parse("join pier mzee-juma") fails :bad_join
 expect parse("dance") fails :not_a_command
 expect parse("start 5") == :start(5)
 expect parse("start 6") fails :bad_start

@@ -76,6 +76,9 @@ pub fn Grill.set_flip(edit self, number: Int, flip: Flip) fails Refusal {
     self == old self
   }
 
+  // The other skewers keep their flips.
+  claim every spot, laid in old @spots { laid?.skewer.number == number or @spots[spot] == laid }
+
   spot = @spot_of(number)
   if edit @spots[spot] is some(laid) { laid.flip = flip }
 }

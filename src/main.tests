@@ -277,6 +277,25 @@ test "a ticket is void once its cook has left, or its night is over" with scenar
   })
 }
 
+test "a ticket is void once its cook has quit" with scenarios {
+  with_server(() => {
+    seat(["ann", "bo"])
+    line = resume_line(send("ann", "start\nquit"))
+    expect send("eve", line).ends_with("! No stall has that ticket.\n")
+  })
+}
+
+test "a line that's left unfinished for three minutes ends the connection" with scenarios {
+  with_server(() => {
+    seat(["ann", "bo"])
+    _ = write_bytes("bo", "loo", 1s)
+    wait(170s)
+    expect receive("ann") == ""
+    wait(15s)
+    expect receive("ann") == "bo leaves pier.\n"
+  })
+}
+
 test "a flood of lines is slowed, and none is lost" with scenarios {
   with_server(() => {
     seat(["ann", "bo"])

@@ -31,6 +31,22 @@ test "a guest who falls too far behind is dropped" {
   expect outbox.text.size < max_outbox_size + 100
 }
 
+test "a move that just beats the clock doesn't cost the next cook their turn" {
+  var state = Waterfront { turn_time: 1m }, tx = Tx.for_test()
+  (ann, bo) = (state.arrive(), state.arrive())
+  state.enter(ann, "join pier ann")
+  state.enter(bo, "join pier bo")
+  state.enter(ann, "start")
+  _ = tasks.sleep(1m)
+
+  // The clock finds the market overdue, and ann moves before it acts on that.
+  found_at = Clock.monotonic()
+  expect state.markets.at("pier").is_overdue(found_at)
+  state.enter(ann, "divide 1 2 3 4")
+  state.call_time(edit tx, "pier", found_at)
+  expect state.enter(bo, "pick a") succeeds
+}
+
 const busy_lines: List<Text> = [
   "join pier ann",
   "join pier bo",
