@@ -173,6 +173,11 @@ pub fn Game.play(edit self, cook: Int, move: Move) -> Outcome fails Refusal {
         and every other in 0..@cooks { other == cook or not (old self).awaits(other) })
   }
 
+  // Saying ready leaves the grill as its last forecast showed it.
+  claim if move is :ready and succeeds and result != :served {
+    @stall(cook)?.grill == (old self).stall(cook)?.grill and not @awaits(cook)
+  }
+
   // This round's crowd is offered just what comes off the grills, as they were last laid. Nothing
   // else adds to the history or deals again.
   claim if succeeds and result == :served {
