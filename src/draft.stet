@@ -64,10 +64,7 @@ pub fn divide(tray: [Skewer], cooks: CookCount, divider: Int, listed: [List<Int>
   claim if listed.size == cooks - 1 and is_short_division(listed, tray.size) { succeeds }
 
   var portions = copy listed
-  if listed.size == cooks - 1 {
-    portions.push(unlisted(listed, tray.size))
-    prove if is_short_division(listed, tray.size) { is_division(portions, tray.size) }
-  }
+  if listed.size == cooks - 1 { portions.push(unlisted(listed, tray.size)) }
 
   if portions.size != cooks { fail Refusal.wrong_portion_count(cooks) }
   for portion in portions {
@@ -99,8 +96,6 @@ fn unlisted(listed: [List<Int>], tray_size: Size) -> List<Int> {
 
   var rest = List<Int>()
   for number in 1..tray_size + 1 {
-    invariant rest.size == unlisted_count(listed, number - 1)
-    invariant every each in rest { 1 <= each < number }
     invariant every other in 1..=tray_size {
       rest.count(each => each == other) == Int(other < number and appearances(listed, other) == 0)
     }

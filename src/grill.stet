@@ -56,6 +56,7 @@ proof fn same_skewers(a: [Laid?], b: [Laid?]) {
     a.filter_map(laid => laid?.skewer).count_of(skewer)
       == b.filter_map(laid => laid?.skewer).count_of(skewer)
   } by {
+    // A skewer's count is a sum over the spots, and a sum doesn't depend on their order.
     times_laid(a, skewer)
     times_laid(b, skewer)
     permutation_sum(a, b, laid => Int(laid?.skewer == skewer))

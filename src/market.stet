@@ -224,8 +224,6 @@ fn Market.play_for(edit self, edit mail: Mail, cook: Int, moves: [Move]) {
   claim @night is none or @seats == old @seats
 
   for move in moves {
-    invariant @night is none or @seats == old @seats
-
     @apply(edit mail, cook, move) catch _ { panic("the house only makes moves that are allowed") }
   }
 }

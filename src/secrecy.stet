@@ -144,8 +144,6 @@ proof fn await_alike(a: Game, b: Game, viewer: Int) {
   claim every cook: Int { a.awaits(cook) == b.awaits(cook) }
   claim a.awaited() == b.awaited()
 
-  prove a.all_cooks() == b.all_cooks()
-
   filter_same(a.all_cooks(), cook => a.awaits(cook), cook => b.awaits(cook))
 }
 
