@@ -23,7 +23,8 @@ The `rules` page in src/help.stet gives the game itself, and the table in src/fo
 - Customers who pay more stand nearer the front. One pays her food's price, or her kind's lowest price if any of that kind will do. A range of three pays 1,000 more than a range of five.
 - Every grill has coals of 1, 1, 2, 2, 3 and 3, shuffled each round. Everyone sees all the coals.
 - The divider is given the last portion without being asked. A share starts out on the first spots, and can't be taken off the grill. `ready` is final.
-- When time runs out, the house divides or picks for you, and your grill is cooked as it lies.
+- A grill is secret until the crowd is served. Everyone then sees both sides of every skewer, and a cook's leftovers are listed in the order of their spots.
+- The clock is checked once a second. When time runs out, the house divides or picks for you, and your grill is cooked as it lies.
 - If you leave or are cut off during a night, the house plays your stall at once, and may rearrange a grill that isn't ready. The stall can still win.
 - A ticket gets a stall back until its cook leaves or the night ends, and unseats any connection that has it. A wrong ticket ends the connection.
 - A night with no players connected waits ten minutes for a ticket. After a night, the players who are connected stay seated for another.

@@ -33,26 +33,54 @@ A turn lasts three minutes, or from a second to a day with an option such as `--
 Games are kept in memory, so they end when the server stops. Connections aren't encrypted.
 
 ## What's proved
-- In a division that's accepted, every skewer on the tray is in exactly one portion. One that lists
-  all the portions and keeps the rules is never refused.
-- The divider picks last. No cook picks twice, and no portion is picked twice.
-- The game takes a move only from a cook that it's waiting for. Until the crowd is served, no move
-  changes another cook's grill.
-- Moving a skewer never loses, copies or changes one.
-- No beat makes a side less cooked. The side that's down gains at least the heat of its coals, and
-  the other stays as it is.
+**The draft**
+- In a division that's accepted, every skewer on the tray is in exactly one portion. The game never
+  refuses the divider one that keeps the rules, whether it lists every portion or leaves the last
+  as the rest.
+- Cooks take turns to divide, and the divider picks last. On your turn you can have any free
+  portion, and each portion goes to exactly one cook.
+
+**From your pick to the crowd**
+- Your grill has your own coals and just the skewers of the portion that you picked, however you
+  move them. Until you're ready, you can put or flip any of them, and it lies as you asked.
+- No beat makes a side less cooked. A side is the total of the heats of its beats, and no beat is
+  cooler than the coals.
+- The crowd is served when the last cook is ready. It's offered each skewer on each grill once, as
+  that cook's, with the sides that it has when the grill is cooked as it was last laid. The rows of
+  a grill's forecast have those same sides. Laying the rows out as text is only tested.
 - A customer buys only what she ordered, with both sides in her range. No skewer is sold twice, and
   nobody goes hungry while a skewer that suits her goes unsold.
-- A cook's takings for a round are exactly the prices paid by the customers who bought from them.
+- Your takings are exactly the prices that your customers paid, in a round and over the night.
+
+**Your stall is yours**
+- The game takes a move only from a cook that it's waiting for, and one that's refused changes
+  nothing. Until the crowd is served, no move changes another cook's grill.
+- A player's move never plays another player's seat. The house plays only seats that have no
+  player, and the clock only those that the game was waiting for.
+- A ticket spells out 16 random bytes, and a market resumes a stall only for a whole ticket of one
+  of its seats. That no two are the same, that only you are told yours, and that it gets your own
+  seat are only tested.
+- Until the crowd is served, how a rival's grill is laid makes no difference to what `look` shows
+  you, to what a move sends you, to why your own move is refused, or to a house cook's moves. When
+  a rival puts or flips a skewer, you're sent nothing. See src/secrecy.stet.
+
+The proofs stop at a market, so they don't cover reading a line, finding its sender's market or
+delivering the replies. Those about secrecy take one move or look at a time, assume that a
+connection has only one seat, and say nothing of how long a reply takes. All are about calls that
+don't panic.
 
 ## What's only tested
-- That the portion you pick is what reaches your grill and then the crowd, that the rounds add up to
-  your total, and that the text you're sent matches all this. test/run.stet audits the sales of
-  forty nights at once from that text alone.
+- That the text matches the game. Random nights are followed through the text that players are
+  sent: coals, portion, last forecast, sales, scoreboard and winner. test/run.stet audits the sales
+  of forty nights at once on the built server.
+- That a grill stays secret from the line typed to the outbox, while cooks also leave, are cut off,
+  resume and run out of time. Two waterfronts that differ in one grill have to send everyone else
+  the same text.
+- That a connection has only one seat, and what happens when players act at once.
+- That a turn lasts its time and no longer, however cooks come and go, and when tickets expire.
 - How much heat a flare-up adds and where, which is compared with a plain model.
-- Which of several suitable skewers a customer prefers, and that cooks take turns to divide.
-- That a connection plays only its own seat and sees only its own grill, even when players act at
-  once. Also tickets, the turn clock, the limits, the deal and the house cook.
+- Which of several suitable skewers a customer prefers, the number of rounds, the deal and its
+  prices, the limits, and that the house cook's moves are allowed.
 
 Indexes and the like are checked at run time. If one fails, that command changes nothing and only
 its connection ends.
