@@ -6,6 +6,9 @@ fn Waterfront.enter(edit self, guest: GuestId, line: Str) fails Refusal {
   @run(edit tx, guest, command.parse(line))
 }
 
+// The line that `told` gives for getting a stall back.
+fn resume_line(told: Str) -> Text? { (try told.cut_text("and type: ").1).cut('\n').0 }
+
 test "a full waterfront closes the market that has been deserted longest, and never a busy one" {
   var state = Waterfront { turn_time: 1m, max_markets: 3 }, tx = Tx.for_test()
   guests = List.filled_by(4, _ => state.arrive())
@@ -29,6 +32,23 @@ test "a guest who falls too far behind is dropped" {
   outbox = state.take_outbox(guest)
   expect outbox.is_last and outbox.text.ends_with("You fell too far behind.\n")
   expect outbox.text.size < max_outbox_size + 100
+}
+
+test "a rival who resumes on thousands of connections at once doesn't get a cook dropped" {
+  var state = Waterfront { turn_time: 1m }
+  (ann, eve) = (state.arrive(), state.arrive())
+  state.enter(ann, "join pier ann")
+  state.enter(eve, "join pier {"e".repeat(16)}")
+  state.enter(ann, "start")
+  line = resume_line(state.take_outbox(eve).text) else panic("no ticket")
+  _ = state.take_outbox(ann)
+
+  // Each of those connections can have a turn before ann's does, however fast she reads.
+  for _ in 0..3000 {
+    state.enter(state.arrive(), line) catch _ {}
+  }
+
+  expect not state.take_outbox(ann).is_last
 }
 
 test "a move that just beats the clock doesn't cost the next cook their turn" {
