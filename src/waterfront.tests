@@ -130,6 +130,68 @@ test "whatever guests do, nothing panics and nothing is left behind" (seed: Int)
   expect state.guests.is_empty() and state.markets.is_empty()
 }
 
+// What somebody who wants to flood a market can do with one of their connections.
+type Prank = connect_again | show_ticket | join | start | leave | make_a_move
+
+// Eve has two connections, and may replace either as often as she likes. No time passes, and ann's
+// connection gets no turn to send.
+type Prankster { state: Waterfront, connections: List<GuestId>, ticket: Text = "resume pier 0" }
+
+fn Prankster.pull(edit self, at: Int, prank: Prank) {
+  guest = @connections[at]
+  lines: List<Text> = match prank {
+    :connect_again => {
+      var tx = Tx.for_test()
+      @state.disconnect(edit tx, guest)
+      @connections[at] = @state.arrive()
+      return
+    }
+    :show_ticket => [@ticket]
+    :join => ["join pier {"e".repeat(15)}{at}"]
+    :start => ["start 5"]
+    :leave => ["leave"]
+    :make_a_move => ["put 1 b3", "flip 2 1", "ready", "pick a", "divide 1 2 3 4", "look"]
+  }
+
+  for line in lines {
+    @state.enter(guest, line) catch _ {}
+  }
+
+  if resume_line(@state.take_outbox(guest).text) is some(line) { @ticket = line }
+}
+
+test "whatever a rival repeats, on however many connections, a cook soon hears no more of it" (
+  seed: Int,
+  is_under_way: Bool,
+) {
+  var state = Waterfront { turn_time: 1m }, rng = random.new(seed)
+  ann = state.arrive()
+  state.enter(ann, "join pier ann")
+  connections = List.filled_by(2, _ => state.arrive())
+  var eve = Prankster { state, connections }
+  if is_under_way {
+    for prank in [Prank.join, :start] { eve.pull(0, prank) }
+
+    // The clock moves the night on to eve's pick, and then to the grills.
+    for _ in 0..rng.below(3) { eve.state.undergo(:time_is_up) }
+  }
+
+  _ = eve.state.take_outbox(ann)
+  routine = List.filled_by(rng.between(1, 6), _ => (rng.below(2), rng.sample(Prank.all, 1)[0]))
+  var heard = List<Outbox>()
+  for times in [100, 10] {
+    for _ in 0..times {
+      for (at, prank) in routine { eve.pull(at, prank) }
+    }
+
+    heard.push(eve.state.take_outbox(ann))
+  }
+
+  // There's room for four such rivals before ann would be dropped.
+  expect heard[0].text.size < max_outbox_size / 4
+  expect heard[1].text == ""
+}
+
 test "any line is either a command or refused" (words: List<Text>, number: Int) {
   verb = each("", "join", "resume", "start", "divide", "pick", "put", "flip")
   var state = Waterfront { turn_time: 1m }
