@@ -14,6 +14,7 @@ SPEC.md is a short brief, so the foods, the numbers and the protocol are ours. T
 5. No skewer is sold twice, no customer pays twice, and my takings are just what my customers paid.
 6. Nobody else can make my move or see how I've laid my grill.
 7. A cook who stalls or disconnects can't hold up the rest of us for longer than the turn clock.
+8. A rival can't get me disconnected by flooding me with news, however many connections they open.
 
 ## Other rules
 The `rules` page in src/help.stet gives the game itself, and the table in src/food.stet has the menu.
@@ -31,4 +32,5 @@ The `rules` page in src/help.stet gives the game itself, and the table in src/fo
 - Commands and names ignore case. A name is up to 16 ASCII letters and digits, and a cook's is unique within a market. Anyone who knows a market's name may join it.
 - A mistyped command is refused, but a line of over 256 bytes ends the connection. So does falling 64 KB behind, taking three minutes over part of a line, or being quiet for 15 minutes without a stall.
 - After a burst of 50 lines, a connection is slowed to 10 a second.
+- A market takes a burst of 50 joins, and then 10 a second. A stall takes a burst of 30 resumes, and then one a second. Any more are refused, and told to try again.
 - There are at most 10,000 markets. A new one then replaces the one that has been deserted longest, or is refused if none is deserted.

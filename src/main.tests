@@ -250,6 +250,23 @@ test "when several connections show one ticket, only one of them has the stall" 
   })
 }
 
+test "a ticket that's used too often has to wait, and no other ticket does" with scenarios {
+  with_server(() => {
+    seat(["ann", "eve"])
+    anns = resume_line(send("ann", "start"))
+    eves = resume_line(receive("eve"))
+    replies = tasks.map_index(40, i => send("eve{i}", eves))
+    expect replies.count(reply => reply.contains("eve is back.")) == 30
+    expect replies.count(reply => reply.ends_with("Try again in a second.\n")) == 10
+    expect send("ann2", anns).contains("> Divide the tray")
+
+    // Being told to wait doesn't end the connection, as a wrong ticket does.
+    refused = replies.find_where(reply => reply.contains("Try again")) else panic("none was")
+    wait(1s)
+    expect send("eve{refused}", eves).starts_with("eve is back.")
+  })
+}
+
 test "a night that everyone was cut off from waits for ten minutes" with scenarios {
   with_server(() => {
     seat(["ann"])

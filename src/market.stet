@@ -2,6 +2,7 @@
 part secrecy
 
 import codec
+import rate_limit { Bucket, BucketLimit }
 import sha256
 import ./command { Name }
 import ./draft { CookCount, max_cooks }
@@ -17,9 +18,18 @@ const house_names: List<Text> = ["mama-zuhura", "mzee-juma", "bibi-mosi", "babu-
 // How long a night is kept once all of its players have been cut off.
 const pause_time = 10m
 
+// Everyone hears who comes and goes, and one player can open any number of connections. So joins
+// are counted for the market, and resumes for the seat, where a rival can't use them up.
+const join_rate = BucketLimit { n: 10, per: 1s, burst: 50 }
+const resume_rate = BucketLimit { n: 1, per: 1s, burst: 30 }
+
 // The house plays a seat that has no guest. Between nights, every seat has one. During a night, a
 // player's seat has a ticket, and whoever shows that gets the seat.
-data Seat { name: Text, guest: GuestId?, ticket: Text? = none }
+data Seat { name: Text, guest: GuestId?, ticket: Text? = none, resumes: Bucket }
+
+fn Seat.new(name: Str, guest: GuestId?) -> Seat {
+  Seat { name, guest, resumes: Bucket.full(resume_rate, Clock.monotonic()) }
+}
 
 // A player who is cut off may come back, and one who has left may not.
 pub type Departure = left | cut_off
@@ -28,12 +38,15 @@ pub type Departure = left | cut_off
 pub type Market {
   name: Name,
   turn_time: Duration,
+  joins: Bucket,
   seats: List<Seat> = [],
   night: Game? = none,
   deadline: MonotonicTime? = none,  // when the turn ends, or when a deserted market closes
 }
 
-pub fn Market.new(name: Name, turn_time: Duration) -> Market { Market { name, turn_time } }
+pub fn Market.new(name: Name, turn_time: Duration) -> Market {
+  Market { name, turn_time, joins: Bucket.full(join_rate, Clock.monotonic()) }
+}
 
 pub fn Market.is_deserted(self) -> Bool { @seats.all(seat => seat.guest is none) }
 
@@ -52,7 +65,8 @@ pub fn Market.join(edit self, edit mail: Mail, guest: GuestId, name: Name) fails
   if @night is not none { fail Refusal.under_way }
   if @seats.any(seat => seat.name == name) { fail Refusal.name_taken }
   if @seats.size == max_cooks { fail Refusal.market_full }
-  @seats.push(Seat { name, guest })
+  @joins = spend(@joins, join_rate, Clock.monotonic()) else fail Refusal.too_many_arrivals
+  @seats.push(Seat.new(name, guest))
   @announce(edit mail, "{name} sets up a stall at {@name}. Cooks: {@names().join(", ")}.")
   mail.send(guest, narrator.how_to_start)
 }
@@ -85,17 +99,35 @@ pub fn Market.leave(edit self, edit mail: Mail, guest: GuestId, departure: Depar
 // Returns the guest who had the seat, if any, since a dead connection can go unnoticed for a while.
 pub fn Market.resume(edit self, edit mail: Mail, guest: GuestId, ticket: Str) -> GuestId?
     fails Refusal {
-  // A stall is given to whoever shows the whole of its ticket, and to nobody else.
-  claim succeeds == (old @seats).any(seat => seat.ticket == ticket)
+  // A stall is given only to someone who shows the whole of its ticket.
+  claim if succeeds { (old @seats).any(seat => seat.ticket == ticket) }
+
+  // Such a person is refused only if that same ticket has been used too often.
+  claim if fails and (old @seats).any(seat => seat.ticket == ticket) {
+    any Clock.monotonic() returned time {
+      (old @seats).any(
+        seat => seat.ticket == ticket and seat.resumes.remaining(resume_rate, time) == 0
+      )
+    }
+  }
+
   claim if fails { identical(self, old self) and mail == old mail }
 
   cook = @seats.find_where(seat => seat.has_ticket(ticket)) else fail Refusal.wrong_ticket
-  if @is_deserted() { @deadline = Clock.monotonic() + @turn_time }
+  now = Clock.monotonic()
+  @seats[cook].resumes =
+    spend(@seats[cook].resumes, resume_rate, now) else fail Refusal.too_many_arrivals
+  if @is_deserted() { @deadline = now + @turn_time }
   displaced = replace(edit @seats[cook].guest, guest)
   @announce(edit mail, "{@seats[cook].name} is back.")
-  mail.send(guest, @look(guest, Clock.monotonic()))
+  mail.send(guest, @look(guest, now))
   @let_house_play(edit mail)
   displaced
+}
+
+// What's left of an allowance after one more use, or none if it has run out.
+fn spend(take allowance: Bucket, rate: BucketLimit, now: MonotonicTime) -> Bucket? {
+  if allowance.try_take(rate, now) is :allowed { allowance } else { none }
 }
 
 fn Seat.has_ticket(self, shown: Str) -> Bool {
@@ -116,7 +148,7 @@ pub fn Market.start(edit self, edit mail: Mail, wanted: CookCount?) fails Refusa
   if @night is not none { fail Refusal.under_way }
   cooks = wanted else CookCount.of(@seats.size) else fail Refusal.alone
   if cooks < @seats.size { fail Refusal.too_few_stalls(@seats.size) }
-  for name in house_names[..cooks - @seats.size] { @seats.push(Seat { name, guest: none }) }
+  for name in house_names[..cooks - @seats.size] { @seats.push(Seat.new(name, none)) }
 
   for edit seat in @seats {
     guest = seat.guest else continue

@@ -143,6 +143,20 @@ test "a ticket that's nearly right is refused" {
   }
 }
 
+test "a market lets in 50 cooks at once, and then 10 a second" {
+  var pier = Pier.new(1), mail = Mail.new()
+  for allowed in [49, 10] {
+    for _ in 0..allowed {
+      expect pier.market.join(edit mail, GuestId(9), "cook0") fails :name_taken
+      pier.market.join(edit mail, GuestId(9), "eve")
+      pier.market.leave(edit mail, GuestId(9), :left)
+    }
+
+    expect pier.market.join(edit mail, GuestId(9), "eve") fails :too_many_arrivals
+    _ = tasks.sleep(1s)
+  }
+}
+
 // Changes with each turn: the round, the number of picks so far, and whether the tray is divided.
 fn turn_of(night: Game) -> (Int, Int?) { (night.history.size, night.draft()?.picks.size) }
 

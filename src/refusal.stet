@@ -29,6 +29,7 @@ pub type Refusal =
   | not_started
   | bad_resume
   | wrong_ticket
+  | too_many_arrivals
   | too_many_markets
 
 pub fn Refusal.message(self) -> Text {
@@ -62,6 +63,7 @@ pub fn Refusal.message(self) -> Text {
     :not_started => "The night hasn't begun. Type start."
     :bad_resume => "Type resume MARKET TICKET, as you were told when the night began."
     :wrong_ticket => "No stall has that ticket."
+    :too_many_arrivals => "There's been too much coming and going. Try again in a second."
     :too_many_markets => "There's no room for another market. Join one that's open."
   }
 }

@@ -10,7 +10,7 @@ import ./waterfront { Shared }
 
 const max_line_size = 256
 
-// Faster lines are delayed, so that nobody can flood their rivals or keep the house cooks busy.
+// Faster lines are delayed, so that one connection can't keep the server busy.
 const line_rate = BucketLimit { n: 10, per: 1s, burst: 50 }
 
 // A guest with no stall may be reading the rules, so has longer than a program would need.

@@ -121,7 +121,7 @@ test "whatever guests do, nothing panics and nothing is left behind" (seed: Int)
       expect seats.size <= 1 and seats.first() == state.guests.at(guest).market
 
       told = state.take_outbox(guest).text
-      if told.cut_text("and type: ").1 is some(rest) { tickets = [rest.cut('\n').0] }
+      if resume_line(told) is some(line) { tickets = [line] }
     }
   }
 
