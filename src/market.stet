@@ -72,6 +72,11 @@ pub fn Market.join(edit self, edit mail: Mail, guest: GuestId, name: Name) fails
 }
 
 pub fn Market.leave(edit self, edit mail: Mail, guest: GuestId, departure: Departure) {
+  // Going never has the house move for a player who stays.
+  claim before Game.play(_, mover, _) {
+    (old @seats).get(mover) is some(seat) and (seat.guest is none or seat.guest == guest)
+  }
+
   cook = @seat_of(guest)
   name = @seats[cook].name
   if @night is none {
@@ -112,6 +117,11 @@ pub fn Market.resume(edit self, edit mail: Mail, guest: GuestId, ticket: Str) ->
   }
 
   claim if fails { identical(self, old self) and mail == old mail }
+
+  // Coming back never has the house move for a player who was here.
+  claim before Game.play(_, mover, _) {
+    (old @seats).get(mover) is some(seat) and seat.guest is none
+  }
 
   cook = @seats.find_where(seat => seat.has_ticket(ticket)) else fail Refusal.wrong_ticket
   now = Clock.monotonic()
@@ -166,6 +176,12 @@ pub fn Market.play(edit self, edit mail: Mail, guest: GuestId, move: Move) fails
   // A player's line moves their own stall and the house's, and never another player's.
   claim before Game.play(_, cook, _) {
     (old @seats).get(cook) is some(seat) and (seat.guest is none or seat.guest == guest)
+  }
+
+  // Their own stall makes just the move that they asked for.
+  claim before Game.play(_, cook, made) { (old @seats).get(cook)?.guest != guest or made == move }
+  claim if succeeds {
+    any Game.play(_, cook, _) returned _ { (old @seats).get(cook)?.guest == guest }
   }
 
   @apply(edit mail, @seat_of(guest), move)
