@@ -30,7 +30,7 @@ The `rules` page in src/help.stet gives the game itself, and the table in src/fo
 - A ticket gets a stall back until its cook leaves or the night ends, and unseats any connection that has it. A wrong ticket ends the connection.
 - A night with no players connected waits ten minutes for a ticket. After a night, the players who are connected stay seated for another.
 - Commands and names ignore case. A name is up to 16 ASCII letters and digits, and a cook's is unique within a market. Anyone who knows a market's name may join it.
-- A mistyped command is refused, but a line of over 256 bytes ends the connection. So does falling 64 KB behind, taking three minutes over part of a line, or being quiet for 15 minutes without a stall.
+- A mistyped command is refused, but a line of over 256 bytes ends the connection. So does falling 64 KB behind, pausing for three minutes partway through a line, or being quiet for 15 minutes without a stall.
 - After a burst of 50 lines, a connection is slowed to 10 a second.
 - A market takes a burst of 50 joins, and then 10 a second. A stall takes a burst of 30 resumes, and then one a second. Any more are refused, and told to try again.
 - There are at most 10,000 markets. A new one then replaces the one that has been deserted longest, or is refused if none is deserted.

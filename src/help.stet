@@ -34,8 +34,8 @@ pub const rules = """
           later beat each * adds 1 heat to the spots left, right, above and below it.
   SERVE   Customers buy one skewer each, from the front of the line. One who asks for 7-9 takes
           only a skewer with both sides at 7, 8 or 9. If she has a choice, she takes the one
-          nearest the middle of her range. A tie goes to the cook with the lower takings, and then
-          to the one who picked later. The cats get whatever isn't sold.
+          nearest the middle of her range. A tie goes to the cook who began the round with lower
+          takings, and then to the one who picked later. The cats get whatever isn't sold.
 
   Coals alone give even sides of 4, 8 or 12. An order that needs a flare-up pays 3,000 more.
   """
