@@ -6,14 +6,21 @@ SPEC.md is a short brief, so the foods, the numbers and the protocol are ours. T
 - **May a portion be empty, or too big to grill?** Neither. It holds from one skewer to a full grill.
 - **Are the ends of a customer's range within it?** Yes.
 
+These are for the owner to decide, since a player could lose by them:
+- **Should a stranger be able to close a paused night?** One client can open and desert 10,000 markets in two seconds, which closes every night that was waiting for a ticket. Refusing new markets would let that client lock everyone out instead. A quota for each address would stop both, but would also limit players who share one.
+- **Should a cook who is cut off get a moment to come back?** The house plays at once, so a brief drop at the grills can leave your grill rearranged and ready. Waiting for the turn clock would keep your move, but hold up the others.
+- **Should a market be private?** Anyone who guesses its name can fill its seats, use up its joins, or start the night before your friends arrive. An invitation, or a start that only the first cook may give, would stop some or all of that.
+- **Which takings break a tie?** Those from before the round, so one cook wins all of a round's ties with a rival. Counting each sale as it's made would share them out.
+- **Is a grill still secret after serving?** No. The sides and the order of the leftovers can give the whole layout away, though the next round has new coals.
+
 ## Rules that must always hold
 1. Every skewer on the tray goes into exactly one portion, and each portion goes to exactly one cook.
 2. The divider always picks last.
 3. Cooking never goes backward.
 4. A customer accepts a skewer only when both sides are within the range that she asked for.
 5. No skewer is sold twice, no customer pays twice, and my takings are just what my customers paid.
-6. Nobody else can make my move or see how I've laid my grill.
-7. A cook who stalls or disconnects can't hold up the rest of us for longer than the turn clock.
+6. Nobody else can make my move or see how I've laid my grill before the crowd is served.
+7. A cook who stalls or disconnects can't hold up the rest of us for more than a second past the turn clock.
 8. A rival can't get me disconnected by flooding me with news, however many connections they open.
 
 ## Other rules

@@ -43,6 +43,7 @@ Games are kept in memory, so they end when the server stops. Connections aren't 
 **From your pick to the crowd**
 - Your grill has your own coals and just the skewers of the portion that you picked, however you
   move them. Until you're ready, you can put or flip any of them, and it lies as you asked.
+  Where that leaves the others is only tested.
 - No beat makes a side less cooked. A side is the total of the heats of its beats, and no beat is
   cooler than the coals.
 - The crowd is served when the last cook is ready. It's offered each skewer on each grill once, as
@@ -55,19 +56,20 @@ Games are kept in memory, so they end when the server stops. Connections aren't 
 **Your stall is yours**
 - The game takes a move only from a cook that it's waiting for, and one that's refused changes
   nothing. Until the crowd is served, no move changes another cook's grill.
-- A player's move never plays another player's seat. The house plays only seats that have no
-  player, and the clock only those that the game was waiting for.
+- Your move is made as you asked, and never plays another player's seat. The house plays only seats
+  that have no player, and the clock only those that the game was waiting for.
 - A ticket spells out 16 random bytes, and a market resumes a stall only for a whole ticket of one
-  of its seats. That no two are the same, that only you are told yours, and that it gets your own
-  seat are only tested.
+  of its seats. It refuses such a ticket only if that ticket has been used too often. That no two
+  are the same, that only you are told yours, and that it gets your own seat are only tested.
 - Until the crowd is served, how a rival's grill is laid makes no difference to what `look` shows
-  you, to what a move sends you, to why your own move is refused, or to a house cook's moves. When
-  a rival puts or flips a skewer, you're sent nothing. See src/secrecy.stet.
+  you, to the news of a move, to why your own move is refused, or to a house cook's moves. A rival's
+  put or flip makes no news. That nothing else that you're sent gives a grill away is only tested.
+  See src/secrecy.stet.
 
 The proofs stop at a market, so they don't cover reading a line, finding its sender's market or
-delivering the replies. Those about secrecy take one move or look at a time, assume that a
-connection has only one seat, and say nothing of how long a reply takes. All are about calls that
-don't panic.
+delivering the replies. That every move reaches the game is only tested. The proofs about secrecy
+take one move or look at a time, assume that a connection has only one seat, and say nothing of how
+long a reply takes. All are about calls that don't panic.
 
 ## What's only tested
 - That the text matches the game. Random nights are followed through the text that players are
@@ -77,7 +79,8 @@ don't panic.
   resume and run out of time. Two waterfronts that differ in one grill have to send everyone else
   the same text.
 - That a connection has only one seat, and what happens when players act at once.
-- That a turn lasts its time and no longer, however cooks come and go, and when tickets expire.
+- That a turn ends within a second of its time, however cooks come and go, and when tickets expire.
+- That a rival can't flood you with news, however many connections they open.
 - How much heat a flare-up adds and where, which is compared with a plain model.
 - Which of several suitable skewers a customer prefers, the number of rounds, the deal and its
   prices, the limits, and that the house cook's moves are allowed.
