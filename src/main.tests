@@ -5,8 +5,8 @@ import server/scenarios { checkpoint, close, send_sigterm, wait, write_bytes }
 import ./help
 import ./narrator
 
-fn with_server(scenario: fn()) {
-  scenarios.run(main, settings: ["--listen", "127.0.0.1:8090", "--turn-time", "1m"], scenario)
+fn with_server(turn: Str = "1m", scenario: fn()) {
+  scenarios.run(main, settings: ["--listen", "127.0.0.1:8090", "--turn-time", turn], scenario)
 }
 
 // Returns what arrives on the named connection within a second. The first use of a name connects.
@@ -174,6 +174,32 @@ test "the house takes over from a cook who leaves" with scenarios {
     _ = send("ann", "ready")
     _ = send("bo", "quit")
     expect play_alone("ann", "").count("The skewers come off the coals") == 4
+  })
+}
+
+// Plays on from the start of a night until bob is ready and ann has begun to lay skewers 1 to 4.
+// Returns her last forecast.
+fn begin_to_lay() -> Text {
+  _ = send("ann", "divide 1 2 3 4")
+  _ = send("bob", "pick B\nready")
+  _ = send("ann", "put 1 b3")
+  send("ann", "flip 1 3")
+}
+
+// Whether `told` has ann's four skewers served with the sides that her forecast showed. A row of
+// that is like "1 prawns  b3  1 1 1 | 1 1 1 1 1  3/5  nobody".
+fn is_served_as(forecast: Str, told: Str) -> Bool {
+  rows = forecast.lines().filter(line => line.contains(" | ")).map(line => line.words().list())
+  rows.size == 4 and rows.all(row => told.contains("ann's {row[1].trim_chars("*")} {row[12]}"))
+}
+
+test "a grill that a cook has begun to lay is cooked as it lies when she leaves" with scenarios {
+  with_server(turn: "3m", () => {
+    seat(["ann", "bob"])
+    _ = send("ann", "start")
+    forecast = begin_to_lay()
+    _ = send("ann", each("leave", "quit"))
+    expect is_served_as(forecast, receive("bob"))
   })
 }
 
