@@ -1,5 +1,6 @@
 import random { Rng }
 import tasks
+import ./crowd
 
 // The guest at each seat that has one.
 pub fn guests_at(market: Market) -> List<GuestId> { market.seats.filter_map(seat => seat.guest) }
@@ -194,6 +195,49 @@ test "whatever the cooks do, a turn lasts exactly its time and never waits for a
     }
 
     expect pier.market.awaited().all(each => pier.market.seats[each].guest is not none)
+  }
+}
+
+test "whoever comes and goes, a grill that its cook has touched is served as she last laid it" (
+  seed: Int,
+  cooks: CookCount,
+) {
+  var pier = Pier.new(cooks), rng = random.new(seed), mail = Mail.new()
+  pier.start(cooks)
+  var laid = Map<Int, List<crowd.Offer>>()
+  for _ in 0..100 {
+    round = pier.market.game().history.size
+    cook = rng.below(cooks)
+    is_here = pier.market.seats[cook].guest is not none
+    match rng.below(20) {
+      0 => if is_here { pier.market.leave(edit mail, GuestId(cook), :left) }
+      1 | 2 => if is_here { pier.market.leave(edit mail, GuestId(cook), :cut_off) }
+      3..=5 => if pier.market.seats[cook].ticket is not none {
+        _ = pier.market.resume(edit mail, GuestId(cook), pier.ticket(cook))
+      }
+      6..=8 => {
+        _ = tasks.sleep(20s)
+        if not pier.market.is_deserted() and pier.market.is_overdue(Clock.monotonic()) {
+          pier.market.call_time(edit mail)
+        }
+      }
+      else => if is_here and pier.market.game().awaits(cook) {
+        move = random_move(edit rng, pier.market.game(), cook)
+        pier.play(cook, move)
+        if move is :put(_, _) | :flip(_, _) {
+          stall = pier.market.game().stall(cook) else panic("she's still at her grill")
+          laid[cook] = game.offers_from(cook, stall.grill)
+        }
+      }
+    }
+
+    if pier.market.night is none { return }
+    sales = pier.market.game().history.get(round) else continue
+    for owner, offers in laid {
+      expect sales.offers.filter(offer => offer.cook == owner) == offers
+    }
+
+    laid = Map()
   }
 }
 
