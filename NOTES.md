@@ -8,7 +8,7 @@ SPEC.md is a short brief, so the foods, the numbers and the protocol are ours. T
 
 These are for the owner to decide, since a player could lose by them:
 - **Should a stranger be able to close a paused night?** One client can open and desert 10,000 markets in two seconds, which closes every night that was waiting for a ticket. Refusing new markets would let that client lock everyone out instead. A quota for each address would stop both, but would also limit players who share one.
-- **Should a cook who is cut off get a moment to come back?** The house plays at once, so a brief drop at the grills can leave your grill rearranged and ready. Waiting for the turn clock would keep your move, but hold up the others.
+- **Should a cook who is cut off get a moment to come back?** The house plays at once, so a brief drop at the grills can leave your grill ready. Waiting for the turn clock would keep your move, but hold up the others.
 - **Should a market be private?** Anyone who guesses its name can fill its seats, use up its joins, or start the night before your friends arrive. An invitation, or a start that only the first cook may give, would stop some or all of that.
 - **Which takings break a tie?** Those from before the round, so one cook wins all of a round's ties with a rival. Counting each sale as it's made would share them out.
 - **Is a grill still secret after serving?** No. The sides and the order of the leftovers can give the whole layout away, though the next round has new coals.
@@ -22,6 +22,7 @@ These are for the owner to decide, since a player could lose by them:
 6. Nobody else can make my move or see how I've laid my grill before the crowd is served.
 7. A cook who stalls or disconnects can't hold up the rest of us for more than a second past the turn clock.
 8. A rival can't get me disconnected by flooding me with news, however many connections they open.
+9. The house never rearranges a grill that I've begun to lay.
 
 ## Other rules
 The `rules` page in src/help.stet gives the game itself, and the table in src/food.stet has the menu.
@@ -33,7 +34,8 @@ The `rules` page in src/help.stet gives the game itself, and the table in src/fo
 - The divider is given the last portion without being asked. A share starts out on the first spots, and can't be taken off the grill. `ready` is final.
 - A grill is secret until the crowd is served. Everyone then sees both sides of every skewer, and a cook's leftovers are listed in the order of their spots.
 - The clock is checked once a second. When time runs out, the house divides or picks for you, and your grill is cooked as it lies.
-- If you leave or are cut off during a night, the house plays your stall at once, and may rearrange a grill that isn't ready. The stall can still win.
+- If you leave or are cut off during a night, the house plays your stall at once. The stall can still win.
+- Once you've had a put or a flip accepted in a round, even one that changes nothing, the house cooks that grill as it lies. It may lay one that you haven't touched.
 - A ticket gets a stall back until its cook leaves or the night ends, and unseats any connection that has it. A wrong ticket ends the connection.
 - A night with no players connected waits ten minutes for a ticket. After a night, the players who are connected stay seated for another.
 - Commands and names ignore case. A name is up to 16 ASCII letters and digits, and a cook's is unique within a market. Anyone who knows a market's name may join it.

@@ -16,7 +16,8 @@ pub type Move =
 // What a move led to. `:drafted` follows the last pick, and `:served` the last `:ready`.
 pub type Outcome = divided | picked | drafted | rearranged | readied | served
 
-pub data Stall { grill: Grill, is_ready: Bool = false }
+// A stall is touched once it has had a put or a flip, even one that left the grill as it was.
+pub data Stall { grill: Grill, is_touched: Bool = false, is_ready: Bool = false }
 
 pub type Stage =
   | dividing
@@ -165,6 +166,9 @@ pub fn Game.play(edit self, cook: Int, move: Move) -> Outcome fails Refusal {
       and stall.grill.spots.any(laid => laid?.skewer.number == number and laid?.flip == beat)
   }
 
+  // That marks the grill as one that the house has to leave alone.
+  claim if succeeds and move is :put(_, _) | :flip(_, _) { @stall(cook)?.is_touched == true }
+
   // A cook at the grills can always say ready, and the last one to do so has the crowd served.
   claim if move is :ready and old @stage is :grilling(_, _) and old @awaits(cook) { succeeds }
   claim if succeeds {
@@ -199,11 +203,15 @@ pub fn Game.play(edit self, cook: Int, move: Move) -> Outcome fails Refusal {
     }
     :pick(portion) => @pick(cook, portion)
     :put(skewer, spot) => {
-      @open_stall(cook).grill.put(skewer, spot)
+      edit stall = @open_stall(cook)
+      stall.grill.put(skewer, spot)
+      stall.is_touched = true
       :rearranged
     }
     :flip(skewer, beat) => {
-      @open_stall(cook).grill.set_flip(skewer, beat)
+      edit stall = @open_stall(cook)
+      stall.grill.set_flip(skewer, beat)
+      stall.is_touched = true
       :rearranged
     }
     :ready => {

@@ -35,6 +35,18 @@ test "its moves lay the grill as it planned" (seed: Int) {
   expect grill == plan
 }
 
+test "the house lays a grill unless a put or a flip was accepted, even one that changed nothing" {
+  var night = Game.new(2, 0)
+  _ = night.play(0, :divide([[1, 2, 3, 4]]))
+  _ = night.play(1, :pick(1))
+  expect night.play(0, each(Move.put(5, 0), Move.flip(5, 4))) fails :not_your_skewer
+  expect moves(night, 0).size == 9
+
+  _ = night.play(0, each(Move.put(1, 0), Move.flip(1, 4)))
+  expect moves(night, 0) == [:ready]
+  expect moves(night, 1).size == 9
+}
+
 test "a cook who lays the grill with care takes far more than one who doesn't" {
   nights = List.filled_by(20, seed => play_night(2, seed, idler: 0))
   expect nights.sum(night => night.takings(1)) > 2 * nights.sum(night => night.takings(0))
