@@ -1,7 +1,7 @@
 // These tests run the real main on a simulated network and clock, so a wait takes no time and a
 // race can be repeated.
 import tasks
-import server/scenarios { checkpoint, close, send_sigterm, wait, write_bytes }
+import server/scenarios { Checkpoint, checkpoint, close, send_sigterm, wait, write_bytes }
 import ./help
 import ./narrator
 
@@ -14,6 +14,16 @@ fn receive(client: Str) -> Text { write_bytes(client, "", 1s).bytes().utf8_lossy
 
 fn send(client: Str, line: Str) -> Text {
   write_bytes(client, "{line}\r\n", 1s).bytes().utf8_lossy()
+}
+
+fn time_since(then: Checkpoint) -> Duration { Duration.from_ms(checkpoint().at - then.at) }
+
+// Listens until `text` arrives, or for a minute. Returns all that arrived.
+fn receive_until(client: Str, text: Str) -> Text {
+  scenarios
+    .write_bytes_until(client, "", 1m, reply => reply.bytes().contains(text))
+    .bytes()
+    .utf8_lossy()
 }
 
 // Connects each cook under their own name, seats them at "pier", and discards what they're told.
@@ -262,6 +272,98 @@ test "the house minds a stall until its cook comes back with the ticket" with sc
     expect send("ann", line).contains("Waiting for bo.")
     expect send("bo", "pick a").starts_with("ann is back.")
     expect receive("ann").contains("> Lay your grill")
+  })
+}
+
+const anns_drop = "ann is cut off, and has 30 seconds to come back.\n"
+const anns_house_cook = "A house cook minds ann's stall.\n"
+
+// Seats ann and bob, starts their night, and returns the line that gets each of them back.
+fn start_night() -> (Text, Text) {
+  seat(["ann", "bob"])
+  anns = resume_line(send("ann", "start"))
+  (anns, resume_line(receive("bob")))
+}
+
+test "a divider who is cut off briefly finds the tray still whole" with scenarios {
+  with_server(turn: "3m", () => {
+    (anns, _) = start_night()
+    close("ann")
+    expect receive("bob") == anns_drop
+    wait(5s)
+    expect send("ann", anns).contains("> Divide the tray")
+    expect send("ann", "divide 1 2 3 4").starts_with("ann has divided the tray.")
+
+    // Her 30 seconds stopped when she came back.
+    wait(1m)
+    expect not receive("bob").contains("house cook")
+  })
+}
+
+test "after 30 seconds the house minds a stall, and doesn't wait again" with scenarios {
+  with_server(turn: "3m", () => {
+    _ = start_night()
+    wait(250ms * each(0..4))
+    close("ann")
+    drop = checkpoint()
+    wait(29s)
+    expect receive("bob") == anns_drop
+    expect receive_until("bob", "> Pick").starts_with("{anns_house_cook}ann has divided the tray.")
+    expect 30s <= time_since(drop) <= 31s
+    expect send("bob", "pick A").contains("ann is ready. Waiting for bob.")
+  })
+}
+
+test "a cook who is cut off briefly finds her grill as she left it" with scenarios {
+  with_server(turn: "3m", () => {
+    (anns, _) = start_night()
+    forecast = begin_to_lay()
+    expect forecast.lines().any(line => line.words().list() is ["1", _, "b3", _, _, _, "|", ..])
+    close("ann")
+    wait(5s)
+    expect send("ann", anns).contains("{forecast}> Lay your grill")
+    expect send("ann", "flip 1 5").starts_with("Your grill:")
+    expect not receive("bob").contains("The skewers come off the coals")
+  })
+}
+
+test "the grill of a cook who stays away is cooked as it lies after 30 seconds" with scenarios {
+  with_server(turn: "3m", () => {
+    _ = start_night()
+    forecast = begin_to_lay()
+    close("ann")
+    drop = checkpoint()
+    expect is_served_as(forecast, receive_until("bob", "== Round 2"))
+    expect 30s <= time_since(drop) <= 31s
+  })
+}
+
+test "dropping and resuming doesn't stretch a turn" with scenarios {
+  with_server(turn: "10s", () => {
+    seat(["ann", "bob"])
+    start = checkpoint()
+    anns = resume_line(send("ann", "start"))
+    for drop in [3s, 6s, 9s] {
+      wait(drop - time_since(start))
+      close("ann")
+      wait(1s)
+      _ = write_bytes("ann", "{anns}\n", 0s)
+    }
+
+    expect receive_until("bob", "> Pick").contains("ann is out of time.\nann has divided the tray.")
+    expect 10s <= time_since(start) <= 11s
+  })
+}
+
+test "when a paused night is resumed, a cook who is still cut off has 30 seconds" with scenarios {
+  with_server(turn: "3m", () => {
+    (anns, bobs) = start_night()
+    for cook in each(["ann", "bob"], ["bob", "ann"]) { close(cook) }
+    wait(2m)
+    told = send("bob", bobs)
+    expect told.contains("bob is back.\n{anns_drop}") and not told.contains("Portions:")
+    wait(20s)
+    expect send("ann", anns).contains("> Divide the tray")
   })
 }
 
