@@ -72,9 +72,10 @@ pub fn Market.join(edit self, edit mail: Mail, guest: GuestId, name: Name) fails
 }
 
 pub fn Market.leave(edit self, edit mail: Mail, guest: GuestId, departure: Departure) {
-  // Going never has the house move for a player who stays.
+  // Going never has the house move for a player who stays, or for one who has just been cut off.
   claim before Game.play(_, mover, _) {
-    (old @seats).get(mover) is some(seat) and (seat.guest is none or seat.guest == guest)
+    (old @seats).get(mover) is some(seat)
+      and (seat.guest is none or (seat.guest == guest and departure == :left))
   }
 
   cook = @seat_of(guest)

@@ -32,6 +32,11 @@ fn Pier.play(edit self, cook: Int, move: Move) {
   @deliver(mail)
 }
 
+// What the waterfront's clock does to a market that it isn't going to close.
+fn Market.tick(edit self, edit mail: Mail) {
+  if not @is_deserted() and @is_overdue(Clock.monotonic()) { @call_time(edit mail) }
+}
+
 fn Pier.ticket(self, cook: Int) -> Text {
   @told[cook].filter_map(line => line.cut_text("type: resume pier ").1)[0]
 }
@@ -161,40 +166,107 @@ test "a market lets in 50 cooks at once, and then 10 a second" {
 // Changes with each turn: the round, the number of picks so far, and whether the tray is divided.
 fn turn_of(night: Game) -> (Int, Int?) { (night.history.size, night.draft()?.picks.size) }
 
-test "whatever the cooks do, a turn lasts exactly its time and never waits for an empty stall" (
+type Presence = here | cut_off(until: MonotonicTime) | minded | gone
+
+// Who moves when, as NOTES.md puts it. It shares the game and the house's choice of moves with a
+// market, but none of its timing.
+type Model { night: Game, cooks: List<Presence>, turn_ends: MonotonicTime }
+
+fn Model.is_paused(self) -> Bool { not @cooks.has(:here) }
+
+fn Model.play(edit self, cook: Int, moves: [Move]) {
+  turn = turn_of(@night)
+  for move in moves { _ = @night.play(cook, move) }
+  if turn_of(@night) != turn { @turn_ends = Clock.monotonic() + 1m }
+}
+
+fn Model.let_house_play(edit self) {
+  if @is_paused() { return }
+  while @night.awaited().first_where(each => @cooks[each] is :minded | :gone) is some(cook) {
+    @play(cook, house.moves(@night, cook))
+  }
+}
+
+fn Model.resume(edit self, cook: Int) {
+  if @is_paused() {
+    @turn_ends = Clock.monotonic() + 1m
+    for edit other in @cooks {
+      if other != :gone { other = :cut_off(Clock.monotonic() + 30s) }
+    }
+  }
+
+  @cooks[cook] = :here
+}
+
+// Lets one second pass, so that whatever falls due first happens first.
+fn Model.reach(edit self, time: MonotonicTime) {
+  if @is_paused() { return }
+  for edit cook in @cooks {
+    if cook == :cut_off(time) { cook = :minded }
+  }
+
+  @let_house_play()
+  if @turn_ends != time { return }
+  for cook in @night.awaited() {
+    @play(cook, if @night.stage is :grilling(_, _) { [:ready] } else { house.moves(@night, cook) })
+  }
+
+  @let_house_play()
+}
+
+test "however cooks come and go, a stall is played just when a plain model says" (
   seed: Int,
   cooks: CookCount,
 ) {
-  var pier = Pier.new(cooks), rng = random.new(seed), mail = Mail.new()
+  var pier = Pier.new(cooks), rng = random.new(seed)
   pier.start(cooks)
-  var began = Clock.monotonic()
+  var model = Model {
+    night: pier.market.game(),
+    cooks: List.filled(cooks, Presence.here),
+    turn_ends: Clock.monotonic() + 1m,
+  }
+
   for _ in 0..100 {
-    (turn, was_deserted) = (turn_of(pier.market.game()), pier.market.is_deserted())
-    cook = rng.below(cooks)
-    is_here = pier.market.seats[cook].guest is not none
-    match rng.below(6) {
-      0 => if is_here { pier.market.leave(edit mail, GuestId(cook), :cut_off) }
-      1 | 2 => _ = pier.market.resume(edit mail, GuestId(cook), pier.ticket(cook))
-      3 => _ = tasks.sleep(10s * rng.between(1, 4))
-      else => if is_here and pier.market.game().awaits(cook) {
-        pier.play(cook, random_move(edit rng, pier.market.game(), cook))
+    var mail = Mail.new()
+    (cook, before, now) = (rng.below(cooks), model.cooks, Clock.monotonic())
+    match rng.below(30) {
+      0 => if before[cook] == :here {
+        pier.market.leave(edit mail, GuestId(cook), :left)
+        model.cooks[cook] = :gone
+      }
+      1..=7 => if before[cook] == :here {
+        pier.market.leave(edit mail, GuestId(cook), :cut_off)
+        model.cooks[cook] = :cut_off(now + 30s)
+      }
+      8..=14 => if before[cook] != :gone {
+        _ = pier.market.resume(edit mail, GuestId(cook), pier.ticket(cook))
+        model.resume(cook)
+      }
+      15..=22 => {
+        // The market's clock ticks only at the end of this, when several things may be due.
+        seconds = [1, 9, 10, 20, 29, 30][rng.below(6)]
+        _ = tasks.sleep(1s * seconds)
+        pier.market.tick(edit mail)
+        for second in 1..=seconds { model.reach(now + 1s * second) }
+      }
+      else => if before[cook] == :here and model.night.awaits(cook) {
+        move = random_move(edit rng, model.night, cook)
+        pier.play(cook, move)
+        model.play(cook, [move])
       }
     }
 
-    if pier.market.night is none { return }
-    if pier.market.is_deserted() { continue }
-    if was_deserted or turn_of(pier.market.game()) != turn { began = Clock.monotonic() }
+    model.let_house_play()
+    expect (pier.market.night is none) == (model.night.stage is :over)
+    night = pier.market.night else return
+    expect night.stage == model.night.stage and night.history == model.night.history
 
-    is_late = Clock.monotonic() - began >= 1m
-    expect pier.market.is_overdue(Clock.monotonic()) == is_late
-    if is_late {
-      pier.market.call_time(edit mail)
-      if pier.market.night is none { return }
-      expect turn_of(pier.market.game()) != turn
-      began = Clock.monotonic()
+    // Everyone who is here is told once when the house takes over.
+    for each, presence in model.cooks {
+      told = mail.letters.count(letter => letter.text == "A house cook minds cook{each}'s stall.")
+      is_news = presence == :minded and before[each] != :minded
+      expect told == if is_news { model.cooks.count(other => other == :here) } else { 0 }
     }
-
-    expect pier.market.awaited().all(each => pier.market.seats[each].guest is not none)
   }
 }
 
@@ -217,9 +289,7 @@ test "whoever comes and goes, a grill that its cook has touched is served as she
       }
       6..=8 => {
         _ = tasks.sleep(20s)
-        if not pier.market.is_deserted() and pier.market.is_overdue(Clock.monotonic()) {
-          pier.market.call_time(edit mail)
-        }
+        pier.market.tick(edit mail)
       }
       else => if is_here and pier.market.game().awaits(cook) {
         move = random_move(edit rng, pier.market.game(), cook)
