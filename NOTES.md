@@ -8,7 +8,6 @@ SPEC.md is a short brief, so the foods, the numbers and the protocol are ours. T
 
 These are for the owner to decide, since a player could lose by them:
 - **Should a stranger be able to close a paused night?** One client can open and desert 10,000 markets in two seconds, which closes every night that was waiting for a ticket. Refusing new markets would let that client lock everyone out instead. A quota for each address would stop both, but would also limit players who share one.
-- **Should a cook who is cut off get a moment to come back?** The house plays at once, so a brief drop at the grills can leave your grill ready. Waiting for the turn clock would keep your move, but hold up the others.
 - **Should a market be private?** Anyone who guesses its name can fill its seats, use up its joins, or start the night before your friends arrive. An invitation, or a start that only the first cook may give, would stop some or all of that.
 - **Which takings break a tie?** Those from before the round, so one cook wins all of a round's ties with a rival. Counting each sale as it's made would share them out.
 - **Is a grill still secret after serving?** No. The sides and the order of the leftovers can give the whole layout away, though the next round has new coals.
@@ -20,9 +19,10 @@ These are for the owner to decide, since a player could lose by them:
 4. A customer accepts a skewer only when both sides are within the range that she asked for.
 5. No skewer is sold twice, no customer pays twice, and my takings are just what my customers paid.
 6. Nobody else can make my move or see how I've laid my grill before the crowd is served.
-7. A cook who stalls or disconnects can't hold up the rest of us for more than a second past the turn clock.
+7. However a rival stalls, drops or resumes, I'm never held up for more than a second past the turn clock.
 8. A rival can't get me disconnected by flooding me with news, however many connections they open.
-9. The house never rearranges a grill that I've begun to lay.
+9. If I resume within 30 seconds of a drop, and my turn hasn't run out, nobody has moved for me.
+10. The house never rearranges a grill that I've begun to lay.
 
 ## Other rules
 The `rules` page in src/help.stet gives the game itself, and the table in src/food.stet has the menu.
@@ -34,10 +34,12 @@ The `rules` page in src/help.stet gives the game itself, and the table in src/fo
 - The divider is given the last portion without being asked. A share starts out on the first spots, and can't be taken off the grill. `ready` is final.
 - A grill is secret until the crowd is served. Everyone then sees both sides of every skewer, and a cook's leftovers are listed in the order of their spots.
 - The clock is checked once a second. When time runs out, the house divides or picks for you, and your grill is cooked as it lies.
-- If you leave or are cut off during a night, the house plays your stall at once. The stall can still win.
+- If you're cut off during a night, the others are told, and your stall is held for 30 seconds from each drop. The turn clock runs on, and if it runs out first you're late like any other cook.
+- Within a second of the 30 passing, the others are told, and the house plays your stall without waiting until you resume. After `leave` or `quit` it does so at once. The stall can still win.
 - Once you've had a put or a flip accepted in a round, even one that changes nothing, the house cooks that grill as it lies. It may lay one that you haven't touched.
 - A ticket gets a stall back until its cook leaves or the night ends, and unseats any connection that has it. A wrong ticket ends the connection.
-- A night with no players connected waits ten minutes for a ticket. After a night, the players who are connected stay seated for another.
+- A night with no players connected is paused, and waits ten minutes for a ticket. Resuming it starts the turn clock afresh, and gives 30 seconds to each cook who is still cut off, even one whose stall the house was minding. Whoever resumed is told of each.
+- After a night, the players who are connected stay seated for another.
 - Commands and names ignore case. A name is up to 16 ASCII letters and digits, and a cook's is unique within a market. Anyone who knows a market's name may join it.
 - A mistyped command is refused, but a line of over 256 bytes ends the connection. So does falling 64 KB behind, pausing for three minutes partway through a line, or being quiet for 15 minutes without a stall.
 - After a burst of 50 lines, a connection is slowed to 10 a second.

@@ -18,6 +18,9 @@ fn send(client: Str, line: Str) -> Text {
 
 fn time_since(then: Checkpoint) -> Duration { Duration.from_ms(checkpoint().at - then.at) }
 
+// A scene's read returns this long after the last of the reply arrived.
+const read_lag = 100ms
+
 // Listens until `text` arrives, or for a minute. Returns all that arrived.
 fn receive_until(client: Str, text: Str) -> Text {
   scenarios
@@ -263,8 +266,8 @@ test "the house minds a stall until its cook comes back with the ticket" with sc
     line = resume_line(send("ann", "start"))
     expect not receive("bo").contains(line)
     close("ann")
-    expect receive("bo")
-      .starts_with("ann is cut off, and a house cook minds the stall.\nann has divided")
+    wait(31s)
+    expect receive("bo").starts_with("{anns_drop}{anns_house_cook}ann has divided")
 
     guess = write_bytes("eve", "resume pier {"0".repeat(32)}\n{line}\n", 1s)
     expect guess.bytes().ends_with("! No stall has that ticket.\n") and guess.is_closed()
@@ -309,7 +312,7 @@ test "after 30 seconds the house minds a stall, and doesn't wait again" with sce
     wait(29s)
     expect receive("bob") == anns_drop
     expect receive_until("bob", "> Pick").starts_with("{anns_house_cook}ann has divided the tray.")
-    expect 30s <= time_since(drop) <= 31s
+    expect 30s <= time_since(drop) - read_lag <= 31s
     expect send("bob", "pick A").contains("ann is ready. Waiting for bob.")
   })
 }
@@ -334,7 +337,7 @@ test "the grill of a cook who stays away is cooked as it lies after 30 seconds" 
     close("ann")
     drop = checkpoint()
     expect is_served_as(forecast, receive_until("bob", "== Round 2"))
-    expect 30s <= time_since(drop) <= 31s
+    expect 30s <= time_since(drop) - read_lag <= 31s
   })
 }
 
@@ -351,7 +354,7 @@ test "dropping and resuming doesn't stretch a turn" with scenarios {
     }
 
     expect receive_until("bob", "> Pick").contains("ann is out of time.\nann has divided the tray.")
-    expect 10s <= time_since(start) <= 11s
+    expect 10s <= time_since(start) - read_lag <= 11s
   })
 }
 
@@ -364,6 +367,20 @@ test "when a paused night is resumed, a cook who is still cut off has 30 seconds
     expect told.contains("bob is back.\n{anns_drop}") and not told.contains("Portions:")
     wait(20s)
     expect send("ann", anns).contains("> Divide the tray")
+  })
+}
+
+test "a resume that races the house finds the tray whole or divided, and divided once"
+    with scenarios {
+  with_server(() => {
+    (anns, _) = start_night()
+    close("ann")
+    wait(29500ms + 100ms * each(0..20))
+    is_whole = send("ann", anns).contains("> Divide the tray")
+    wait(2s)
+    told = receive("bob")
+    expect told.count(anns_house_cook) == Int(not is_whole)
+    expect told.count("ann has divided") == Int(not is_whole)
   })
 }
 

@@ -18,18 +18,31 @@ const house_names: List<Text> = ["mama-zuhura", "mzee-juma", "bibi-mosi", "babu-
 // How long a night is kept once all of its players have been cut off.
 const pause_time = 10m
 
+// How long a stall is held for a cook who is cut off, before the house plays it.
+const hold_time = 30s
+
 // Everyone hears who comes and goes, and one player can open any number of connections. So joins
 // are counted for the market, and resumes for the seat, where a rival can't use them up.
 const join_rate = BucketLimit { n: 10, per: 1s, burst: 50 }
 const resume_rate = BucketLimit { n: 1, per: 1s, burst: 30 }
 
-// The house plays a seat that has no guest. Between nights, every seat has one. During a night, a
-// player's seat has a ticket, and whoever shows that gets the seat.
-data Seat { name: Text, guest: GuestId?, ticket: Text? = none, resumes: Bucket }
+// Between nights, every seat has a guest. During a night, a player's seat has a ticket, and whoever
+// shows that gets the seat.
+data Seat {
+  name: Text,
+  guest: GuestId?,
+  ticket: Text? = none,
+  held_until: MonotonicTime? = none,  // set while the night waits for a cook who is cut off
+  resumes: Bucket,
+}
 
 fn Seat.new(name: Str, guest: GuestId?) -> Seat {
   Seat { name, guest, resumes: Bucket.full(resume_rate, Clock.monotonic()) }
 }
+
+fn Seat.is_the_houses(self) -> Bool { @guest is none and @held_until is none }
+
+fn Seat.hold_ends_by(self, time: MonotonicTime) -> Bool { @held_until is some(end) and end <= time }
 
 // A player who is cut off may come back, and one who has left may not.
 pub type Departure = left | cut_off
@@ -75,7 +88,14 @@ pub fn Market.leave(edit self, edit mail: Mail, guest: GuestId, departure: Depar
   // Going never has the house move for a player who stays, or for one who has just been cut off.
   claim before Game.play(_, mover, _) {
     (old @seats).get(mover) is some(seat)
-      and (seat.guest is none or (seat.guest == guest and departure == :left))
+      and (seat.is_the_houses() or (seat.guest == guest and departure == :left))
+  }
+
+  // A cook who is cut off during a night has their stall held for 30 seconds.
+  claim if departure == :cut_off and @night is not none {
+    any Clock.monotonic() returned time {
+      @seats[(old self).seat_of(guest)].held_until == time + 30s
+    }
   }
 
   cook = @seat_of(guest)
@@ -91,7 +111,7 @@ pub fn Market.leave(edit self, edit mail: Mail, guest: GuestId, departure: Depar
       @announce(edit mail, "{name} leaves {@name}, and a house cook takes the stall.")
       @seats[cook].ticket = none
     }
-    :cut_off => @announce(edit mail, "{name} is cut off, and a house cook minds the stall.")
+    :cut_off => @hold(edit mail, cook, Clock.monotonic())
   }
 
   @seats[cook].guest = none
@@ -100,6 +120,14 @@ pub fn Market.leave(edit self, edit mail: Mail, guest: GuestId, departure: Depar
   } else {
     @let_house_play(edit mail)
   }
+}
+
+fn Market.hold(edit self, edit mail: Mail, cook: Int, now: MonotonicTime) {
+  @seats[cook].held_until = now + hold_time
+  @announce(
+    edit mail,
+    "{@seats[cook].name} is cut off, and has {hold_time.seconds()} seconds to come back.",
+  )
 }
 
 // Returns the guest who had the seat, if any, since a dead connection can go unnoticed for a while.
@@ -119,21 +147,36 @@ pub fn Market.resume(edit self, edit mail: Mail, guest: GuestId, ticket: Str) ->
 
   claim if fails { identical(self, old self) and mail == old mail }
 
-  // Coming back never has the house move for a player who was here.
+  // Coming back never has the house move for a player who was here or whose stall was held, nor for
+  // anyone who can come back to a paused night.
   claim before Game.play(_, mover, _) {
-    (old @seats).get(mover) is some(seat) and seat.guest is none
+    (old @seats).get(mover) is some(seat)
+      and seat.is_the_houses()
+      and (seat.ticket is none or not (old self).is_deserted())
   }
 
   cook = @seats.find_where(seat => seat.has_ticket(ticket)) else fail Refusal.wrong_ticket
   now = Clock.monotonic()
   @seats[cook].resumes =
     spend(@seats[cook].resumes, resume_rate, now) else fail Refusal.too_many_arrivals
-  if @is_deserted() { @deadline = now + @turn_time }
+  was_paused = @is_deserted()
   displaced = replace(edit @seats[cook].guest, guest)
+  @seats[cook].held_until = none
   @announce(edit mail, "{@seats[cook].name} is back.")
+  if was_paused { @unpause(edit mail, now) }
   mail.send(guest, @look(guest, now))
   @let_house_play(edit mail)
   displaced
+}
+
+// Friends often share a network, so those who are still cut off may be about to come back too.
+fn Market.unpause(edit self, edit mail: Mail, now: MonotonicTime) {
+  @deadline = now + @turn_time
+  for cook in 0..@seats.size {
+    if @seats[cook].guest is none and @seats[cook].ticket is not none {
+      @hold(edit mail, cook, now)
+    }
+  }
 }
 
 // What's left of an allowance after one more use, or none if it has run out.
@@ -176,7 +219,7 @@ pub fn Market.start(edit self, edit mail: Mail, wanted: CookCount?) fails Refusa
 pub fn Market.play(edit self, edit mail: Mail, guest: GuestId, move: Move) fails Refusal {
   // A player's line moves their own stall and the house's, and never another player's.
   claim before Game.play(_, cook, _) {
-    (old @seats).get(cook) is some(seat) and (seat.guest is none or seat.guest == guest)
+    (old @seats).get(cook) is some(seat) and (seat.is_the_houses() or seat.guest == guest)
   }
 
   // Their own stall makes just the move that they asked for.
@@ -189,18 +232,24 @@ pub fn Market.play(edit self, edit mail: Mail, guest: GuestId, move: Move) fails
   @let_house_play(edit mail)
 }
 
+// No hold ends while a night is paused.
 pub fn Market.is_overdue(self, now: MonotonicTime) -> Bool {
-  @deadline is some(deadline) and deadline <= now
+  (@deadline is some(deadline) and deadline <= now)
+    or (@seats.any(seat => seat.hold_ends_by(now)) and not @is_deserted())
 }
 
-// Finishes the turn of everyone whom the game is waiting for. A grill is cooked as it lies.
-pub fn Market.call_time(edit self, edit mail: Mail) {
-  // The clock never moves for a player who isn't late.
+// Finishes the turn of each cook who is late, whose grill is cooked as it lies. Then it gives the
+// house each stall that has been held for long enough.
+pub fn Market.call_time(edit self, edit mail: Mail, now: MonotonicTime) {
+  // The clock moves for a player only if their turn or their hold has run out.
   claim before Game.play(_, cook, _) {
-    (old self).awaited().has(cook) or (old @seats).get(cook) is some(seat) and seat.guest is none
+    ((old self).awaited().has(cook) and old @deadline is some(deadline) and deadline <= now)
+      or ((old @seats).get(cook) is some(seat)
+        and seat.guest is none
+        and (seat.held_until is none or (seat.held_until is some(end) and end <= now)))
   }
 
-  for cook in @awaited() {
+  for cook in @late_cooks(now) {
     invariant @night is none or @seats == old @seats
 
     @announce(edit mail, "{@seats[cook].name} is out of time.")
@@ -208,7 +257,20 @@ pub fn Market.call_time(edit self, edit mail: Mail) {
     @play_for(edit mail, cook, if is_grilling { [:ready] } else { house.moves(@game(), cook) })
   }
 
+  for cook in 0..@seats.size {
+    if not @seats[cook].hold_ends_by(now) { continue }
+    @seats[cook].held_until = none
+    @announce(edit mail, "A house cook minds {@seats[cook].name}'s stall.")
+  }
+
   @let_house_play(edit mail)
+}
+
+// A hold and a turn can both end between two ticks. If the hold did first, its cook isn't late.
+fn Market.late_cooks(self, now: MonotonicTime) -> List<Int> {
+  deadline = @deadline else panic("every turn has a deadline")
+  if now < deadline { return [] }
+  @awaited().filter(cook => not @seats[cook].hold_ends_by(deadline))
 }
 
 pub fn Market.look(self, guest: GuestId, now: MonotonicTime) -> Text {
@@ -259,10 +321,10 @@ fn Market.end_night(edit self, edit mail: Mail) {
 // Plays on until the game is waiting only for players.
 fn Market.let_house_play(edit self, edit mail: Mail) {
   claim before Game.play(_, cook, _) {
-    old @night is not none and (old @seats).get(cook) is some(seat) and seat.guest is none
+    old @night is not none and (old @seats).get(cook) is some(seat) and seat.is_the_houses()
   }
 
-  while @awaited().first_where(each => @seats[each].guest is none) is some(cook) {
+  while @awaited().first_where(each => @seats[each].is_the_houses()) is some(cook) {
     invariant @night is none or (old @night is not none and @seats == old @seats)
 
     @play_for(edit mail, cook, house.moves(@game(), cook))

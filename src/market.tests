@@ -34,7 +34,8 @@ fn Pier.play(edit self, cook: Int, move: Move) {
 
 // What the waterfront's clock does to a market that it isn't going to close.
 fn Market.tick(edit self, edit mail: Mail) {
-  if not @is_deserted() and @is_overdue(Clock.monotonic()) { @call_time(edit mail) }
+  now = Clock.monotonic()
+  if not @is_deserted() and @is_overdue(now) { @call_time(edit mail, now) }
 }
 
 fn Pier.ticket(self, cook: Int) -> Text {

@@ -37,7 +37,8 @@ pub fn new(turn_time: Duration) -> SharedState<Waterfront> {
   shared_state.new(Waterfront { turn_time }, Waterfront.visit_tables)
 }
 
-// Ends each turn that has run out of time, and closes each market that nobody came back to.
+// Ends each turn and each hold that has run out of time, and closes each market that nobody came
+// back to.
 pub fn keep_time() {
   while tasks.sleep(1s) is :woke {
     now = Clock.monotonic()
@@ -127,7 +128,7 @@ fn Waterfront.call_time(edit self, edit tx: Tx, name: Name, now: MonotonicTime) 
   if @markets.get(name)?.is_overdue(now) != true { return }
   if @markets.at(name).is_deserted() { return @markets.remove(name) }
   var mail = Mail.new()
-  @markets.at_to_edit(name).call_time(edit mail)
+  @markets.at_to_edit(name).call_time(edit mail, now)
   @deliver(edit tx, mail)
 }
 
