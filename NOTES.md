@@ -33,7 +33,7 @@ The `rules` page in src/help.stet gives the game itself, and the table in src/fo
 - Every grill has coals of 1, 1, 2, 2, 3 and 3, shuffled each round. Everyone sees all the coals.
 - The divider is given the last portion without being asked. A share starts out on the first spots, and can't be taken off the grill. `ready` is final.
 - A grill is secret until the crowd is served. Everyone then sees both sides of every skewer, and a cook's leftovers are listed in the order of their spots.
-- The clock is checked once a second. When time runs out, the house divides or picks for you, and your grill is cooked as it lies.
+- A turn may run up to a second over. When time runs out, the house divides or picks for you, and your grill is cooked as it lies.
 - If you're cut off during a night, the others are told, and your stall is held for 30 seconds from each drop. The turn clock runs on, and if it runs out first you're late like any other cook.
 - Within a second of the 30 passing, the others are told, and the house plays your stall without waiting until you resume. After `leave` or `quit` it does so at once. The stall can still win.
 - Once you've had a put or a flip accepted in a round, even one that changes nothing, the house cooks that grill as it lies. It may lay one that you haven't touched.

@@ -11,6 +11,9 @@ import ./refusal { Refusal }
 // A guest who falls further behind than this is disconnected.
 pub const max_outbox_size = 64 << 10
 
+// Whatever falls due has to happen within a second, and that includes the time that a tick takes.
+const tick = 500ms
+
 const output_added = tasks.Notify.new()
 
 pub shared port Shared = SharedState<Waterfront>
@@ -40,7 +43,7 @@ pub fn new(turn_time: Duration) -> SharedState<Waterfront> {
 // Ends each turn and each hold that has run out of time, and closes each market that nobody came
 // back to.
 pub fn keep_time() {
-  while tasks.sleep(1s) is :woke {
+  while tasks.sleep(tick) is :woke {
     now = Clock.monotonic()
     overdue = shared_state.read(
       Shared,
