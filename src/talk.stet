@@ -31,7 +31,8 @@ fn disconnect(guest: GuestId) {
 }
 
 pub fn handle_connection(edit connection: listener.Connection) {
-  visit = Visit { guest: shared_state.change(Shared, (state, _) => state.arrive()) }
+  address = connection.address()  // It can't be had once the connection has closed.
+  visit = Visit { guest: shared_state.change(Shared, (state, _) => state.arrive(address)) }
   var allowance = Bucket.full(line_rate, Clock.monotonic())
   loop {
     outbox = shared_state.change(Shared, (state, _) => state.take_outbox(visit.guest))

@@ -1,5 +1,6 @@
 // The state that all connections share: the markets, and each guest's outbox. A change runs on a
 // draft, so if it's refused or panics, the state stays as it was and nobody is told anything.
+import addr { Addr }
 import shared_state { SharedState, Table, Tx, Visitor }
 import tasks
 import ./command { Command, Name }
@@ -21,7 +22,7 @@ pub shared port Shared = SharedState<Waterfront>
 // What a guest has yet to be sent. If `is_last` is set, their connection ends after that.
 pub data Outbox { text: Text = "", is_last: Bool = false }
 
-data Guest { outbox: Outbox = Outbox {}, market: Name? = none }
+data Guest { address: Addr?, outbox: Outbox = Outbox {}, market: Name? = none }
 
 pub type Waterfront {
   turn_time: Duration,
@@ -62,10 +63,10 @@ pub fn keep_time() {
 // Is woken whenever something is added to this guest's outbox.
 pub fn doorbell(guest: GuestId) -> tasks.Notify { output_added.derive(Int(guest)) }
 
-pub fn Waterfront.arrive(edit self) -> GuestId {
+pub fn Waterfront.arrive(edit self, address: Addr?) -> GuestId {
   @arrivals += 1
   guest = GuestId(@arrivals)
-  @guests.put(guest, Guest { outbox: Outbox { text: "{help.welcome}\n" } })
+  @guests.put(guest, Guest { address, outbox: Outbox { text: "{help.welcome}\n" } })
   guest
 }
 

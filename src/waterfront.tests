@@ -1,6 +1,8 @@
 import random
 import ./draft
 
+const home = Addr.v4(0)
+
 fn Waterfront.enter(edit self, guest: GuestId, line: Str) fails Refusal {
   var tx = Tx.for_test()
   @run(edit tx, guest, command.parse(line))
@@ -11,7 +13,7 @@ fn resume_line(told: Str) -> Text? { (try told.cut_text("and type: ").1).cut('\n
 
 test "a full waterfront closes the market that has been deserted longest, and never a busy one" {
   var state = Waterfront { turn_time: 1m, max_markets: 3 }, tx = Tx.for_test()
-  guests = List.filled_by(4, _ => state.arrive())
+  guests = List.filled_by(4, _ => state.arrive(home))
   for at, name in ["pier", "fort", "dock"] {
     state.enter(guests[at], "join {name} ann")
     state.enter(guests[at], "start 2")
@@ -25,9 +27,100 @@ test "a full waterfront closes the market that has been deserted longest, and ne
   expect state.markets.keys().sorted() == ["dock", "pier", "quay"]
 }
 
+// Starts a night with a player at each address. Returns their connections and their resume lines.
+fn Waterfront.open_night(edit self, name: Str, addresses: [Addr]) -> List<(GuestId, Text)>
+    fails Refusal {
+  guests = addresses.map(address => @arrive(address))
+  for at, guest in guests { @enter(guest, "join {name} cook{at}") }
+  @enter(guests[0], "start 2")
+  guests.map(guest => (guest, resume_line(@take_outbox(guest).text) else panic("no ticket")))
+}
+
+test "a full waterfront refuses a new market if no address has two paused nights" {
+  var state = Waterfront { turn_time: 1m }, tx = Tx.for_test()
+  for n in 0..9998 { state.enter(state.arrive(home), "join m{n} eve") }
+  lines = [1, 2].map(n => {
+    (guest, line) = state.open_night("pier{n}", [:v4(u32(n))])[0]
+    state.disconnect(edit tx, guest)
+    line
+  })
+
+  expect state.enter(state.arrive(:v4(each(1, 3))), "join quay di") fails :too_many_markets
+  for line in lines { expect state.enter(state.arrive(home), line) succeeds }
+}
+
+// A player's address is that of their latest connection.
+data Player { market: Text, resume: Text, guest: GuestId?, address: Addr }
+
+// Each pair is a paused night and the address that it counts against, longest deserted first.
+fn first_to_go(paused: [(Text, Addr)]) -> Text? {
+  for most in reverse 2..=paused.size {
+    for (name, address) in paused {
+      if paused.count(other => other.1 == address) == most { return name }
+    }
+  }
+
+  none
+}
+
+test "whoever comes and goes, and from where, a new market closes just the night that it should" (
+  seed: Int,
+) {
+  var rng = random.new(seed), tx = Tx.for_test()
+  room = rng.between(2, 7)
+  var state = Waterfront { turn_time: 1m, max_markets: room }
+  var players = List<Player>(), paused = List<(Text, Addr)>()
+  for step in 0..100 {
+    _ = tasks.sleep(1s)
+    addresses = List.filled_by(rng.between(1, 2), _ => Addr.v4(u32(rng.below(4))))
+    if players.is_empty() or rng.below(4) == 0 {
+      is_full = state.markets.size() == room
+      closed = if is_full { first_to_go(paused) } else { none }
+      opened = state.open_night("m{step}", addresses) catch :too_many_markets { [] }
+
+      // Nobody loses the only night that is paused from their address.
+      for (name, address) in paused {
+        if paused.count(other => other.1 == address) == 1 { expect state.markets.has(name) }
+      }
+
+      expect opened.is_empty() == (is_full and closed is none)
+      players.retain(player => player.market != closed)
+      paused.retain(night => night.0 != closed)
+      for at, (guest, resume) in opened {
+        players.push(Player { market: "m{step}", resume, guest, address: addresses[at] })
+      }
+    } else {
+      at = rng.below(players.size)
+      Player { market, resume, guest, address } = copy players[at]
+      paused.retain(night => night.0 != market)
+      if guest is some(connected) {
+        if rng.below(5) == 0 {
+          state.enter(connected, "leave")
+          _ = players.remove(at)
+        } else {
+          players[at].guest = none
+        }
+
+        state.disconnect(edit tx, connected)
+        rest = players.filter(player => player.market == market)
+        if not rest.is_empty() and rest.all(player => player.guest is none) {
+          paused.push((market, address))
+        }
+      } else {
+        returning = state.arrive(addresses[0])
+        state.enter(returning, resume)
+        players[at] = Player { market, resume, guest: returning, address: addresses[0] }
+      }
+    }
+
+    expect Set.of(state.markets.keys().map(name => "{name}"))
+      == Set.of(players.map(player => player.market))
+  }
+}
+
 test "a guest who falls too far behind is dropped" {
   var state = Waterfront { turn_time: 1m }
-  guest = state.arrive()
+  guest = state.arrive(home)
   for _ in 0..1000 { state.enter(guest, "help") }
   outbox = state.take_outbox(guest)
   expect outbox.is_last and outbox.text.ends_with("You fell too far behind.\n")
@@ -36,7 +129,7 @@ test "a guest who falls too far behind is dropped" {
 
 test "a rival who resumes on thousands of connections at once doesn't get a cook dropped" {
   var state = Waterfront { turn_time: 1m }
-  (ann, eve) = (state.arrive(), state.arrive())
+  (ann, eve) = (state.arrive(home), state.arrive(home))
   state.enter(ann, "join pier ann")
   state.enter(eve, "join pier {"e".repeat(16)}")
   state.enter(ann, "start")
@@ -45,7 +138,7 @@ test "a rival who resumes on thousands of connections at once doesn't get a cook
 
   // Each of those connections can have a turn before ann's does, however fast she reads.
   for _ in 0..3000 {
-    state.enter(state.arrive(), line) catch _ {}
+    state.enter(state.arrive(home), line) catch _ {}
   }
 
   expect not state.take_outbox(ann).is_last
@@ -53,7 +146,7 @@ test "a rival who resumes on thousands of connections at once doesn't get a cook
 
 test "a move that just beats the clock doesn't cost the next cook their turn" {
   var state = Waterfront { turn_time: 1m }, tx = Tx.for_test()
-  (ann, bo) = (state.arrive(), state.arrive())
+  (ann, bo) = (state.arrive(home), state.arrive(home))
   state.enter(ann, "join pier ann")
   state.enter(bo, "join pier bo")
   state.enter(ann, "start")
@@ -92,13 +185,13 @@ const busy_lines: List<Text> = [
 
 test "whatever guests do, nothing panics and nothing is left behind" (seed: Int) {
   var state = Waterfront { turn_time: 1m }, tx = Tx.for_test(), rng = random.new(seed)
-  var guests = List.filled_by(3, _ => state.arrive()), tickets: List<Text> = ["resume pier 0"]
+  var guests = List.filled_by(3, _ => state.arrive(home)), tickets: List<Text> = ["resume pier 0"]
   for _ in 0..150 {
     at = rng.below(3)
     match rng.below(16) {
       0 => {
         state.disconnect(edit tx, guests[at])
-        guests[at] = state.arrive()
+        guests[at] = state.arrive(home)
       }
       1..=4 => state.call_time(edit tx, "pier", Clock.monotonic() + 2m)
       kind => {
@@ -143,7 +236,7 @@ fn Prankster.pull(edit self, at: Int, prank: Prank) {
     :connect_again => {
       var tx = Tx.for_test()
       @state.disconnect(edit tx, guest)
-      @connections[at] = @state.arrive()
+      @connections[at] = @state.arrive(home)
       return
     }
     :show_ticket => [@ticket]
@@ -165,9 +258,9 @@ test "whatever a rival repeats, on however many connections, a cook soon hears n
   is_under_way: Bool,
 ) {
   var state = Waterfront { turn_time: 1m }, rng = random.new(seed)
-  ann = state.arrive()
+  ann = state.arrive(home)
   state.enter(ann, "join pier ann")
-  connections = List.filled_by(2, _ => state.arrive())
+  connections = List.filled_by(2, _ => state.arrive(home))
   var eve = Prankster { state, connections }
   if is_under_way {
     for prank in [Prank.join, :start] { eve.pull(0, prank) }
@@ -195,7 +288,7 @@ test "whatever a rival repeats, on however many connections, a cook soon hears n
 test "any line is either a command or refused" (words: List<Text>, number: Int) {
   verb = each("", "join", "resume", "start", "divide", "pick", "put", "flip")
   var state = Waterfront { turn_time: 1m }
-  guest = state.arrive()
+  guest = state.arrive(home)
   for line in ["join pier ann", "start 2"] { state.enter(guest, line) }
   for line in ["{verb} {words.join(" ")}", "{verb} {number}", "{verb} {number} {number}"] {
     state.enter(guest, line) catch refusal { expect not refusal.message().contains("\n") }
@@ -251,7 +344,7 @@ test "nobody else is sent a line, and no house cook makes a move, that depends o
 ) {
   var state = Waterfront { turn_time: 1m }, rng = random.new(seed)
   players = rng.between(2, cooks)
-  guests = List.filled_by(players + 1, _ => state.arrive())
+  guests = List.filled_by(players + 1, _ => state.arrive(home))
   for cook in 0..players { state.enter(guests[cook], "join pier cook{cook}") }
   state.enter(guests[0], "start {cooks}")
 
