@@ -7,7 +7,6 @@ SPEC.md is a short brief, so the foods, the numbers and the protocol are ours. T
 - **Are the ends of a customer's range within it?** Yes.
 
 These are for the owner to decide, since a player could lose by them:
-- **Should a stranger be able to close a paused night?** One client can open and desert 10,000 markets in two seconds, which closes every night that was waiting for a ticket. Refusing new markets would let that client lock everyone out instead. A quota for each address would stop both, but would also limit players who share one.
 - **Should a market be private?** Anyone who guesses its name can fill its seats, use up its joins, or start the night before your friends arrive. An invitation, or a start that only the first cook may give, would stop some or all of that.
 - **Which takings break a tie?** Those from before the round, so one cook wins all of a round's ties with a rival. Counting each sale as it's made would share them out.
 - **Is a grill still secret after serving?** No. The sides and the order of the leftovers can give the whole layout away, though the next round has new coals.
@@ -23,6 +22,7 @@ These are for the owner to decide, since a player could lose by them:
 8. A rival can't get me disconnected by flooding me with news, however many connections they open.
 9. If I resume within 30 seconds of a drop, and my turn hasn't run out, nobody has moved for me.
 10. The house never rearranges a grill that I've begun to lay.
+11. If mine is the only paused night from my address, it waits its full ten minutes, whatever strangers do.
 
 ## Other rules
 The `rules` page in src/help.stet gives the game itself, and the table in src/food.stet has the menu.
@@ -44,4 +44,5 @@ The `rules` page in src/help.stet gives the game itself, and the table in src/fo
 - A mistyped command is refused, but a line of over 256 bytes ends the connection. So does falling 64 KB behind, pausing for three minutes partway through a line, or being quiet for 15 minutes without a stall.
 - After a burst of 50 lines, a connection is slowed to 10 a second.
 - A market takes a burst of 50 joins, and then 10 a second. A stall takes a burst of 30 resumes, and then one a second. Any more are refused, and told to try again.
-- There are at most 10,000 markets. A new one then replaces the one that has been deserted longest, or is refused if none is deserted.
+- A paused night counts against the network address of the last player to go from it, whether they left or were cut off.
+- There are at most 10,000 markets. A new one then replaces a paused night of the address that has the most: the one deserted longest, among all the addresses that are tied for most. If no address has more than one, the new market is refused. Below 10,000, addresses make no difference.

@@ -1,6 +1,7 @@
 // One market: its seats, the night that's being played there, and what its players are told.
 part secrecy
 
+import addr { Addr }
 import codec
 import rate_limit { Bucket, BucketLimit }
 import sha256
@@ -55,6 +56,7 @@ pub type Market {
   seats: List<Seat> = [],
   night: Game? = none,
   deadline: MonotonicTime? = none,  // when the turn ends, or when a deserted market closes
+  pub last_to_go: Addr? = none,     // the address that the night counts against while it's paused
 }
 
 pub fn Market.new(name: Name, turn_time: Duration) -> Market {

@@ -7,6 +7,7 @@ import ./command { Command, Name }
 import ./help
 import ./mail { GuestId, Mail }
 import ./market { Departure, Market }
+import ./paused { PausedNight }
 import ./refusal { Refusal }
 
 // A guest who falls further behind than this is disconnected.
@@ -153,10 +154,17 @@ fn Waterfront.join(edit self, edit mail: Mail, guest: GuestId, name: Name, cook:
 
 // Otherwise one player could fill the waterfront, by starting nights and hanging up.
 fn Waterfront.close_a_deserted_market(edit self) fails Refusal {
-  deserted = @markets.keys_where((_, market) => market.is_deserted())
-  oldest =
-    deserted.min_by(name => @markets.at(name).closing_time()) else fail Refusal.too_many_markets
-  @markets.remove(oldest)
+  var nights = List<PausedNight>()
+  @markets.each((name, market) => if market.is_deserted() {
+    nights.push(PausedNight {
+      market: name,
+      address: market.last_to_go,
+      closing_time: market.closing_time(),
+    })
+  })
+
+  at = paused.first_to_close(nights) else fail Refusal.too_many_markets
+  @markets.remove(nights[at].market)
 }
 
 fn Waterfront.resume(edit self, edit mail: Mail, guest: GuestId, name: Name, ticket: Str) {
@@ -173,6 +181,8 @@ fn Waterfront.resume(edit self, edit mail: Mail, guest: GuestId, name: Name, tic
 // Does nothing if the guest isn't in a market.
 fn Waterfront.leave(edit self, edit mail: Mail, guest: GuestId, departure: Departure) {
   name = @guests.at_to_edit(guest).market.take() else return
-  @markets.at_to_edit(name).leave(edit mail, guest, departure)
-  if @markets.at(name).is_abandoned() { @markets.remove(name) }
+  edit market = @markets.at_to_edit(name)
+  market.leave(edit mail, guest, departure)
+  market.last_to_go = @guests.at(guest).address
+  if market.is_abandoned() { @markets.remove(name) }
 }
