@@ -43,6 +43,9 @@ fn Seat.new(name: Str, guest: GuestId?) -> Seat {
 
 fn Seat.is_the_houses(self) -> Bool { @guest is none and @held_until is none }
 
+// The claims use this, so that a slip in `is_the_houses` can't change them too.
+spec fn house_may_play(seat: Seat) -> Bool { seat.guest is none and seat.held_until is none }
+
 fn Seat.hold_ends_by(self, time: MonotonicTime) -> Bool { @held_until is some(end) and end <= time }
 
 // A player who is cut off may come back, and one who has left may not.
@@ -90,7 +93,7 @@ pub fn Market.leave(edit self, edit mail: Mail, guest: GuestId, departure: Depar
   // Going never has the house move for a player who stays, or for one who has just been cut off.
   claim before Game.play(_, mover, _) {
     (old @seats).get(mover) is some(seat)
-      and (seat.is_the_houses() or (seat.guest == guest and departure == :left))
+      and (house_may_play(seat) or (seat.guest == guest and departure == :left))
   }
 
   // A cook who is cut off during a night has their stall held for 30 seconds.
@@ -153,7 +156,7 @@ pub fn Market.resume(edit self, edit mail: Mail, guest: GuestId, ticket: Str) ->
   // anyone who can come back to a paused night.
   claim before Game.play(_, mover, _) {
     (old @seats).get(mover) is some(seat)
-      and seat.is_the_houses()
+      and house_may_play(seat)
       and (seat.ticket is none or not (old self).is_deserted())
   }
 
@@ -221,7 +224,7 @@ pub fn Market.start(edit self, edit mail: Mail, wanted: CookCount?) fails Refusa
 pub fn Market.play(edit self, edit mail: Mail, guest: GuestId, move: Move) fails Refusal {
   // A player's line moves their own stall and the house's, and never another player's.
   claim before Game.play(_, cook, _) {
-    (old @seats).get(cook) is some(seat) and (seat.is_the_houses() or seat.guest == guest)
+    (old @seats).get(cook) is some(seat) and (house_may_play(seat) or seat.guest == guest)
   }
 
   // Their own stall makes just the move that they asked for.
@@ -249,6 +252,13 @@ pub fn Market.call_time(edit self, edit mail: Mail, now: MonotonicTime) {
       or ((old @seats).get(cook) is some(seat)
         and seat.guest is none
         and (seat.held_until is none or (seat.held_until is some(end) and end <= now)))
+  }
+
+  // It leaves a hold alone until its time is up.
+  claim every cook, seat in old @seats {
+    if @night is not none and seat.held_until is some(end) and now < end {
+      @seats.get(cook)?.held_until == end
+    }
   }
 
   for cook in @late_cooks(now) {
@@ -323,7 +333,7 @@ fn Market.end_night(edit self, edit mail: Mail) {
 // Plays on until the game is waiting only for players.
 fn Market.let_house_play(edit self, edit mail: Mail) {
   claim before Game.play(_, cook, _) {
-    old @night is not none and (old @seats).get(cook) is some(seat) and seat.is_the_houses()
+    old @night is not none and (old @seats).get(cook) is some(seat) and house_may_play(seat)
   }
 
   while @awaited().first_where(each => @seats[each].is_the_houses()) is some(cook) {
