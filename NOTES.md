@@ -1,15 +1,9 @@
 # Notes
 
 ## Open questions about the spec
-SPEC.md is a short brief, so the foods, the numbers and the protocol are ours. These readings of it could have gone another way:
-- **Whose customers are they?** One crowd is shared by all the stalls, so cooks compete for each order.
-- **May a portion be empty, or too big to grill?** Neither. It holds from one skewer to a full grill.
-- **Are the ends of a customer's range within it?** Yes.
-
-These are for the owner to decide, since a player could lose by them:
-- **Should a market be private?** Anyone who guesses its name can fill its seats, use up its joins, or start the night before your friends arrive. An invitation, or a start that only the first cook may give, would stop some or all of that.
-- **Which takings break a tie?** Those from before the round, so one cook wins all of a round's ties with a rival. Counting each sale as it's made would share them out.
-- **Is a grill still secret after serving?** No. The sides and the order of the leftovers can give the whole layout away, though the next round has new coals.
+- **Does resuming a paused night give 30 seconds to a cook whose first 30 had passed?** Yes, since she's still cut off. The other reading is that the house keeps her stall until she resumes.
+- **Should a night that was shared count against just its last player?** It does. So someone who took a seat in your night, and goes after you, can have it closed with their own.
+- **Is an IPv6 network one address?** No, each address counts by itself. A client with 10,000 addresses can't close your night, but can keep new markets from opening.
 
 ## Rules that must always hold
 1. Every skewer on the tray goes into exactly one portion, and each portion goes to exactly one cook.
@@ -25,14 +19,17 @@ These are for the owner to decide, since a player could lose by them:
 11. If mine is the only paused night from my address, it waits its full ten minutes, whatever strangers do.
 
 ## Other rules
-The `rules` page in src/help.stet gives the game itself, and the table in src/food.stet has the menu.
+SPEC.md is a short brief, so the foods, the numbers and the protocol are ours. The `rules` page in src/help.stet gives the game itself, and the table in src/food.stet has the menu.
 - Seats are in the order of joining, and the first seat divides first. Any seated player may start. Nobody joins during a night.
 - Two cooks play four rounds, three play six, four play four and five play five. Cooks with equal takings share the win.
 - A tray has three skewers for each cook and two more, always with some seafood, meat and bread. The crowd has three customers for each cook, and is new each round.
+- One crowd is shared by all the stalls, so cooks compete for each order. A customer's range includes its ends.
+- A portion holds one to six skewers.
+- A tie between skewers goes by the takings from before the round.
 - Customers who pay more stand nearer the front. One pays her food's price, or her kind's lowest price if any of that kind will do. A range of three pays 1,000 more than a range of five.
 - Every grill has coals of 1, 1, 2, 2, 3 and 3, shuffled each round. Everyone sees all the coals.
 - The divider is given the last portion without being asked. A share starts out on the first spots, and can't be taken off the grill. `ready` is final.
-- A grill is secret until the crowd is served. Everyone then sees both sides of every skewer, and a cook's leftovers are listed in the order of their spots.
+- A grill is secret only until the crowd is served. Everyone then sees both sides of every skewer, and a cook's leftovers are listed in the order of their spots, which can give the layout away.
 - A turn may run up to a second over. When time runs out, the house divides or picks for you, and your grill is cooked as it lies.
 - If you're cut off during a night, the others are told, and your stall is held for 30 seconds from each drop. The turn clock runs on, and if it runs out first you're late like any other cook.
 - Within a second of the 30 passing, the others are told, and the house plays your stall without waiting until you resume. After `leave` or `quit` it does so at once. The stall can still win.
@@ -40,7 +37,8 @@ The `rules` page in src/help.stet gives the game itself, and the table in src/fo
 - A ticket gets a stall back until its cook leaves or the night ends, and unseats any connection that has it. A wrong ticket ends the connection.
 - A night with no players connected is paused, and waits ten minutes for a ticket. Resuming it starts the turn clock afresh, and gives 30 seconds to each cook who is still cut off, even one whose stall the house was minding. Whoever resumed is told of each.
 - After a night, the players who are connected stay seated for another.
-- Commands and names ignore case. A name is up to 16 ASCII letters and digits, and a cook's is unique within a market. Anyone who knows a market's name may join it.
+- Commands and names ignore case. A name is up to 16 ASCII letters and digits, and a cook's is unique within a market.
+- Markets aren't private. Anyone who knows a market's name may join it, and then start its night.
 - A mistyped command is refused, but a line of over 256 bytes ends the connection. So does falling 64 KB behind, pausing for three minutes partway through a line, or being quiet for 15 minutes without a stall.
 - After a burst of 50 lines, a connection is slowed to 10 a second.
 - A market takes a burst of 50 joins, and then 10 a second. A stall takes a burst of 30 resumes, and then one a second. Any more are refused, and told to try again.

@@ -10,7 +10,8 @@ Build it with `stet build`, start it, and connect with any line-by-line client:
     tmp/main --listen 127.0.0.1:9000
     nc 127.0.0.1 9000
 
-Friends type `join` with the same market's name, and then one of them types `start`. To play alone
+Friends type `join` with the same market's name, and then one of them types `start`. Anyone who
+knows the name can join, so on a public server choose one that's hard to guess. To play alone
 against two house cooks:
 
     join pier ann
@@ -31,6 +32,15 @@ how each would come out. Here the mishkaki's fat brings the prawns up to the 9-1
 
 A turn lasts three minutes, or from a second to a day with an option such as `--turn-time 90s`.
 Games are kept in memory, so they end when the server stops. Connections aren't encrypted.
+
+If you're cut off, connect again and type the `resume` line that you were given when the night
+began. Your move waits for 30 seconds, though the turn clock runs on. After that a house cook minds
+your stall until you're back, but never rearranges a grill that you've begun to lay.
+
+A night with nobody connected is paused for ten minutes, and counts against the network address of
+the last player to go. Once there are 10,000 markets, a new one replaces a paused night of the
+address that has the most, but never an address's only one. Players who share an address are
+counted together.
 
 ## What's proved
 **The draft**
@@ -57,7 +67,12 @@ Games are kept in memory, so they end when the server stops. Connections aren't 
 - The game takes a move only from a cook that it's waiting for, and one that's refused changes
   nothing. Until the crowd is served, no move changes another cook's grill.
 - Your move is made as you asked, and never plays another player's seat. The house plays only seats
-  that have no player, and the clock only those that the game was waiting for.
+  that have no player and aren't being held for one.
+- Being cut off makes no move for you, and has your stall held for 30 seconds. The clock doesn't end
+  that early, and moves for you only if your turn or your hold has run out. That nothing else cuts a
+  hold short, and that resuming a paused night renews it, are only tested.
+- A put or a flip marks your grill, and the house's only move at a marked grill is `ready`. That the
+  mark lasts for the round is only tested.
 - A ticket spells out 16 random bytes, and a market resumes a stall only for a whole ticket of one
   of its seats. It refuses such a ticket only if that ticket has been used too often. That no two
   are the same, that only you are told yours, and that it gets your own seat are only tested.
@@ -66,8 +81,13 @@ Games are kept in memory, so they end when the server stops. Connections aren't 
   put or flip makes no news. That nothing else that you're sent gives a grill away is only tested.
   See src/secrecy.stet.
 
-The proofs stop at a market, so they don't cover reading a line, finding its sender's market or
-delivering the replies. That every move reaches the game is only tested. The proofs about secrecy
+**A full waterfront**
+- The paused night that's chosen to close is never its address's only one. It's the longest deserted
+  of the addresses that have the most, and there's a choice whenever an address has two. Listing the
+  paused nights with their addresses, and closing the chosen one, are only tested.
+
+The other proofs stop at a market, so they don't cover reading a line, finding its sender's market
+or delivering the replies. That every move reaches the game is only tested. The proofs about secrecy
 take one move or look at a time, assume that a connection has only one seat, and say nothing of how
 long a reply takes. All are about calls that don't panic.
 
@@ -79,7 +99,10 @@ long a reply takes. All are about calls that don't panic.
   resume and run out of time. Two waterfronts that differ in one grill have to send everyone else
   the same text.
 - That a connection has only one seat, and what happens when players act at once.
-- That a turn ends within a second of its time, however cooks come and go, and when tickets expire.
+- That a turn or a hold ends within a second of its time, and when tickets expire. Who moves when,
+  however cooks come and go, is compared with a plain model.
+- That a stranger can't close your paused night. test/stranger.py deserts 10,050 nights on the built
+  server, and needs Python 3 and the loopback addresses 127.0.0.1 to 127.0.0.3.
 - That a rival can't flood you with news, however many connections they open.
 - How much heat a flare-up adds and where, which is compared with a plain model.
 - Which of several suitable skewers a customer prefers, the number of rounds, the deal and its
