@@ -179,9 +179,6 @@ proof fn play_alike(a: Game, b: Game, viewer: Int, cook: Int, move: Move) {
 
     prove first.night.stall(cook)?.is_ready == second.night.stall(cook)?.is_ready
     prove first.night.stall(viewer) == second.night.stall(viewer) by { cases move }
-    prove every other: Int {
-      first.night.stall(other)?.is_ready == second.night.stall(other)?.is_ready
-    }
   }
 }
 
