@@ -1,9 +1,8 @@
 # Notes
 
 ## Open questions about the spec
-- **Does resuming a paused night give 30 seconds to a cook whose first 30 had passed?** Yes, since she's still cut off. The other reading is that the house keeps her stall until she resumes.
-- **Should a night that was shared count against just its last player?** It does. So someone who took a seat in your night, and goes after you, can have it closed with their own.
-- **Is an IPv6 network one address?** No, each address counts by itself. A client with 10,000 addresses can't close your night, but can keep new markets from opening.
+- **Is a mistyped `try` at the grills told that the draft is over?** Yes, since the ticket says "any `try`". Anywhere else, even outside a night, it's told how to type it, like any mistyped command.
+- **Does choosing the order of a `try` count as beginning to lay?** No, only a put or a flip does. The real grill starts in that order, but the house may rearrange it if it takes the stall.
 
 ## Rules that must always hold
 1. Every skewer on the tray goes into exactly one portion, and each portion goes to exactly one cook.
@@ -17,6 +16,9 @@
 9. If I resume within 30 seconds of a drop, and my turn hasn't run out, nobody has moved for me.
 10. The house never rearranges a grill that I've begun to lay.
 11. If mine is the only paused night from my address, it waits its full ten minutes, whatever strangers do.
+12. Practice tells the truth. If I get those skewers on those coals and lay them that way, they come off with the sides that it showed, and with no rivals I'd take its total.
+13. Until the crowd is served, nothing that anyone else is sent depends on my practice, even if they try my skewers on my coals.
+14. Practice never divides, picks or says ready for me, and changes no grill but mine.
 
 ## Other rules
 SPEC.md is a short brief, so the foods, the numbers and the protocol are ours. The `rules` page in src/help.stet gives the game itself, and the table in src/food.stet has the menu.
@@ -28,12 +30,19 @@ SPEC.md is a short brief, so the foods, the numbers and the protocol are ours. T
 - A tie between skewers goes by the takings from before the round.
 - Customers who pay more stand nearer the front. One pays her food's price, or her kind's lowest price if any of that kind will do. A range of three pays 1,000 more than a range of five.
 - Every grill has coals of 1, 1, 2, 2, 3 and 3, shuffled each round. Everyone sees all the coals.
-- The divider is given the last portion without being asked. A share starts out on the first spots, and can't be taken off the grill. `ready` is final.
+- The divider is given the last portion without being asked. A share can't be taken off the grill. `ready` is final.
+- Until a round's last pick, any cook may `try` one to six of the tray's skewers, or any portion, on any cook's coals. They start on the first spots, in the order given or the portion's, and turn after beat 4. Practice makes no news, the turn clock runs on, and the house divides and picks without looking at it.
+- Until then, `put` and `flip` work on the practice grill that you tried last, and `look` and `resume` show it.
+- Trying the same skewers, in any order, on the same cook's coals brings that grill back as you last laid it. Two cooks' coals count as different even if they're raked alike.
+- You keep 20 practice grills, and a new one then replaces the one that you last tried longest ago. `try` alone lists them, the latest tried first. They outlast a drop, a pause and `leave`, and are forgotten when the draft ends.
+- A `try` with several faults is refused for the first of these: the draft is over, its form, no night, its skewers (in the order that `divide` checks them) or its portion, and its cook.
+- Your real grill starts as your practice grill lies, flips included, if you have one on your own coals with exactly your portion's skewers, whoever made your pick. Otherwise your share starts out on the first spots.
+- Every forecast ends with what the grill would take if the crowd were served from it alone, and names the buyers front to back.
 - A grill is secret only until the crowd is served. Everyone then sees both sides of every skewer, and a cook's leftovers are listed in the order of their spots, which can give the layout away.
 - A turn may run up to a second over. When time runs out, the house divides or picks for you, and your grill is cooked as it lies.
 - If you're cut off during a night, the others are told, and your stall is held for 30 seconds from each drop. The turn clock runs on, and if it runs out first you're late like any other cook.
 - Within a second of the 30 passing, the others are told, and the house plays your stall without waiting until you resume. After `leave` or `quit` it does so at once. The stall can still win.
-- Once you've had a put or a flip accepted in a round, even one that changes nothing, the house cooks that grill as it lies. It may lay one that you haven't touched.
+- Once you've had a put or a flip accepted on your grill, or on the practice grill that it started as, even one that changes nothing, the house cooks it as it lies. It may lay one that you haven't touched.
 - A ticket gets a stall back until its cook leaves or the night ends, and unseats any connection that has it. A wrong ticket ends the connection.
 - A night with no players connected is paused, and waits ten minutes for a ticket. Resuming it starts the turn clock afresh, and gives 30 seconds to each cook who is still cut off, even one whose stall the house was minding. Whoever resumed is told of each.
 - After a night, the players who are connected stay seated for another.
@@ -42,5 +51,6 @@ SPEC.md is a short brief, so the foods, the numbers and the protocol are ours. T
 - A mistyped command is refused, but a line of over 256 bytes ends the connection. So does falling 64 KB behind, pausing for three minutes partway through a line, or being quiet for 15 minutes without a stall.
 - After a burst of 50 lines, a connection is slowed to 10 a second.
 - A market takes a burst of 50 joins, and then 10 a second. A stall takes a burst of 30 resumes, and then one a second. Any more are refused, and told to try again.
-- A paused night counts against the network address of the last player to go from it, whether they left or were cut off.
+- A paused night counts against the network address of the last player to go from it, whether they left or were cut off. That holds for a night that was shared, so someone who took a seat in yours, and goes after you, can have it closed with their own.
+- Each IPv6 address counts by itself. A client with 10,000 addresses can't close your night, but can keep new markets from opening.
 - There are at most 10,000 markets. A new one then replaces a paused night of the address that has the most: the one deserted longest, among all the addresses that are tied for most. If no address has more than one, the new market is refused. Below 10,000, addresses make no difference.
