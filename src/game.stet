@@ -1,6 +1,6 @@
 // One night's play. Each round is divided, picked and grilled, and then the crowd is served.
 import random { Rng }
-import ./crowd { Offer, Sales }
+import ./crowd { Customer, Offer, Sales }
 import ./deal { Deal }
 import ./draft { CookCount, Draft, Pick, nothing_is_left_over }
 import ./grill { Cooked, Flip, Grill, Spot }
@@ -298,4 +298,13 @@ pub fn offers_from(cook: Int, grill: Grill) -> List<Offer> {
   claim sells(cook, grill.cook(), result)
 
   grill.cook().map(cooked => Offer { cook, skewer: cooked.skewer, sides: cooked.sides })
+}
+
+// Serves the crowd from this grill alone, as cook 0's.
+pub fn sales_without_rivals(grill: Grill, customers: [Customer]) -> Sales {
+  crowd.serve(customers, offers_from(0, grill))
+}
+
+pub fn takings_without_rivals(grill: Grill, customers: [Customer]) -> Int {
+  sales_without_rivals(grill, customers).takings(0)
 }

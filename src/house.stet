@@ -3,7 +3,7 @@ import ./crowd { Customer }
 import ./deal { Deal }
 import ./draft { CookCount, Draft }
 import ./food { Skewer }
-import ./game { Game, Move }
+import ./game { Game, Move, takings_without_rivals }
 import ./grill { Cooked, Flip, Grill, beat_count, spot_count }
 
 // The moves that finish this cook's turn.
@@ -65,10 +65,6 @@ fn improved(start: Grill, crowd: [Customer]) -> Grill {
   }
 
   best
-}
-
-fn takings_without_rivals(grill: Grill, customers: [Customer]) -> Int {
-  crowd.serve(customers, game.offers_from(0, grill)).takings(0)
 }
 
 // A flip doesn't change when fat melts, so each skewer's can be chosen by itself.

@@ -31,7 +31,8 @@ pub fn portions(draft: Draft, names: [Text]) -> Text {
 
 pub fn letter(portion: Int) -> Text { "{Char(u8('A' + portion))}" }
 
-// The grill from above, and then how each skewer would come out if it were cooked as it lies.
+// The grill from above, how each skewer would come out if it were cooked as it lies, and what they
+// would take together.
 pub fn forecast(grill: Grill, crowd: [Customer]) -> Text {
   picture = List.filled_by(2, row => List.filled_by(columns, column => {
     spot = row * columns + column
@@ -40,7 +41,19 @@ pub fn forecast(grill: Grill, crowd: [Customer]) -> Text {
   }))
 
   heading = cells(["skewer", "spot", "heat by beat", "sides", "would please"])
-  "Your grill:\n{indented(picture)}\n\n{indented([heading] + forecast_rows(grill, crowd))}"
+  rows = indented([heading] + forecast_rows(grill, crowd))
+  "Your grill:\n{indented(picture)}\n\n{rows}\n{total_line(grill, crowd)}"
+}
+
+fn total_line(grill: Grill, crowd: [Customer]) -> Text {
+  alone = game.sales_without_rivals(grill, crowd)
+  var buyers = List<Text>()
+  for at, customer in crowd {
+    if alone.bought[at] is not none { buyers.push(customer.name) }
+  }
+
+  if buyers.is_empty() { return "With no rivals this takes nothing." }
+  "With no rivals this takes {alone.takings(0).with_commas()}, from {buyers.join(", ")}."
 }
 
 fn forecast_rows(grill: Grill, crowd: [Customer]) -> List<List<Text>> {

@@ -33,7 +33,28 @@ test "a forecast shows each beat's heat, and who would buy" {
       1 prawns      a1    1 1 3 3 3 | 3 3 3  11/9   Asha
       2 mishkaki**  a2    3 3 3 3 | 3 3 3 3  12/12  nobody (try 7-9)
       3 naan        a3    2 2 4 4 | 4 4 4 4  12/16  nobody (no orders)
+    With no rivals this takes 10,000, from Asha.
     """
+}
+
+test "a forecast's total counts each skewer and each customer once, from the front of the line" {
+  naans = List.filled_by(3, at => Skewer { number: at + 1, food: :naan })
+  line = [("Tatu", 3000), ("Imani", 2000)].map(((name, price)) => Customer {
+    name,
+    wish: :any_of(:bread),
+    low: 3,
+    high: 5,
+    price,
+  })
+
+  (heat, count, total) = each(
+    (1, 1, "3,000, from Tatu"),
+    (1, 2, "5,000, from Tatu, Imani"),
+    (1, 3, "5,000, from Tatu, Imani"),
+    (2, 3, "nothing"),
+  )
+  expect forecast(Grill.new([heat; 6], naans[..count]), line)
+    .ends_with("\nWith no rivals this takes {total}.")
 }
 
 test "sales account for every customer and every skewer" {
