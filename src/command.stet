@@ -1,6 +1,6 @@
 // Turns a player's line into a command.
 import ./draft { CookCount }
-import ./game { Move }
+import ./game { Choice, Move }
 import ./grill { Flip, Spot }
 import ./refusal { Refusal }
 
@@ -19,13 +19,16 @@ pub type Command =
   | resume(market: Name, ticket: Text)
   | start(cooks: CookCount?)
   | play(move: Move)
+  | try_out(choice: Choice, coals_of: Text?)
+  | mistyped_try  // how it's refused depends on whether the draft is over
   | look
   | leave
   | quit
 
 pub fn parse(line: Str) -> Command fails Refusal {
   lowered = line.lower_ascii()
-  match lowered.words().list() {
+  words = lowered.words().list()
+  match words {
     ["help"] => :help
     ["rules"] => :rules
     ["join", market, cook] =>
@@ -38,13 +41,14 @@ pub fn parse(line: Str) -> Command fails Refusal {
     ["start", ..] => fail Refusal.bad_start
     ["divide", ..] =>
       :play(parse_divide(lowered.trim().trim_prefix("divide")) else fail Refusal.bad_divide)
-    ["pick", letter] => :play(parse_pick(letter) else fail Refusal.bad_pick)
+    ["pick", letter] => :play(:pick(parse_portion(letter) else fail Refusal.bad_pick))
     ["pick", ..] => fail Refusal.bad_pick
     ["put", skewer, spot] => :play(parse_put(skewer, spot) else fail Refusal.bad_put)
     ["put", ..] => fail Refusal.bad_put
     ["flip", skewer, beat] => :play(parse_flip(skewer, beat) else fail Refusal.bad_flip)
     ["flip", ..] => fail Refusal.bad_flip
     ["ready"] => :play(:ready)
+    ["try", ..] => parse_try(words[1..]) else :mistyped_try
     ["look"] => :look
     ["leave"] => :leave
     ["quit"] => :quit
@@ -57,17 +61,18 @@ fn parse_cook_count(word: Str) -> CookCount? { CookCount.of(try word.to_int()) }
 fn parse_divide(text: Str) -> Move? {
   if text.is_blank() { return none }
   var portions = List<List<Int>>()
-  for part in text.split('/') {
-    var numbers = List<Int>()
-    for word in part.words() { numbers.push(try word.to_int()) }
-    portions.push(numbers)
-  }
-
+  for part in text.split('/') { portions.push(try parse_numbers(part.words().list())) }
   :divide(portions)
 }
 
-fn parse_pick(letter: Str) -> Move? {
-  if letter.size == 1 and letter[0] is 'a'..='z' { :pick(letter[0] - 'a') } else { none }
+fn parse_numbers(words: [Str]) -> List<Int>? {
+  var numbers = List<Int>()
+  for word in words { numbers.push(try word.to_int()) }
+  numbers
+}
+
+fn parse_portion(letter: Str) -> Int? {
+  if letter.size == 1 and letter[0] is 'a'..='z' { letter[0] - 'a' } else { none }
 }
 
 fn parse_put(skewer: Str, spot: Str) -> Move? {
@@ -76,6 +81,18 @@ fn parse_put(skewer: Str, spot: Str) -> Move? {
 
 fn parse_flip(skewer: Str, beat: Str) -> Move? {
   :flip(try skewer.to_int(), try Flip.of(try beat.to_int()))
+}
+
+// The cook isn't read as a Name, since a house cook's has a hyphen.
+fn parse_try(words: [Str]) -> Command? {
+  ["on", cook] = words.last_items(2) else return :try_out(try parse_choice(words), none)
+  :try_out(try parse_choice(words[..words.size - 2]), cook)
+}
+
+fn parse_choice(words: [Str]) -> Choice? {
+  if words.is_empty() { return none }
+  if words is [letter] and parse_portion(letter) is some(portion) { return :portion(portion) }
+  :skewers(try parse_numbers(words))
 }
 
 expect parse("  JOIN Pier Ann ") == :join("pier", "ann")
@@ -96,3 +113,10 @@ expect parse("put 4 a4") fails :bad_put
 expect parse("flip 4 7") == :play(:flip(4, 7))
 expect parse("flip 4 8") fails :bad_flip
 expect parse("flip 4 0") fails :bad_flip
+expect parse("try 1 5 8") == :try_out(:skewers([1, 5, 8]), none)
+expect parse("try B on Mzee-Juma") == :try_out(:portion(1), "mzee-juma")
+expect parse("try 1 on 2") == :try_out(:skewers([1]), "2")
+expect parse("try 1 on on") == :try_out(:skewers([1]), "on")
+expect parse("try 1 on") == :mistyped_try
+expect parse("try A 1") == :mistyped_try
+expect parse("try 1 on ann bob") == :mistyped_try

@@ -3,7 +3,9 @@ import random { Rng }
 import ./crowd { Customer, Offer, Sales }
 import ./deal { Deal }
 import ./draft { CookCount, Draft, Pick, nothing_is_left_over }
-import ./grill { Cooked, Flip, Grill, Spot }
+import ./food { Skewer }
+import ./grill { Cooked, Flip, Grill, Spot, spot_count }
+import ./practice { Practice, Trial }
 import ./refusal { Refusal }
 
 pub type Move =
@@ -12,6 +14,9 @@ pub type Move =
   | put(skewer: Int, spot: Spot)
   | flip(skewer: Int, beat: Flip)
   | ready
+
+// What a cook asks to try on a practice grill.
+pub type Choice = skewers(numbers: List<Int>) | portion(Int)
 
 // What a move led to. `:drafted` follows the last pick, and `:served` the last `:ready`.
 pub type Outcome = divided | picked | drafted | rearranged | readied | served
@@ -25,12 +30,13 @@ pub type Stage =
   | grilling(draft: Draft, stalls: List<Stall>)
   | over
 
-// `history` has the sales of each round that's finished.
+// `history` has the sales of each round that's finished, and `practices` has each cook's practice.
 pub type Game {
   pub readonly cooks: CookCount,
   pub readonly deal: Deal,
   pub readonly stage: Stage = :dividing,
   pub readonly history: List<Sales> = [],
+  pub readonly practices: List<Practice>,
   rng: Rng,
 }
   // What's drafted is this round's tray, and the cooks take turns to divide it.
@@ -53,7 +59,7 @@ spec fn are_as_picked(stalls: [Stall], draft: Draft, deal: Deal) -> Bool {
 pub fn Game.new(cooks: CookCount, seed: i128) -> Game {
   var rng = random.new(seed)
   first = deal.deal(edit rng, cooks)
-  Game { cooks, deal: first, rng }
+  Game { cooks, deal: first, practices: List.filled(cooks, Practice.new()), rng }
 }
 
 // Every cook divides equally often.
@@ -88,6 +94,8 @@ pub fn Game.awaits(self, cook: Int) -> Bool {
 
 pub fn Game.awaited(self) -> List<Int> { @all_cooks().filter(cook => @awaits(cook)) }
 
+pub fn Game.is_drafting(self) -> Bool { @stage is :dividing | :picking(_) }
+
 // The round's draft, once the tray has been divided.
 pub fn Game.draft(self) -> read Draft? {
   match @stage {
@@ -100,6 +108,39 @@ pub fn Game.draft(self) -> read Draft? {
 pub fn Game.stall(self, cook: Int) -> read Stall? {
   :grilling(_, stalls) = @stage else return none
   stalls.get(cook)
+}
+
+// The practice grill that a cook tried last.
+pub fn Game.trial(self, cook: Int) -> read Trial? { (try @practices.get(cook)).trials.first() }
+
+// `coals_of` is none if the cook named someone who isn't in the night.
+pub fn Game.try_out(edit self, cook: Int, choice: Choice, coals_of: Int?) fails Refusal {
+  if not @is_drafting() { fail Refusal.draft_over }
+  share = match choice {
+    :skewers(numbers) => skewers_on(@deal.tray, numbers)
+    :portion(portion) => {
+      draft = @draft() else fail Refusal.no_such_portion
+      if not 0 <= portion < @cooks { fail Refusal.no_such_portion }
+      draft.skewers_in(portion)
+    }
+  }
+
+  owner = coals_of else fail Refusal.no_such_cook
+  @practices[cook].try_out(owner, @deal.coals[owner], share)
+}
+
+// Refuses what `divide` would refuse as a portion.
+fn skewers_on(tray: [Skewer], numbers: [Int]) -> List<Skewer> fails Refusal {
+  for number in numbers {
+    if not 1 <= number <= tray.size { fail Refusal.not_on_tray(number) }
+  }
+
+  for number in 1..tray.size + 1 {
+    if numbers.count(each => each == number) > 1 { fail Refusal.used_twice(number) }
+  }
+
+  if not 1 <= numbers.size <= spot_count { fail Refusal.wrong_portion_size }
+  numbers.map(number => tray[number - 1])
 }
 
 pub fn Game.play(edit self, cook: Int, move: Move) -> Outcome fails Refusal {
@@ -239,6 +280,7 @@ fn Game.pick(edit self, cook: Int, portion: Int) -> Outcome fails Refusal {
   })
 
   @stage = :grilling(draft, stalls)
+  @practices = List.filled(@cooks, Practice.new())
   :drafted
 }
 

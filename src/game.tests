@@ -1,6 +1,8 @@
 import ./crowd { Customer }
 import ./food { Food, Skewer }
 
+pub fn redeal(edit game: Game, dealt: Deal) { game.deal = dealt }
+
 // Three cooks with even coals, a tray of naan, naan and prawns, and two customers.
 fn small_game() -> Game {
   foods: [Food; 3] = [:naan, :naan, :prawns]

@@ -35,6 +35,14 @@ pub fn Grill.new(coals: Coals, share: [Skewer]) -> Grill {
   Grill { coals, spots }
 }
 
+// Whether the grill has these skewers and no others, in any order.
+pub fn Grill.has_just(self, share: [Skewer]) -> Bool {
+  lying = @spots.filter_map(laid => laid?.skewer)
+  (lying + share).all(
+    skewer => lying.count(each => each == skewer) == share.count(each => each == skewer)
+  )
+}
+
 // Moves a skewer. If the spot is taken, the two skewers change places.
 pub fn Grill.put(edit self, number: Int, spot: Spot) fails Refusal {
   // Rearranging never loses, copies or changes a skewer.

@@ -143,6 +143,20 @@ test "the divider is left the last portion" with scenarios {
   })
 }
 
+test "a try needs a night, and can have a portion that's taken on a house cook's coals"
+    with scenarios {
+  with_server(() => {
+    expect send("ann", "try 1").ends_with("! You aren't in a market. Type join MARKET NAME.\n")
+    seat(["ann", "bo", "cy"])
+    expect send("ann", "try 1") == "! The night hasn't begun. Type start.\n"
+    _ = send("ann", "start 4\ndivide 1 2 3 / 4 5 6 / 7 8 9")
+    _ = send("bo", "pick b")
+    told = send("bo", "try b on mama-zuhura")
+    expect told.starts_with("Practice on mama-zuhura's coals:\n")
+    expect send("cy", "try 4 5 6 on mama-zuhura").ends_with(told)
+  })
+}
+
 test "nobody sees or moves another cook's skewers" with scenarios {
   with_server(() => {
     reach_the_grills()

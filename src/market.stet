@@ -7,7 +7,7 @@ import rate_limit { Bucket, BucketLimit }
 import sha256
 import ./command { Name }
 import ./draft { CookCount, max_cooks }
-import ./game { Game, Move, Outcome }
+import ./game { Choice, Game, Move, Outcome }
 import ./house
 import ./mail { GuestId, Letter, Mail }
 import ./narrator
@@ -236,6 +236,18 @@ pub fn Market.play(edit self, edit mail: Mail, guest: GuestId, move: Move) fails
   @apply(edit mail, @seat_of(guest), move)
   @let_house_play(edit mail)
 }
+
+// Without `coals_of`, a cook tries their own coals.
+pub fn Market.try_out(edit self, edit mail: Mail, guest: GuestId, choice: Choice, coals_of: Text?)
+    fails Refusal {
+  cook = @seat_of(guest)
+  owner = if coals_of is some(name) { @seats.find_where(seat => seat.name == name) } else { cook }
+  edit night = @night else fail Refusal.not_started
+  night.try_out(cook, choice, owner)
+  mail.send(guest, narrator.practice_grill(@game(), @names(), cook))
+}
+
+pub fn Market.is_draft_over(self) -> Bool { @night is some(night) and not night.is_drafting() }
 
 // No hold ends while a night is paused.
 pub fn Market.is_overdue(self, now: MonotonicTime) -> Bool {

@@ -1,9 +1,14 @@
 import random { Rng }
 import tasks
 import ./crowd
+import ./deal { Deal }
 
 // The guest at each seat that has one.
 pub fn guests_at(market: Market) -> List<GuestId> { market.seats.filter_map(seat => seat.guest) }
+
+pub fn redeal(edit market: Market, dealt: Deal) {
+  if edit market.night is some(night) { game.redeal(edit night, dealt) }
+}
 
 // A market whose players are cook0, cook1 and so on. `told` has the lines that each was sent.
 type Pier { market: Market, told: List<List<Text>> }

@@ -40,7 +40,12 @@ pub fn prompt(game: Game, cook: Int) -> Text {
 
 pub fn own_grill(game: Game, cook: Int) -> Text {
   stall = game.stall(cook) else panic("the game is at the grills")
-  view.forecast(stall.grill, game.deal.crowd)
+  view.forecast("Your grill", stall.grill, game.deal.crowd)
+}
+
+pub fn practice_grill(game: Game, names: [Text], cook: Int) -> Text {
+  trial = game.trial(cook) else panic("the cook has tried something")
+  view.forecast("Practice on {names[trial.coals_of]}'s coals", trial.grill, game.deal.crowd)
 }
 
 // Everything that a cook may know of the round so far.
@@ -50,6 +55,7 @@ pub fn recap(game: Game, names: [Text], cook: Int) -> Text {
     view.round(game, names),
     drafting(game, names),
   ]
+  if game.trial(cook) is not none { parts.push(practice_grill(game, names, cook)) }
   if game.awaits(cook) {
     parts.push(prompt(game, cook))
   } else if game.stall(cook) is not none {

@@ -33,7 +33,7 @@ pub fn letter(portion: Int) -> Text { "{Char(u8('A' + portion))}" }
 
 // The grill from above, how each skewer would come out if it were cooked as it lies, and what they
 // would take together.
-pub fn forecast(grill: Grill, crowd: [Customer]) -> Text {
+pub fn forecast(title: Str, grill: Grill, crowd: [Customer]) -> Text {
   picture = List.filled_by(2, row => List.filled_by(columns, column => {
     spot = row * columns + column
     lying = if grill.spots[spot] is some(laid) { label(laid.skewer) } else { "" }
@@ -42,7 +42,7 @@ pub fn forecast(grill: Grill, crowd: [Customer]) -> Text {
 
   heading = cells(["skewer", "spot", "heat by beat", "sides", "would please"])
   rows = indented([heading] + forecast_rows(grill, crowd))
-  "Your grill:\n{indented(picture)}\n\n{rows}\n{total_line(grill, crowd)}"
+  "{title}:\n{indented(picture)}\n\n{rows}\n{total_line(grill, crowd)}"
 }
 
 fn total_line(grill: Grill, crowd: [Customer]) -> Text {

@@ -24,7 +24,7 @@ test "portions show who has picked them" {
 test "a forecast shows each beat's heat, and who would buy" {
   var laid = Grill.new([1, 3, 2, 1, 2, 3], tray)
   laid.set_flip(1, 5)
-  expect forecast(laid, customers) == """
+  expect forecast("Your grill", laid, customers) == """
     Your grill:
       a1 ^   [1 prawns     ]  a2 ^^^ [2 mishkaki** ]  a3 ^^  [3 naan       ]
       b1 ^   [             ]  b2 ^^  [             ]  b3 ^^^ [             ]
@@ -53,7 +53,7 @@ test "a forecast's total counts each skewer and each customer once, from the fro
     (1, 3, "5,000, from Tatu, Imani"),
     (2, 3, "nothing"),
   )
-  expect forecast(Grill.new([heat; 6], naans[..count]), line)
+  expect forecast("Your grill", Grill.new([heat; 6], naans[..count]), line)
     .ends_with("\nWith no rivals this takes {total}.")
 }
 

@@ -95,6 +95,12 @@ pub fn Waterfront.run(edit self, edit tx: Tx, guest: GuestId, command: Command) 
     :resume(market, ticket) => @resume(edit mail, guest, market, ticket)
     :start(cooks) => @markets.at_to_edit(@market_of(guest)).start(edit mail, cooks)
     :play(move) => @markets.at_to_edit(@market_of(guest)).play(edit mail, guest, move)
+    :try_out(choice, coals_of) =>
+      @markets.at_to_edit(@market_of(guest)).try_out(edit mail, guest, choice, coals_of)
+    :mistyped_try => {
+      is_late = @guests.at(guest).market is some(name) and @markets.at(name).is_draft_over()
+      fail if is_late { Refusal.draft_over } else { Refusal.bad_try }
+    }
     :look => mail.send(guest, @markets.at(@market_of(guest)).look(guest, Clock.monotonic()))
     :leave => {
       if not @is_seated(guest) { fail Refusal.not_seated }

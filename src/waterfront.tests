@@ -1,4 +1,5 @@
 import random
+import ./deal { Deal }
 import ./draft
 
 const home = Addr.v4(0)
@@ -286,7 +287,7 @@ test "whatever a rival repeats, on however many connections, a cook soon hears n
 }
 
 test "any line is either a command or refused" (words: List<Text>, number: Int) {
-  verb = each("", "join", "resume", "start", "divide", "pick", "put", "flip")
+  verb = each("", "join", "resume", "start", "divide", "pick", "put", "flip", "try", "try 1 on")
   var state = Waterfront { turn_time: 1m }
   guest = state.arrive(home)
   for line in ["join pier ann", "start 2"] { state.enter(guest, line) }
@@ -314,6 +315,22 @@ fn Waterfront.undergo(edit self, event: Event) {
     }
     :time_is_up => @call_time(edit tx, "pier", Clock.monotonic() + 2m)
   }
+}
+
+pub fn type_line(edit state: Waterfront, guest: GuestId, line: Str) {
+  state.undergo(:types(guest, line))
+}
+
+// Starts a night whose first round has this deal. Ann and bob are guests 1 and 2.
+pub fn ann_and_bob_with(dealt: Deal) -> Waterfront {
+  var state = Waterfront { turn_time: 1m }
+  (ann, bob) = (state.arrive(home), state.arrive(home))
+  state.enter(ann, "join pier ann")
+  state.enter(bob, "join pier bob")
+  state.enter(ann, "start")
+  market.redeal(edit state.markets.at_to_edit("pier"), dealt)
+  for guest in [ann, bob] { _ = state.take_outbox(guest) }
+  state
 }
 
 // A put or a flip of any skewer on the tray, so it's often somebody else's.

@@ -1,0 +1,29 @@
+// One cook's practice grills, which last until the round's draft ends.
+import ./food { Skewer }
+import ./grill { Coals, Grill }
+
+const max_trials = 20
+
+// A practice grill. `coals_of` is the cook whose coals it has.
+pub data Trial { coals_of: Int, grill: Grill }
+
+// The one that was tried last comes first.
+pub type Practice { pub readonly trials: List<Trial> = [] }
+
+pub fn Practice.new() -> Practice { Practice {} }
+
+// Brings back the grill that has these skewers on this cook's coals, or else lays a new one.
+pub fn Practice.try_out(edit self, coals_of: Int, coals: Coals, share: [Skewer]) {
+  trial = if @find(coals_of, share) is some(at) {
+    @trials.remove(at)
+  } else {
+    Trial { coals_of, grill: Grill.new(coals, share) }
+  }
+
+  @trials.insert(0, trial)
+  @trials.truncate(max_trials)
+}
+
+fn Practice.find(self, coals_of: Int, share: [Skewer]) -> Int? {
+  @trials.find_where(trial => trial.coals_of == coals_of and trial.grill.has_just(share))
+}

@@ -1,0 +1,101 @@
+// Follows practice from the line that's typed to the text that each cook is sent, on a fixed deal.
+import ./crowd { Customer }
+import ./deal { Deal }
+import ./food { Food }
+import ./mail { GuestId }
+import ./waterfront { Waterfront }
+
+const dealt = Deal {
+  // These are prawns, lobster, kingfish, octopus, mishkaki, chicken, chapati and naan.
+  tray: List.filled_by(8, at => Skewer { number: at + 1, food: Food.all[at] }),
+  crowd: [
+    Customer { name: "Asha", wish: :exactly(:prawns), low: 5, high: 7, price: 9000 },
+    Customer { name: "Mei", wish: :exactly(:lobster), low: 6, high: 10, price: 8000 },
+    Customer { name: "Tatu", wish: :exactly(:mishkaki), low: 11, high: 13, price: 6000 },
+    Customer { name: "Leila", wish: :any_of(:seafood), low: 6, high: 10, price: 5000 },
+    Customer { name: "Neema", wish: :exactly(:chicken), low: 10, high: 14, price: 4000 },
+    Customer { name: "Imani", wish: :any_of(:bread), low: 3, high: 5, price: 3000 },
+  ],
+  coals: [[1, 3, 2, 1, 2, 3], [2, 1, 3, 3, 2, 1]],
+}
+
+const ann = GuestId(1)
+const bob = GuestId(2)
+
+// The first round of a night of ann and bob, where ann divides.
+type Night { state: Waterfront }
+
+fn Night.new(first: Deal = dealt) -> Night { Night { state: waterfront.ann_and_bob_with(first) } }
+
+// What a cook has been sent since this was last asked.
+fn Night.told(edit self, cook: GuestId) -> Text { @state.take_outbox(cook).text }
+
+// Returns the answer to the last of the lines.
+fn Night.send(edit self, cook: GuestId, lines: Str) -> Text {
+  for line in lines.lines() {
+    _ = @told(cook)
+    waterfront.type_line(edit @state, cook, line)
+  }
+
+  @told(cook)
+}
+
+// Each skewer's spot and sides in a forecast, as in "prawns a1 8/12, naan b1 4/4".
+fn layout(told: Str) -> Text {
+  rows = told.lines().filter(line => line.contains(" | ")).map(line => line.words().list())
+  rows.map(row => "{row[1].trim_chars("*")} {row[2]} {row[12]}").join(", ")
+}
+
+fn total(told: Str) -> Text? {
+  (try told.cut_text("\nWith no rivals this takes ").1).cut('\n').0
+}
+
+test "a cook can try skewers on anyone's coals, and nobody else hears of it" {
+  var night = Night.new()
+  own = night.send(ann, "try 1 5 8")
+  expect own.starts_with("Practice on ann's coals:\n")
+  expect layout(own) == "prawns a1 8/12, mishkaki a2 12/12, naan a3 12/16"
+  expect total(own) == "6,000, from Tatu."
+
+  rivals = night.send(ann, "TRY 1 5 8 on Bob")
+  expect rivals.starts_with("Practice on bob's coals:\n")
+  expect layout(rivals) == "prawns a1 8/12, mishkaki a2 4/4, naan a3 12/16"
+  expect total(rivals) == "nothing."
+  expect night.told(bob) == ""
+  expect night.send(bob, "try 1 5 8") == rivals
+  expect night.send(ann, "try 8 5 1") == own
+  expect night.send(ann, "look").contains("{own}> Divide the tray")
+  expect night.send(bob, "look").contains("{rivals}This turn ends")
+}
+
+test "a portion is tried in the order that it was listed" {
+  var night = Night.new()
+  expect layout(night.send(ann, "divide 2 1\ntry A")) == "prawns a2 12/12, lobster a1 4/4"
+  expect night.send(ann, "try C") == "! There's no such portion.\n"
+}
+
+test "a try that's refused changes nothing" {
+  var night = Night.new()
+  before = night.send(ann, "try 1 5 8\nlook")
+  (line, message) = each(
+    ("try 9", "The tray has no skewer 9."),
+    ("try 1 1 0", "The tray has no skewer 0."),
+    ("try 1 1", "Skewer 1 is listed more than once."),
+    ("try 1 2 3 4 5 6 7", "A portion has to fit a grill, so it holds one to six skewers."),
+    ("try A", "There's no such portion."),
+    ("try 1 on cat", "No cook here has that name."),
+    ("try on bob", "Type try and some skewers or a portion, as in try 1 5 8 or try B on NAME."),
+  )
+  expect night.send(ann, line) == "! {message}\n"
+  expect night.send(ann, "look") == before
+  expect night.told(bob) == ""
+}
+
+test "at the grills, any try is told that the draft is over" {
+  var night = Night.new()
+  _ = night.send(ann, "try 1\ndivide 8 1 5")
+  _ = night.send(bob, "pick B")
+  expect night.send(ann, each("try 1", "try A", "try 9", "try 1 on cat", "try it", "ready\ntry 1"))
+    == "! The draft is over, so lay your own grill.\n"
+  expect not night.send(ann, "look").contains("Practice on")
+}
