@@ -18,8 +18,9 @@ pub type Move =
 // What a cook asks to try on a practice grill.
 pub type Choice = skewers(numbers: List<Int>) | portion(Int)
 
-// What a move led to. `:drafted` follows the last pick, and `:served` the last `:ready`.
-pub type Outcome = divided | picked | drafted | rearranged | readied | served
+// What a move led to. `:drafted` follows the last pick, and `:served` the last `:ready`. A put or a
+// flip leads to `:practiced` during the draft, and to `:rearranged` after it.
+pub type Outcome = divided | picked | drafted | practiced | rearranged | readied | served
 
 // A stall is touched once it has had a put or a flip, even one that left the grill as it was.
 pub data Stall { grill: Grill, is_touched: Bool = false, is_ready: Bool = false }
@@ -243,6 +244,14 @@ pub fn Game.play(edit self, cook: Int, move: Move) -> Outcome fails Refusal {
       :divided
     }
     :pick(portion) => @pick(cook, portion)
+    :put(skewer, spot) if @is_drafting() => {
+      @practices[cook].put(skewer, spot)
+      :practiced
+    }
+    :flip(skewer, beat) if @is_drafting() => {
+      @practices[cook].set_flip(skewer, beat)
+      :practiced
+    }
     :put(skewer, spot) => {
       edit stall = @open_stall(cook)
       stall.grill.put(skewer, spot)

@@ -517,3 +517,32 @@ test "a shutdown doesn't wait for an idle player" with scenarios {
     expect receive("ann") == "The waterfront is closing. Kwaheri!\n"
   })
 }
+
+test "a practice grill outlasts a drop, and a pause" with scenarios {
+  with_server(() => {
+    (anns, _) = start_night()
+    _ = send("ann", "try 1 5 8")
+    forecast = send("ann", "put 8 b1")
+    expect forecast.starts_with("Practice on ann's coals:")
+    close("ann")
+    if each(false, true) { close("bob") }
+    wait(5s)
+    expect send("ann", anns).contains("{forecast}> Divide the tray")
+  })
+}
+
+test "practice makes no news and buys no time" with scenarios {
+  with_server(turn: "10s", () => {
+    seat(["ann", "bob"])
+    start = checkpoint()
+    _ = send("ann", "start")
+    _ = receive("bob")
+    for second in 1..=9 {
+      wait(1s * second - time_since(start))
+      expect send("ann", "try {1 + second % 8}").starts_with("Practice on ann's coals:")
+    }
+
+    expect receive_until("bob", "> Pick").starts_with("ann is out of time.\nann has divided")
+    expect 10s <= time_since(start) - read_lag <= 11s
+  })
+}

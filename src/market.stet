@@ -311,6 +311,7 @@ fn Market.apply(edit self, edit mail: Mail, cook: Int, move: Move) fails Refusal
   if narrator.news(@game(), @names(), cook, outcome) is some(news) { @announce(edit mail, news) }
 
   match outcome {
+    :practiced => @tell(edit mail, cook, narrator.practice_grill(@game(), @names(), cook))
     :rearranged => @tell(edit mail, cook, narrator.own_grill(@game(), cook))
     :readied => {}
     :served if @game().stage is :over => @end_night(edit mail)

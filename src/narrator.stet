@@ -12,7 +12,7 @@ pub fn opening(game: Game, names: [Text]) -> Text {
 // What everyone hears of a cook's move, given the game as the move left it.
 pub fn news(game: Game, names: [Text], cook: Int, outcome: Outcome) -> Text? {
   match outcome {
-    :rearranged => none
+    :practiced | :rearranged => none
     :divided => "{names[cook]} has divided the tray.\n{drafting(game, names)}"
     :picked => "{names[cook]} picks {picked_letter(game, cook)}. {waiting_for(game, names)}"
     :drafted => "{names[cook]} picks {picked_letter(game, cook)}.\n{drafting(game, names)}"

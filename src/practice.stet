@@ -1,6 +1,7 @@
 // One cook's practice grills, which last until the round's draft ends.
 import ./food { Skewer }
-import ./grill { Coals, Grill }
+import ./grill { Coals, Flip, Grill, Spot }
+import ./refusal { Refusal }
 
 const max_trials = 20
 
@@ -22,6 +23,21 @@ pub fn Practice.try_out(edit self, coals_of: Int, coals: Coals, share: [Skewer])
 
   @trials.insert(0, trial)
   @trials.truncate(max_trials)
+}
+
+pub fn Practice.put(edit self, number: Int, spot: Spot) fails Refusal {
+  edit trial = @latest()
+  trial.grill.put(number, spot)
+}
+
+pub fn Practice.set_flip(edit self, number: Int, flip: Flip) fails Refusal {
+  edit trial = @latest()
+  trial.grill.set_flip(number, flip)
+}
+
+fn Practice.latest(edit self) -> edit Trial fails Refusal {
+  if @trials.is_empty() { fail Refusal.not_grilling }
+  @trials[0]
 }
 
 fn Practice.find(self, coals_of: Int, share: [Skewer]) -> Int? {

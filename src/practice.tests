@@ -57,14 +57,19 @@ test "a cook can try skewers on anyone's coals, and nobody else hears of it" {
   expect layout(own) == "prawns a1 8/12, mishkaki a2 12/12, naan a3 12/16"
   expect total(own) == "6,000, from Tatu."
 
+  moved = night.send(ann, "put 8 b1")
+  expect moved.starts_with("Practice on ann's coals:\n")
+  expect layout(moved) == "prawns a1 8/12, mishkaki a2 12/12, naan b1 4/4"
+  expect total(moved) == "9,000, from Tatu, Imani."
+
   rivals = night.send(ann, "TRY 1 5 8 on Bob")
   expect rivals.starts_with("Practice on bob's coals:\n")
   expect layout(rivals) == "prawns a1 8/12, mishkaki a2 4/4, naan a3 12/16"
   expect total(rivals) == "nothing."
   expect night.told(bob) == ""
   expect night.send(bob, "try 1 5 8") == rivals
-  expect night.send(ann, "try 8 5 1") == own
-  expect night.send(ann, "look").contains("{own}> Divide the tray")
+  expect night.send(ann, "try 8 5 1") == moved
+  expect night.send(ann, "look").contains("{moved}> Divide the tray")
   expect night.send(bob, "look").contains("{rivals}This turn ends")
 }
 
@@ -74,7 +79,7 @@ test "a portion is tried in the order that it was listed" {
   expect night.send(ann, "try C") == "! There's no such portion.\n"
 }
 
-test "a try that's refused changes nothing" {
+test "practice that's refused changes nothing" {
   var night = Night.new()
   before = night.send(ann, "try 1 5 8\nlook")
   (line, message) = each(
@@ -84,10 +89,14 @@ test "a try that's refused changes nothing" {
     ("try 1 2 3 4 5 6 7", "A portion has to fit a grill, so it holds one to six skewers."),
     ("try A", "There's no such portion."),
     ("try 1 on cat", "No cook here has that name."),
+    ("put 2 a1", "That skewer isn't on your grill."),
+    ("flip 2 1", "That skewer isn't on your grill."),
+    ("ready", "It isn't time to grill."),
     ("try on bob", "Type try and some skewers or a portion, as in try 1 5 8 or try B on NAME."),
   )
   expect night.send(ann, line) == "! {message}\n"
   expect night.send(ann, "look") == before
+  expect total(night.send(ann, "put 8 b1")) == "9,000, from Tatu, Imani."
   expect night.told(bob) == ""
 }
 
@@ -98,4 +107,27 @@ test "at the grills, any try is told that the draft is over" {
   expect night.send(ann, each("try 1", "try A", "try 9", "try 1 on cat", "try it", "ready\ntry 1"))
     == "! The draft is over, so lay your own grill.\n"
   expect not night.send(ann, "look").contains("Practice on")
+}
+
+test "a cook can lay a practice grill out of turn, once they have one" {
+  var night = Night.new()
+  _ = night.send(ann, "try 1 3")
+  expect night.send(bob, each("put 3 b2", "flip 3 1")) == "! It isn't time to grill.\n"
+  told = night.send(bob, "try 1 3\nput 3 b2")
+  expect told.count(" 8/8    Leila\n") == 2 and total(told) == "5,000, from Leila."
+  expect layout(night.send(bob, "flip 3 1")) == "prawns a1 8/8, kingfish b2 2/14"
+  expect night.told(ann) == ""
+}
+
+test "a 21st practice grill replaces the one that was last tried longest ago" {
+  var night = Night.new()
+  _ = night.send(ann, "try 1\nput 1 b3\ntry 2\nput 2 b3")
+  for n in 0..18 {
+    _ = night.send(ann, "try {["1", "2", "1 2"][n / 6]} {3 + n % 6}")
+  }
+
+  expect layout(night.send(ann, "try 1")) == "prawns b3 12/12"
+  _ = night.send(ann, "try 7 8")
+  expect layout(night.send(ann, "try 2")) == "lobster a1 4/4"
+  expect layout(night.send(ann, "try 1")) == "prawns b3 12/12"
 }
