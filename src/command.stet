@@ -20,6 +20,7 @@ pub type Command =
   | start(cooks: CookCount?)
   | play(move: Move)
   | try_out(choice: Choice, coals_of: Text?)
+  | list_trials
   | mistyped_try  // how it's refused depends on whether the draft is over
   | look
   | leave
@@ -48,6 +49,7 @@ pub fn parse(line: Str) -> Command fails Refusal {
     ["flip", skewer, beat] => :play(parse_flip(skewer, beat) else fail Refusal.bad_flip)
     ["flip", ..] => fail Refusal.bad_flip
     ["ready"] => :play(:ready)
+    ["try"] => :list_trials
     ["try", ..] => parse_try(words[1..]) else :mistyped_try
     ["look"] => :look
     ["leave"] => :leave

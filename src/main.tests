@@ -148,7 +148,7 @@ test "a try needs a night, and can have a portion that's taken on a house cook's
   with_server(() => {
     expect send("ann", "try 1").ends_with("! You aren't in a market. Type join MARKET NAME.\n")
     seat(["ann", "bo", "cy"])
-    expect send("ann", "try 1") == "! The night hasn't begun. Type start.\n"
+    expect send("ann", each("try", "try 1")) == "! The night hasn't begun. Type start.\n"
     _ = send("ann", "start 4\ndivide 1 2 3 / 4 5 6 / 7 8 9")
     _ = send("bo", "pick b")
     told = send("bo", "try b on mama-zuhura")

@@ -247,6 +247,12 @@ pub fn Market.try_out(edit self, edit mail: Mail, guest: GuestId, choice: Choice
   mail.send(guest, narrator.practice_grill(@game(), @names(), cook))
 }
 
+pub fn Market.list_trials(self, guest: GuestId) -> Text fails Refusal {
+  night = @night else fail Refusal.not_started
+  if not night.is_drafting() { fail Refusal.draft_over }
+  narrator.practice_list(night, @names(), @seat_of(guest))
+}
+
 pub fn Market.is_draft_over(self) -> Bool { @night is some(night) and not night.is_drafting() }
 
 // No hold ends while a night is paused.

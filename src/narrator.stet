@@ -48,6 +48,10 @@ pub fn practice_grill(game: Game, names: [Text], cook: Int) -> Text {
   view.forecast("Practice on {names[trial.coals_of]}'s coals", trial.grill, game.deal.crowd)
 }
 
+pub fn practice_list(game: Game, names: [Text], cook: Int) -> Text {
+  view.trials(game.practices[cook].trials, game.deal.crowd, names)
+}
+
 // Everything that a cook may know of the round so far.
 pub fn recap(game: Game, names: [Text], cook: Int) -> Text {
   var parts: List<Text> = [

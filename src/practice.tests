@@ -104,8 +104,10 @@ test "at the grills, any try is told that the draft is over" {
   var night = Night.new()
   _ = night.send(ann, "try 1\ndivide 8 1 5")
   _ = night.send(bob, "pick B")
-  expect night.send(ann, each("try 1", "try A", "try 9", "try 1 on cat", "try it", "ready\ntry 1"))
-    == "! The draft is over, so lay your own grill.\n"
+  expect night.send(
+    ann,
+    each("try", "try 1", "try A", "try 9", "try 1 on cat", "try it", "ready\ntry 1"),
+  ) == "! The draft is over, so lay your own grill.\n"
   expect not night.send(ann, "look").contains("Practice on")
 }
 
@@ -127,7 +129,19 @@ test "a 21st practice grill replaces the one that was last tried longest ago" {
   }
 
   expect layout(night.send(ann, "try 1")) == "prawns b3 12/12"
-  _ = night.send(ann, "try 7 8")
+  expect night.send(ann, "try 7 8\ntry").count(" on ann's coals ") == 20
   expect layout(night.send(ann, "try 2")) == "lobster a1 4/4"
   expect layout(night.send(ann, "try 1")) == "prawns b3 12/12"
+}
+
+test "try alone lists a cook's own practice grills, the latest tried first" {
+  var night = Night.new()
+  expect night.send(ann, "try 1 5 8\nput 8 b1\ntry 1 5 8 on bob\ntry 8 5 1\ntry") == """
+    Your practice grills, latest first:
+      1 prawns, 5 mishkaki**, 8 naan  on ann's coals  9,000
+      1 prawns, 5 mishkaki**, 8 naan  on bob's coals      0
+
+    """
+  expect night.told(bob) == ""
+  expect night.send(bob, "try") == "You haven't tried anything this round.\n"
 }

@@ -6,6 +6,7 @@ import ./draft { Draft }
 import ./food { Sides, Skewer }
 import ./game { Game }
 import ./grill { Cooked, Grill, columns, spot_names }
+import ./practice { Trial }
 
 pub fn round(game: Game, names: [Text]) -> Text {
   coals = game.all_cooks().map(cook => coals_row(names[cook], game.deal.coals[cook]))
@@ -74,6 +75,20 @@ fn forecast_rows(grill: Grill, crowd: [Customer]) -> List<List<Text>> {
     sides_text(cooked.sides),
     takers(cooked, crowd),
   ]))
+}
+
+pub fn trials(tried: [Trial], crowd: [Customer], names: [Text]) -> Text {
+  if tried.is_empty() { return "You haven't tried anything this round." }
+  rows = tried.map(trial => {
+    skewers = trial.grill.spots.filter_map(laid => laid?.skewer).sorted_by(each => each.number)
+    cells([
+      skewers.map(label).join(", "),
+      "on {names[trial.coals_of]}'s coals",
+      game.takings_without_rivals(trial.grill, crowd).with_commas(),
+    ])
+  })
+
+  "Your practice grills, latest first:\n{indented(rows, [:left, :left, :right])}"
 }
 
 pub fn sales(sales: Sales, names: [Text]) -> Text {

@@ -97,6 +97,7 @@ pub fn Waterfront.run(edit self, edit tx: Tx, guest: GuestId, command: Command) 
     :play(move) => @markets.at_to_edit(@market_of(guest)).play(edit mail, guest, move)
     :try_out(choice, coals_of) =>
       @markets.at_to_edit(@market_of(guest)).try_out(edit mail, guest, choice, coals_of)
+    :list_trials => mail.send(guest, @markets.at(@market_of(guest)).list_trials(guest))
     :mistyped_try => {
       is_late = @guests.at(guest).market is some(name) and @markets.at(name).is_draft_over()
       fail if is_late { Refusal.draft_over } else { Refusal.bad_try }
