@@ -4,7 +4,7 @@ import ./crowd { Customer, Offer, Sales }
 import ./deal { Deal }
 import ./draft { CookCount, Draft, Pick, nothing_is_left_over }
 import ./food { Skewer }
-import ./grill { Cooked, Flip, Grill, Spot, spot_count }
+import ./grill { Coals, Cooked, Flip, Grill, Spot, spot_count }
 import ./practice { Practice, Trial }
 import ./refusal { Refusal }
 
@@ -23,6 +23,7 @@ pub type Choice = skewers(numbers: List<Int>) | portion(Int)
 pub type Outcome = divided | picked | drafted | practiced | rearranged | readied | served
 
 // A stall is touched once it has had a put or a flip, even one that left the grill as it was.
+// One on the practice grill that it started as counts too.
 pub data Stall { grill: Grill, is_touched: Bool = false, is_ready: Bool = false }
 
 pub type Stage =
@@ -284,13 +285,19 @@ fn Game.pick(edit self, cook: Int, portion: Int) -> Outcome fails Refusal {
 
   // The divider has no choice left, so isn't asked.
   draft.pick(draft.divider, last_portion) catch _ { panic("the last pick is the divider's") }
-  stalls = List.filled_by(@cooks, owner => Stall {
-    grill: Grill.new(@deal.coals[owner], draft.share(owner) else panic("everyone has picked")),
+  stalls = List.filled_by(@cooks, owner => {
+    share = draft.share(owner) else panic("everyone has picked")
+    starting_stall(owner, @deal.coals[owner], share, @practices[owner])
   })
 
   @stage = :grilling(draft, stalls)
   @practices = List.filled(@cooks, Practice.new())
   :drafted
+}
+
+fn starting_stall(cook: Int, coals: Coals, share: [Skewer], practice: Practice) -> Stall {
+  at = practice.find(cook, share) else return Stall { grill: Grill.new(coals, share) }
+  Stall { grill: practice.trials[at].grill, is_touched: practice.trials[at].is_touched }
 }
 
 fn Game.open_stall(edit self, cook: Int) -> edit Stall fails Refusal {

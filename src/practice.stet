@@ -5,8 +5,8 @@ import ./refusal { Refusal }
 
 const max_trials = 20
 
-// A practice grill. `coals_of` is the cook whose coals it has.
-pub data Trial { coals_of: Int, grill: Grill }
+// A practice grill. `coals_of` is the cook whose coals it has, and a put or a flip touches it.
+pub data Trial { coals_of: Int, grill: Grill, is_touched: Bool = false }
 
 // The one that was tried last comes first.
 pub type Practice { pub readonly trials: List<Trial> = [] }
@@ -28,11 +28,13 @@ pub fn Practice.try_out(edit self, coals_of: Int, coals: Coals, share: [Skewer])
 pub fn Practice.put(edit self, number: Int, spot: Spot) fails Refusal {
   edit trial = @latest()
   trial.grill.put(number, spot)
+  trial.is_touched = true
 }
 
 pub fn Practice.set_flip(edit self, number: Int, flip: Flip) fails Refusal {
   edit trial = @latest()
   trial.grill.set_flip(number, flip)
+  trial.is_touched = true
 }
 
 fn Practice.latest(edit self) -> edit Trial fails Refusal {
@@ -40,6 +42,7 @@ fn Practice.latest(edit self) -> edit Trial fails Refusal {
   @trials[0]
 }
 
-fn Practice.find(self, coals_of: Int, share: [Skewer]) -> Int? {
+// The position of the grill that has just these skewers on this cook's coals.
+pub fn Practice.find(self, coals_of: Int, share: [Skewer]) -> Int? {
   @trials.find_where(trial => trial.coals_of == coals_of and trial.grill.has_just(share))
 }

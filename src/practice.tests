@@ -145,3 +145,62 @@ test "try alone lists a cook's own practice grills, the latest tried first" {
   expect night.told(bob) == ""
   expect night.send(bob, "try") == "You haven't tried anything this round.\n"
 }
+
+test "a real grill starts as its cook laid it in practice" {
+  var night = Night.new()
+  practiced = night.send(bob, "try 1 2\nput 2 b2")
+  expect total(practiced) == "13,000, from Mei, Leila."
+  anns = night.send(ann, "try 1 2 on bob")
+  expect layout(anns) == "prawns a1 8/8, lobster a2 4/4" and total(anns) == "5,000, from Leila."
+  _ = night.send(ann, "divide 2 1")
+  expect night.send(bob, "try A") == practiced
+
+  real = night.send(bob, "pick A")
+  expect real.contains(practiced.replace("Practice on bob's coals:", "Your grill:"))
+  expect layout(real) == "prawns a1 8/8, lobster b2 8/8"
+  expect layout(night.told(ann)).words().filter(word => grill.spot_names.has(word))
+    == ["a1", "a2", "a3", "b1", "b2", "b3"]
+}
+
+test "it keeps its flips, though it wasn't tried last and the clock made the pick" {
+  var night = Night.new()
+  _ = night.send(ann, "divide 1 2 3 4")
+  practiced = [night.send(bob, "try A\nflip 1 2"), night.send(bob, "try B\nflip 5 7")].map(layout)
+  _ = night.send(bob, "try 1")
+  waterfront.run_out_the_clock(edit night.state)
+  expect practiced.has(layout(night.told(bob)))
+}
+
+test "the house cooks a grill as it lies if it was touched in practice" {
+  var night = Night.new()
+  _ = night.send(ann, "try 1 5 8\nput 8 b1\ndivide 8 1 5\nleave")
+  told = night.send(bob, "pick B\nready")
+  for served in ["prawns 8/12", "mishkaki 12/12", "naan 4/4"] {
+    expect told.contains("ann's {served}")
+  }
+
+  expect told.lines().any(line => line.words().list() is ["ann", "9,000", "+9,000"])
+}
+
+test "only a put or a flip that was accepted on that very grill keeps the house off it" {
+  var night = Night.new()
+  (lines, is_touched) = each(
+    ("put 1 a1", true),
+    ("flip 1 4\ntry 2\ntry 8 5 1", true),
+    ("put 2 a1\nflip 2 1", false),
+    ("try 1 5 8 on bob\nput 1 a1", false),
+  )
+  _ = night.send(ann, "try 1 5 8\n{lines}\ndivide 8 1 5\nleave")
+  expect night.send(bob, "pick B\nready").contains("ann's naan 12/16") == is_touched
+}
+
+test "practice with other skewers or another cook's coals is forgotten when the draft ends" {
+  var night = Night.new(each(dealt, Deal { ..dealt, coals: List.filled(2, dealt.coals[0]) }))
+  _ = night.send(ann, "try 1 5 8 on bob\nput 8 b3\ntry 1 5\nput 5 b3\ntry 1 5 8 2\ndivide 8 1 5")
+  _ = night.send(bob, "try A on ann\nput 1 b3\npick B")
+  expect layout(night.told(ann)) == "prawns a2 14/20, mishkaki a3 8/8, naan a1 4/4"
+  _ = night.send(ann, "ready")
+  expect night.send(bob, "ready").contains("== Round 2")
+  expect night.send(ann, "try") == "You haven't tried anything this round.\n"
+  expect night.send(ann, "put 1 a2") == "! It isn't time to grill.\n"
+}

@@ -321,6 +321,8 @@ pub fn type_line(edit state: Waterfront, guest: GuestId, line: Str) {
   state.undergo(:types(guest, line))
 }
 
+pub fn run_out_the_clock(edit state: Waterfront) { state.undergo(:time_is_up) }
+
 // Starts a night whose first round has this deal. Ann and bob are guests 1 and 2.
 pub fn ann_and_bob_with(dealt: Deal) -> Waterfront {
   var state = Waterfront { turn_time: 1m }
