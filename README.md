@@ -29,6 +29,14 @@ how each would come out. Here the mishkaki's fat brings the prawns up to the 9-1
     1 prawns      a1    1 1 3 3 3 | 3 3 3  11/9   Asha
     2 mishkaki**  a2    3 3 3 3 | 3 3 3 3  12/12  nobody (try 7-9)
     3 naan        a3    2 2 4 4 | 4 4 4 4  12/16  nobody (no orders)
+    With no rivals this takes 10,000, from Asha.
+
+Until a round's last pick you can practice in secret, whoever's turn it is, though the clock runs
+on. `try 1 5 8` lays those skewers on your coals and shows the same forecast, and `try B` does so
+for a portion. Add `on ann` to use ann's coals. `put` and `flip` work on the grill that you tried
+last. Your latest 20 are kept: `try` alone lists them with their totals, and trying the same skewers
+on the same cook's coals brings one back. If one has just your portion on your own coals when the
+draft ends, your real grill starts out as that one lies.
 
 A turn lasts three minutes, or from a second to a day with an option such as `--turn-time 90s`.
 Games are kept in memory, so they end when the server stops. Connections aren't encrypted.

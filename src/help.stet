@@ -11,6 +11,9 @@ pub const commands = """
   start 4            begin with 4 cooks, and have house cooks run the empty stalls
   divide 1 2 / 3 5   split the tray by skewer number; a last portion that's left off gets the rest
   pick A             take a portion
+  try 1 5 8          lay those skewers on a practice grill, for put and flip until the last pick
+  try B on ann       try a portion; either kind of try can end with on NAME to use that cook's coals
+  try                list your practice grills, with what each would take
   put 4 b2           move skewer 4 to spot b2, changing places with whatever is there
   flip 4 5           turn skewer 4 over after beat 5
   ready              set your grill
@@ -27,6 +30,10 @@ pub const rules = """
 
   DIVIDE  One cook splits the whole tray into a portion for each cook, of one to six skewers.
   PICK    The others each pick a portion, going around from the next seat. The divider picks last.
+  TRY     Until the last pick, anyone may try one to six skewers, or a portion, on anyone's coals.
+          Practice is secret, and the clock runs on. Put and flip work on the grill you tried last.
+          Your latest 20 are kept, and the same skewers on the same coals bring one back. If one has
+          just your portion on your own coals, your real grill starts out as that one lies.
   GRILL   Everyone lays their skewers in secret. Each spot's coals have a heat from 1 (^) to 3 (^^^).
           The grills cook for 8 beats. On each beat, the side that's down gains its spot's heat.
           A skewer is turned over once, after beat 4 unless you choose another.

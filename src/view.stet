@@ -18,6 +18,7 @@ pub fn round(game: Game, names: [Text]) -> Text {
     indented(coals),
     "The tray:",
     indented(game.deal.tray.chunks(4).map(row => row.map(label))),
+    "Until the last pick, you can practice with any of these, as in try 1 5 8.",
   ].join("\n")
 }
 

@@ -97,6 +97,7 @@ test "the round's page has the crowd, each cook's own coals and the whole tray" 
   }
 
   expect page[crowd_end + 1 + cooks] == "The tray:"
-  expect page[crowd_end + 2 + cooks..].join(" ").replace("*", "")
+  expect page[crowd_end + 2 + cooks..page.size - 1].join(" ").replace("*", "")
     == night.deal.tray.map(skewer => "{skewer.number} {skewer.food.name}").join(" ")
+  expect page.last() == "Until the last pick, you can practice with any of these, as in try 1 5 8."
 }
