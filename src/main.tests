@@ -546,3 +546,15 @@ test "practice makes no news and buys no time" with scenarios {
     expect 10s <= time_since(start) - read_lag <= 11s
   })
 }
+
+test "a put that races the last pick ends up on the real grill either way" with scenarios {
+  with_server(() => {
+    _ = start_night()
+    _ = send("ann", "divide 1 2 3 4\ntry a")
+    lines = [("ann", "put 1 b3"), ("bob", "try a on ann\nput 1 b2\npick b")]
+    _ = simulate(only: [], () => tasks.map(lines, ((cook, line)) => send(cook, line)))
+    told = look("ann")
+    expect told.contains("Your grill:") and not told.contains("Practice on")
+    expect told.lines().any(line => line.words().list() is ["1", _, "b3", ..])
+  })
+}

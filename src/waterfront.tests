@@ -174,6 +174,9 @@ const busy_lines: List<Text> = [
   "pick a",
   "pick b",
   "pick c",
+  "try",
+  "try 4 3 2 1",
+  "try b on bo",
   "put 1 b3",
   "put 5 a1",
   "flip 2 1",
@@ -244,7 +247,7 @@ fn Prankster.pull(edit self, at: Int, prank: Prank) {
     :join => ["join pier {"e".repeat(15)}{at}"]
     :start => ["start 5"]
     :leave => ["leave"]
-    :make_a_move => ["put 1 b3", "flip 2 1", "ready", "pick a", "divide 1 2 3 4", "look"]
+    :make_a_move => ["try 1 2", "put 1 b3", "flip 2 1", "ready", "pick a", "divide 1 2 3 4", "look"]
   }
 
   for line in lines {
@@ -355,6 +358,30 @@ fn served_skewers(sales: Str) -> List<Text> {
 
 const serving = "The skewers come off the coals"
 
+// Expects all but the owner to have been sent the same in both worlds, up to the crowd being
+// served. Returns whether it has been.
+fn compare_outboxes(edit worlds: [Waterfront], guests: [GuestId], owner: Int) -> Bool {
+  var is_served = false
+  for cook, guest in guests {
+    (first, second) = (worlds[0].take_outbox(guest).text, worlds[1].take_outbox(guest).text)
+    ((before, sales), (other_before, other_sales)) =
+      (first.cut_text(serving), second.cut_text(serving))
+    if cook != owner { expect before == other_before }
+    if sales is none { continue }
+
+    // Only the owner's skewers come out differently, though the house may have laid the rest.
+    is_served = true
+    rivals = [sales, other_sales].map(text => {
+      served_skewers((text else "").cut_text("Takings").0)
+        .filter(each => not each.starts_with("cook{owner}'s"))
+    })
+
+    expect rivals[0] == rivals[1]
+  }
+
+  is_served
+}
+
 // Two copies of a waterfront go through the same events, except that one cook lays their grill in
 // different ways. The last guest has no stall.
 test "nobody else is sent a line, and no house cook makes a move, that depends on a grill" (
@@ -396,25 +423,54 @@ test "nobody else is sent a line, and no house cook makes a move, that depends o
     }
 
     for edit world in worlds { world.undergo(event) }
+    if compare_outboxes(edit worlds, guests, owner) { return }
+  }
+}
 
-    var is_served = false
-    for cook, guest in guests {
-      (first, second) = (worlds[0].take_outbox(guest).text, worlds[1].take_outbox(guest).text)
-      ((before, sales), (other_before, other_sales)) =
-        (first.cut_text(serving), second.cut_text(serving))
-      if cook != owner { expect before == other_before }
-      if sales is none { continue }
+// Some of these are refused.
+fn practice_line(edit rng: random.Rng, cooks: Int) -> Text {
+  coals = if rng.below(3) == 0 { " on cook{rng.below(cooks)}" } else { "" }
+  match rng.below(10) {
+    0 => "try"
+    1 => "try {rng.between(1, 3)} {rng.between(3, 5)}{coals}"
+    2..=4 => "try {["a", "b", "c", "d", "e"][rng.below(cooks)]}{coals}"
+    else => laying_line(edit rng, cooks)
+  }
+}
 
-      // Only the owner's skewers come out differently, though the house may have laid the rest.
-      is_served = true
-      rivals = [sales, other_sales].map(text => {
-        served_skewers((text else "").cut_text("Takings").0)
-          .filter(each => not each.starts_with("cook{owner}'s"))
-      })
+// The same from the start of a round, where one cook practices in different ways.
+test "nobody else is sent a line, and no house cook makes a move, that depends on practice" (
+  seed: Int,
+  cooks: draft.CookCount,
+) {
+  var state = Waterfront { turn_time: 1m }, rng = random.new(seed)
+  players = rng.between(2, cooks)
+  guests = List.filled_by(players, _ => state.arrive(home))
+  for cook, guest in guests { state.enter(guest, "join pier cook{cook}") }
+  state.enter(guests[0], "start {cooks}")
+  tickets = guests.filter_map(guest => resume_line(state.take_outbox(guest).text))
 
-      expect rivals[0] == rivals[1]
+  owner = rng.below(players)
+  var worlds = [state, state]
+  for _ in 0..50 {
+    for edit world in worlds {
+      for _ in 0..rng.below(4) {
+        world.undergo(:types(guests[owner], practice_line(edit rng, cooks)))
+      }
     }
 
-    if is_served { return }
+    at = rng.below(players)
+    event: Event = match rng.below(40) {
+      0..=4 => :time_is_up
+      5 => :types(guests[at], "leave")
+      6 | 7 => :cut_off(guests[at])
+      8..=12 => :types(guests[at], tickets[at])
+      13..=20 => :types(guests[at], ["divide 1 2 3 4", "pick a", "pick b", "ready"][rng.below(4)])
+      21..=25 => :types(guests[at], "look")
+      else => :types(guests[at], practice_line(edit rng, cooks))
+    }
+
+    for edit world in worlds { world.undergo(event) }
+    if compare_outboxes(edit worlds, guests, owner) { return }
   }
 }
