@@ -1,4 +1,5 @@
 // Follows practice from the line that's typed to the text that each cook is sent, on a fixed deal.
+import random
 import ./crowd { Customer }
 import ./deal { Deal }
 import ./food { Food }
@@ -203,4 +204,76 @@ test "practice with other skewers or another cook's coals is forgotten when the 
   expect night.send(bob, "ready").contains("== Round 2")
   expect night.send(ann, "try") == "You haven't tried anything this round.\n"
   expect night.send(ann, "put 1 a2") == "! It isn't time to grill.\n"
+}
+
+// A plain model of a practice grill, from the ticket's words. An empty spot has skewer 0.
+data Sketch { numbers: List<Int>, flips: Map<Int, Int> = Map(), tried_at: Int = 0 }
+
+// Each skewer's number, spot and flip, as in "5 b1 4".
+fn Sketch.rows(self) -> List<Text> {
+  var rows = List<Text>()
+  for spot, number in @numbers {
+    if number != 0 {
+      rows.push("{number} {grill.spot_names[spot]} {@flips.get(number) else 4}")
+    }
+  }
+
+  rows.sorted()
+}
+
+fn rows_shown(told: Str) -> List<Text> {
+  told.lines().filter(line => line.contains(" | ")).map(line => {
+    words = line.cut('|').0.words().list()
+    "{words[0]} {words[2]} {words.size - 3}"
+  })
+}
+
+test "practice agrees with a plain model, and what it last showed comes off the coals" (seed: Int) {
+  var night = Night.new(), rng = random.new(seed), sketches = Map<(List<Int>, Text), Sketch>()
+  var shown = Map<List<Int>, Text>()
+  for step in 0..40 {
+    numbers = rng.sample([1, 3, 5, 6, 8], rng.between(2, 5))
+    cook: Text = ["ann", "bob"][step % 2]
+    key = (numbers.sorted(), cook)
+    if sketches.size == 20 and not sketches.has(key) {
+      oldest = sketches.values().map(each => each.tried_at).min()
+      sketches.retain((_, each) => each.tried_at != oldest)
+    }
+
+    fresh = Sketch { numbers: numbers + List.filled(6 - numbers.size, 0) }
+    edit sketch = sketches.get_or_insert(key, fresh)
+    sketch.tried_at = step
+    var told = night.send(ann, "try {numbers.map(each => "{each}").join(" ")} on {cook}")
+    expect rows_shown(told) == sketch.rows()
+
+    (number, spot, beat) = (rng.sample(numbers, 1)[0], rng.below(6), rng.between(1, 7))
+    if rng.below(2) == 0 {
+      sketch.numbers.swap(sketch.numbers.find(number) else panic("it was tried"), spot)
+      told = night.send(ann, "put {number} {grill.spot_names[spot]}")
+    } else {
+      sketch.flips[number] = beat
+      told = night.send(ann, "flip {number} {beat}")
+    }
+
+    expect rows_shown(told) == sketch.rows()
+    if cook == "ann" { shown[key.0] = told }
+  }
+
+  portion = rng.sample(sketches.keys().filter(key => key.1 == "ann"), 1)[0].0
+  practiced = shown.get(portion) else panic("it was tried")
+  _ = night.send(ann, "divide {portion.map(each => "{each}").join(" ")}")
+  _ = night.send(bob, "pick B")
+  expect night.told(ann).contains(practiced.replace("Practice on ann's coals:", "Your grill:"))
+
+  // Nobody buys a skewer that's turned after one beat, so bob is no rival.
+  for number in 1..=8 { _ = night.send(bob, "flip {number} 1") }
+  _ = night.send(ann, ["ready", "leave"][rng.below(2)])
+  sales = night.send(bob, "ready")
+  for skewer in layout(practiced).split_text(", ") {
+    words = skewer.words().list()
+    expect sales.contains("ann's {words[0]} {words[2]}")
+  }
+
+  takings = (total(practiced) else panic("no total")).cut_text(", from").0.replace("nothing.", "0")
+  expect sales.lines().any(line => line.words().list().join(" ") == "ann {takings} +{takings}")
 }
