@@ -49,6 +49,15 @@ pub type Game {
   // Each cook grills on their own coals, and has just the portion that they picked.
   claim if @stage is :grilling(draft, stalls) { are_as_picked(stalls, draft, @deal) }
 
+  // A practice grill has the coals of the cook that it names, and none outlasts the draft.
+  claim @practices.size == @cooks
+  claim every practice in @practices {
+    every trial in practice.trials { trial.grill.coals == @deal.coals.get(trial.coals_of) }
+  }
+  claim if @stage is :grilling(_, _) | :over {
+    every practice in @practices { practice.trials.is_empty() }
+  }
+
 spec fn are_as_picked(stalls: [Stall], draft: Draft, deal: Deal) -> Bool {
   stalls.size == draft.cooks and draft.picks.size == draft.cooks and every pick in draft.picks {
     stalls.get(pick.cook) is some(stall)
@@ -117,6 +126,21 @@ pub fn Game.trial(self, cook: Int) -> read Trial? { (try @practices.get(cook)).t
 
 // `coals_of` is none if the cook named someone who isn't in the night.
 pub fn Game.try_out(edit self, cook: Int, choice: Choice, coals_of: Int?) fails Refusal {
+  claim if succeeds {
+    only_practice_differs(old self, self, cook)
+  } else {
+    identical(self, old self)
+  }
+
+  // The cook gets a grill with just the skewers and the coals that they asked for.
+  claim if succeeds {
+    @trial(cook) is some(trial) and coals_of is some(owner) and trial.is_of(owner, @chosen(choice))
+  }
+
+  // Any cook can try, whoever's turn it is.
+  claim succeeds
+    == (@stage is :dividing | :picking(_) and coals_of is not none and @can_be_tried(choice))
+
   if not @is_drafting() { fail Refusal.draft_over }
   share = match choice {
     :skewers(numbers) => skewers_on(@deal.tray, numbers)
@@ -129,6 +153,38 @@ pub fn Game.try_out(edit self, cook: Int, choice: Choice, coals_of: Int?) fails 
 
   owner = coals_of else fail Refusal.no_such_cook
   @practices[cook].try_out(owner, @deal.coals[owner], share)
+}
+
+// Whether nothing has changed but this cook's practice: no division, pick, `ready` or other grill.
+spec fn only_practice_differs(before: Game, after: Game, cook: Int) -> Bool {
+  after.cooks == before.cooks
+    and after.deal == before.deal
+    and after.stage == before.stage
+    and after.history == before.history
+    and identical(after.rng, before.rng)
+    and every other: Int {
+      other == cook or after.practices.get(other) == before.practices.get(other)
+    }
+}
+
+spec fn Game.can_be_tried(self, choice: Choice) -> Bool {
+  match choice {
+    :skewers(numbers) => 1 <= numbers.size <= 6
+      and (every number in numbers { 1 <= number <= @deal.tray.size })
+      and every number in 1..=@deal.tray.size { numbers.count(each => each == number) <= 1 }
+    :portion(portion) => @stage is :picking(_) and 0 <= portion < @cooks
+  }
+}
+
+spec fn Game.chosen(self, choice: Choice) -> List<Skewer> {
+  match choice {
+    :skewers(numbers) => numbers.filter_map(number => @deal.tray.get(number - 1))
+    :portion(portion) => {
+      :picking(draft) = @stage else return []
+      numbers = draft.portions.get(portion) else return []
+      draft.skewers_numbered(numbers)
+    }
+  }
 }
 
 // Refuses what `divide` would refuse as a portion.
@@ -146,8 +202,12 @@ fn skewers_on(tray: [Skewer], numbers: [Int]) -> List<Skewer> fails Refusal {
 }
 
 pub fn Game.play(edit self, cook: Int, move: Move) -> Outcome fails Refusal {
-  // Nobody moves out of turn, and a move that's refused changes nothing.
-  claim if succeeds { old @awaits(cook) } else { identical(self, old self) }
+  spec is_practice = move is :put(_, _) | :flip(_, _) and (old @stage) is :dividing | :picking(_)
+
+  // Nobody moves out of turn, except to practice, and a move that's refused changes nothing.
+  claim if succeeds { is_practice or old @awaits(cook) } else { identical(self, old self) }
+  claim if is_practice { only_practice_differs(old self, self, cook) }
+  claim if succeeds { (result == :practiced) == is_practice }
 
   // The divider can make any good division, in full or in the short form, and gets just that one.
   claim if move is :divide(listed) and old @stage is :dividing and cook == old @divider() {
@@ -177,6 +237,13 @@ pub fn Game.play(edit self, cook: Int, move: Move) -> Outcome fails Refusal {
       and (before.picks + [Pick { cook, portion }]).is_prefix_of(after.picks)
   }
 
+  // Each grill starts as its cook laid that portion in practice, and nobody starts out ready.
+  claim if old @stage is :picking(_) and @stage is :grilling(_, stalls) {
+    every owner, stall in stalls {
+      (old @practices).get(owner) is some(practice) and starts_as_practiced(stall, owner, practice)
+    }
+  }
+
   // The draft is settled once the cooks are at the grills.
   claim if old @stage is :grilling(before, _) and (fails or result != :served) {
     @stage is :grilling(after, _) and after == before
@@ -190,27 +257,31 @@ pub fn Game.play(edit self, cook: Int, move: Move) -> Outcome fails Refusal {
   }
 
   // Until they're ready, a cook can put or flip any skewer of their own, and it lies as they asked.
-  claim if move is :put(number, _) | :flip(number, _) {
+  claim if not is_practice and move is :put(number, _) | :flip(number, _) {
     succeeds
       == ((old self).stall(cook) is some(stall)
         and not stall.is_ready
         and stall.grill.spots.any(laid => laid?.skewer.number == number))
   }
 
-  claim if succeeds and move is :put(number, spot) {
+  claim if succeeds and not is_practice and move is :put(number, spot) {
     result == :rearranged
       and @stall(cook) is some(stall)
       and stall.grill.spots[spot]?.skewer.number == number
   }
 
-  claim if succeeds and move is :flip(number, beat) {
+  claim if succeeds and not is_practice and move is :flip(number, beat) {
     result == :rearranged
       and @stall(cook) is some(stall)
       and stall.grill.spots.any(laid => laid?.skewer.number == number and laid?.flip == beat)
   }
 
   // That marks the grill as one that the house has to leave alone.
-  claim if succeeds and move is :put(_, _) | :flip(_, _) { @stall(cook)?.is_touched == true }
+  claim if succeeds and not is_practice and move is :put(_, _) | :flip(_, _) {
+    @stall(cook)?.is_touched == true
+  }
+
+  claim if succeeds and is_practice { @trial(cook)?.is_touched == true }
 
   // A cook at the grills can always say ready, and the last one to do so has the crowd served.
   claim if move is :ready and old @stage is :grilling(_, _) and old @awaits(cook) { succeeds }
@@ -272,6 +343,19 @@ pub fn Game.play(edit self, cook: Int, move: Move) -> Outcome fails Refusal {
   }
 }
 
+spec fn starts_as_practiced(stall: Stall, cook: Int, practice: Practice) -> Bool {
+  not stall.is_ready
+    and if any trial in practice.trials { trial.is_of(cook, stall.grill.skewers()) } {
+      practice.trials.has(Trial {
+        coals_of: cook,
+        grill: stall.grill,
+        is_touched: stall.is_touched,
+      })
+    } else {
+      not stall.is_touched
+    }
+}
+
 // Whether this cook's offers are the skewers that were cooked, each once and with the same sides.
 spec fn sells(cook: Int, cooked: [Cooked], offers: [Offer]) -> Bool {
   offers.filter(offer => offer.cook == cook)
@@ -296,6 +380,9 @@ fn Game.pick(edit self, cook: Int, portion: Int) -> Outcome fails Refusal {
 }
 
 fn starting_stall(cook: Int, coals: Coals, share: [Skewer], practice: Practice) -> Stall {
+  claim is_permutation(result.grill.skewers(), share)
+  claim starts_as_practiced(result, cook, practice)
+
   at = practice.find(cook, share) else return Stall { grill: Grill.new(coals, share) }
   Stall { grill: practice.trials[at].grill, is_touched: practice.trials[at].is_touched }
 }

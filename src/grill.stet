@@ -37,6 +37,8 @@ pub fn Grill.new(coals: Coals, share: [Skewer]) -> Grill {
 
 // Whether the grill has these skewers and no others, in any order.
 pub fn Grill.has_just(self, share: [Skewer]) -> Bool {
+  claim result == is_permutation(@skewers(), share)
+
   lying = @spots.filter_map(laid => laid?.skewer)
   (lying + share).all(
     skewer => lying.count(each => each == skewer) == share.count(each => each == skewer)

@@ -8,13 +8,27 @@ const max_trials = 20
 // A practice grill. `coals_of` is the cook whose coals it has, and a put or a flip touches it.
 pub data Trial { coals_of: Int, grill: Grill, is_touched: Bool = false }
 
+pub spec fn Trial.is_of(self, cook: Int, share: [Skewer]) -> Bool {
+  @coals_of == cook and is_permutation(@grill.skewers(), share)
+}
+
 // The one that was tried last comes first.
 pub type Practice { pub readonly trials: List<Trial> = [] }
+  claim @trials.size <= 20
+
+  // No two have the same skewers on the same cook's coals.
+  claim every at, trial in @trials {
+    every earlier in @trials[..at] { not earlier.is_of(trial.coals_of, trial.grill.skewers()) }
+  }
 
 pub fn Practice.new() -> Practice { Practice {} }
 
 // Brings back the grill that has these skewers on this cook's coals, or else lays a new one.
 pub fn Practice.try_out(edit self, coals_of: Int, coals: Coals, share: [Skewer]) {
+  claim every kept in old @trials {
+    if kept.is_of(coals_of, share) { @trials.first() == kept }
+  }
+
   trial = if @find(coals_of, share) is some(at) {
     @trials.remove(at)
   } else {
