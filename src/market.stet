@@ -1,5 +1,5 @@
 // One market: its seats, the night that's being played there, and what its players are told.
-part secrecy
+part practice_secrecy, secrecy
 
 import addr { Addr }
 import codec
@@ -240,6 +240,12 @@ pub fn Market.play(edit self, edit mail: Mail, guest: GuestId, move: Move) fails
 // Without `coals_of`, a cook tries their own coals.
 pub fn Market.try_out(edit self, edit mail: Mail, guest: GuestId, choice: Choice, coals_of: Text?)
     fails Refusal {
+  // Only the cook who tried is sent anything, and the seats and the clock are left alone.
+  claim every letter in mail.letters { letter.to == guest or (old mail.letters).has(letter) }
+  claim identical(self, Market { ..old self, night: @night })
+  claim Game.play never called
+  claim before Game.try_out(_, mover, _, _) { (old @seats).get(mover)?.guest == guest }
+
   cook = @seat_of(guest)
   owner = if coals_of is some(name) { @seats.find_where(seat => seat.name == name) } else { cook }
   edit night = @night else fail Refusal.not_started
@@ -311,6 +317,13 @@ pub fn Market.look(self, guest: GuestId, now: MonotonicTime) -> Text {
 // Every move comes through here, whoever makes it.
 fn Market.apply(edit self, edit mail: Mail, cook: Int, move: Move) fails Refusal {
   claim @night is none or @seats == old @seats
+
+  // A put or a flip, in practice or not, is told only to its cook, and leaves the clock alone.
+  claim if move is :put(_, _) | :flip(_, _) {
+    @deadline == old @deadline and every letter in mail.letters {
+      letter.to == @seats.get(cook)?.guest or (old mail.letters).has(letter)
+    }
+  }
 
   edit night = @night else fail Refusal.not_started
   outcome = night.play(cook, move)
