@@ -72,8 +72,8 @@ counted together.
 - Your takings are exactly the prices that your customers paid, in a round and over the night.
 
 **Your stall is yours**
-- The game takes a move only from a cook that it's waiting for, and one that's refused changes
-  nothing. Until the crowd is served, no move changes another cook's grill.
+- Apart from practice, the game takes a move only from a cook that it's waiting for. One that's
+  refused changes nothing. Until the crowd is served, no move changes another cook's grill.
 - Your move is made as you asked, and never plays another player's seat. The house plays only seats
   that have no player and aren't being held for one.
 - Being cut off makes no move for you, and has your stall held for 30 seconds. The clock doesn't end
@@ -88,6 +88,23 @@ counted together.
   you, to the news of a move, to why your own move is refused, or to a house cook's moves. A rival's
   put or flip makes no news. That nothing else that you're sent gives a grill away is only tested.
   See src/secrecy.stet.
+
+**Practice**
+- Until the last pick, the game lets any cook try one to six different skewers of the tray, or any
+  portion. The grill has just those skewers and that cook's coals, and one that's still kept comes
+  back as it lay. Nobody has more than 20. Which one is dropped, and finding a cook by name, are
+  only tested.
+- A try, or a put or a flip during the draft, changes nothing in the game but your own practice. It
+  sends nobody else anything, and leaves the turn clock alone.
+- If you have a practice grill with just your portion on your own coals, your real grill starts as
+  that lies, with its mark. Otherwise it starts unmarked. Nobody starts out ready, and no practice
+  grill outlasts the draft.
+- A practice forecast is worked out like a real one. For its total, the crowd is offered just what
+  comes off that grill. That the printed total is what you'd then take with no rivals is only tested.
+- A rival's practice makes no difference to your own, to the round as `look` describes it, to the
+  news of a move, to why a division or a pick is refused, or to how the house divides and picks.
+  After the last pick, its only trace is in their own grill, which is secret as above. That nothing
+  else that you're sent gives it away is only tested. See src/practice_secrecy.stet.
 
 **A full waterfront**
 - The paused night that's chosen to close is never its address's only one. It's the longest deserted
@@ -104,8 +121,10 @@ long a reply takes. All are about calls that don't panic.
   sent: coals, portion, last forecast, sales, scoreboard and winner. test/run.stet audits the sales
   of forty nights at once on the built server.
 - That a grill stays secret from the line typed to the outbox, while cooks also leave, are cut off,
-  resume and run out of time. Two waterfronts that differ in one grill have to send everyone else
-  the same text.
+  resume and run out of time. Two waterfronts that differ in one grill, or in one cook's practice,
+  have to send everyone else the same text.
+- Where a practice grill's skewers lie and which grills are kept, which are compared with a plain
+  model, and that they outlast a drop, a pause and `leave`.
 - That a connection has only one seat, and what happens when players act at once.
 - That a turn or a hold ends within a second of its time, and when tickets expire. Who moves when,
   however cooks come and go, is compared with a plain model.

@@ -447,6 +447,9 @@ pub fn offers_from(cook: Int, grill: Grill) -> List<Offer> {
 
 // Serves the crowd from this grill alone, as cook 0's.
 pub fn sales_without_rivals(grill: Grill, customers: [Customer]) -> Sales {
+  claim result.crowd == customers and sells(0, grill.cook(), result.offers)
+  claim every offer in result.offers { offer.cook == 0 }
+
   crowd.serve(customers, offers_from(0, grill))
 }
 
