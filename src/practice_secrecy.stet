@@ -35,8 +35,6 @@ pub proof fn the_news_tells_no_practice(
   require drafts_look_alike(a, b, viewer)
 
   claim narrator.news(a, names, mover, outcome) == narrator.news(b, names, mover, outcome)
-
-  filter_same(a.all_cooks(), cook => a.awaits(cook), cook => b.awaits(cook))
 }
 
 // The viewer needn't be the cook that the house plays for, whose practice it ignores too.
