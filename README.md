@@ -31,6 +31,10 @@ how each would come out. Here the mishkaki's fat brings the prawns up to the 9-1
     3 naan        a3    2 2 4 4 | 4 4 4 4  12/16  nobody (no orders)
     With no rivals this takes 10,000, from Asha.
 
+`ready` sets your grill, and the last cook's has the crowd served at once. Until then, `unready`
+reopens yours as it lies, even if the house said ready for you. Everyone is told, and the crowd
+waits until you're ready again or the turn ends.
+
 Until a round's last pick you can practice in secret, whoever's turn it is, though the clock runs
 on. `try 1 5 8` lays those skewers on your coals and shows the same forecast, and `try B` does so
 for a portion. Add `on ann` to use ann's coals. `put` and `flip` work on the grill that you tried

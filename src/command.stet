@@ -49,6 +49,7 @@ pub fn parse(line: Str) -> Command fails Refusal {
     ["flip", skewer, beat] => :play(parse_flip(skewer, beat) else fail Refusal.bad_flip)
     ["flip", ..] => fail Refusal.bad_flip
     ["ready"] => :play(:ready)
+    ["unready"] => :play(:unready)
     ["try"] => :list_trials
     ["try", ..] => parse_try(words[1..]) else :mistyped_try
     ["look"] => :look

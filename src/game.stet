@@ -14,13 +14,14 @@ pub type Move =
   | put(skewer: Int, spot: Spot)
   | flip(skewer: Int, beat: Flip)
   | ready
+  | unready
 
 // What a cook asks to try on a practice grill.
 pub type Choice = skewers(numbers: List<Int>) | portion(Int)
 
 // What a move led to. `:drafted` follows the last pick, and `:served` the last `:ready`. A put or a
 // flip leads to `:practiced` during the draft, and to `:rearranged` after it.
-pub type Outcome = divided | picked | drafted | practiced | rearranged | readied | served
+pub type Outcome = divided | picked | drafted | practiced | rearranged | readied | reopened | served
 
 // A stall is touched once it has had a put or a flip, even one that left the grill as it was.
 // One on the practice grill that it started as counts too.
@@ -339,6 +340,12 @@ pub fn Game.play(edit self, cook: Int, move: Move) -> Outcome fails Refusal {
     :ready => {
       @open_stall(cook).is_ready = true
       @serve_if_ready()
+    }
+    :unready => {
+      :grilling(_, stalls) = edit @stage else fail Refusal.not_grilling
+      if not stalls[cook].is_ready { fail Refusal.not_ready }
+      stalls[cook].is_ready = false
+      :reopened
     }
   }
 }

@@ -17,6 +17,7 @@ pub const commands = """
   put 4 b2           move skewer 4 to spot b2, changing places with whatever is there
   flip 4 5           turn skewer 4 over after beat 5
   ready              set your grill
+  unready            reopen your grill as it lies, if the crowd hasn't been served yet
   look               show the round again
   resume ...         get your stall back after you were cut off, with the line that you were given
   rules              explain the game

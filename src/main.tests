@@ -166,7 +166,8 @@ test "nobody sees or moves another cook's skewers" with scenarios {
     expect not before.contains("[1 ")
     expect send("ann", "put 1 a1") == "! That skewer isn't on your grill.\n"
     expect send("bo", "ready") == "bo is ready. Waiting for ann.\n"
-    expect send("bo", "put 1 a1") == "! You've said ready, so your grill is set.\n"
+    expect send("bo", "put 1 a1")
+      == "! You've said ready, so your grill is set. Type unready to change it.\n"
   })
 }
 
@@ -556,5 +557,15 @@ test "a put that races the last pick ends up on the real grill either way" with 
     told = look("ann")
     expect told.contains("Your grill:") and not told.contains("Practice on")
     expect told.lines().any(line => line.words().list() is ["1", _, "b3", ..])
+  })
+}
+
+test "unready needs a market, a night and no more words" with scenarios {
+  with_server(() => {
+    expect send("ann", "unready").ends_with("! You aren't in a market. Type join MARKET NAME.\n")
+    seat(["ann", "bob"])
+    expect send("ann", "unready") == "! The night hasn't begun. Type start.\n"
+    expect send("ann", "unready bob") == "! That isn't a command. Type help to list them.\n"
+    expect send("ann", "help").contains("\nunready ")
   })
 }

@@ -333,6 +333,7 @@ fn Market.apply(edit self, edit mail: Mail, cook: Int, move: Move) fails Refusal
     :practiced => @tell(edit mail, cook, narrator.practice_grill(@game(), @names(), cook))
     :rearranged => @tell(edit mail, cook, narrator.own_grill(@game(), cook))
     :readied => {}
+    :reopened => @prompt(edit mail, cook, Clock.monotonic())
     :served if @game().stage is :over => @end_night(edit mail)
     :divided | :picked | :drafted | :served => @begin_turn(edit mail)
   }
@@ -341,9 +342,11 @@ fn Market.apply(edit self, edit mail: Mail, cook: Int, move: Move) fails Refusal
 fn Market.begin_turn(edit self, edit mail: Mail) {
   now = Clock.monotonic()
   @deadline = now + @turn_time
-  for cook in @awaited() {
-    @tell(edit mail, cook, "{narrator.prompt(@game(), cook)}\n{@time_left(now)}")
-  }
+  for cook in @awaited() { @prompt(edit mail, cook, now) }
+}
+
+fn Market.prompt(self, edit mail: Mail, cook: Int, now: MonotonicTime) {
+  @tell(edit mail, cook, "{narrator.prompt(@game(), cook)}\n{@time_left(now)}")
 }
 
 fn Market.time_left(self, now: MonotonicTime) -> Text {

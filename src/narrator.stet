@@ -17,6 +17,7 @@ pub fn news(game: Game, names: [Text], cook: Int, outcome: Outcome) -> Text? {
     :picked => "{names[cook]} picks {picked_letter(game, cook)}. {waiting_for(game, names)}"
     :drafted => "{names[cook]} picks {picked_letter(game, cook)}.\n{drafting(game, names)}"
     :readied => "{names[cook]} is ready. {waiting_for(game, names)}"
+    :reopened => "{names[cook]} isn't ready after all. {waiting_for(game, names)}"
     :served => {
       sales = game.history.last() else panic("the crowd was just served")
       next = if game.stage is :over { view.result(game, names) } else { view.round(game, names) }

@@ -18,6 +18,7 @@ pub type Refusal =
   | not_your_tray
   | not_grilling
   | already_ready
+  | not_ready
   | bad_start
   | bad_divide
   | bad_pick
@@ -54,7 +55,8 @@ pub fn Refusal.message(self) -> Text {
     :portion_taken => "That portion is taken."
     :not_your_tray => "It isn't your turn to divide."
     :not_grilling => "It isn't time to grill."
-    :already_ready => "You've said ready, so your grill is set."
+    :already_ready => "You've said ready, so your grill is set. Type unready to change it."
+    :not_ready => "You haven't said ready."
     :bad_start => "Type start, or start and a number of cooks from 2 to 5."
     :bad_divide => "Type divide and each portion's skewers by number, as in divide 1 2 5 / 3 4 6."
     :bad_pick => "Type pick and a portion's letter, as in pick A."

@@ -130,7 +130,7 @@ pub fn a_move_tells_nothing(
 // Whether the viewer may know of this move, and the grills stay hidden after it.
 pub spec fn is_open_to(night: Game, viewer: Int, cook: Int, move: Move) -> Bool {
   match move {
-    :put(_, _) | :flip(_, _) => cook == viewer
+    :put(_, _) | :flip(_, _) | :unready => cook == viewer
     :ready => any other in 0..night.cooks { other != cook and night.awaits(other) }
     :divide(_) | :pick(_) => true
   }
