@@ -569,3 +569,59 @@ test "unready needs a market, a night and no more words" with scenarios {
     expect send("ann", "help").contains("\nunready ")
   })
 }
+
+test "taking back ready doesn't stretch a turn" with scenarios {
+  with_server(turn: "10s", () => {
+    _ = start_night()
+    _ = send("ann", "divide 1 5 8 2")
+    start = checkpoint()
+    _ = send("bob", "pick B")
+    _ = send("ann", "ready")
+    wait(6500ms - time_since(start))
+    expect send("ann", "unready").ends_with("This turn ends in 4 seconds.\n")
+    forecast = send("ann", "put 8 b2")
+    _ = send("bob", "ready")
+    told = receive_until("bob", "== Round 2")
+    expect told.starts_with("ann is out of time.\n") and is_served_as(forecast, told)
+    expect 10s <= time_since(start) - read_lag <= 11s
+  })
+}
+
+test "a cook who comes back can reopen the grill that the house laid" with scenarios {
+  with_server(turn: "3m", () => {
+    (anns, _) = start_night()
+    _ = send("ann", "divide 1 5 8")
+    _ = send("bob", "pick B")
+    close("ann")
+    wait(35s)
+    expect receive("bob").ends_with("{anns_house_cook}ann is ready. Waiting for bob.\n")
+
+    recap = send("ann", anns).cut_text("This turn ends").0.lines().join("\n")
+    as_laid = recap.cut_text("Your grill:").1 else panic("no grill")
+    expect send("ann", "unready")
+      .starts_with("ann isn't ready after all. Waiting for ann, bob.\nYour grill:{as_laid}\n> Lay")
+    expect send("ann", "put 8 b3").starts_with("Your grill:")
+    expect send("bob", "ready").ends_with("bob is ready. Waiting for ann.\n")
+
+    // The house no longer minds her stall, however long she takes.
+    wait(1m)
+    expect receive("bob") == ""
+    expect send("ann", "ready").contains("The skewers come off the coals")
+  })
+}
+
+test "an unready that races the last ready either holds the crowd or comes too late"
+    with scenarios {
+  with_server(() => {
+    reach_the_grills()
+    _ = send("ann", "ready")
+    lines = [("ann", "unready"), ("bo", "ready")]
+    replies = simulate(only: [], () => tasks.map(lines, ((cook, line)) => send(cook, line)))
+    is_late = replies[0].contains("! It isn't time to grill.")
+    for at, (cook, _) in lines {
+      told = replies[at] + receive(cook)
+      expect told.count("The skewers come off the coals") == Int(is_late)
+      expect told.count("ann isn't ready after all.") == Int(not is_late)
+    }
+  })
+}

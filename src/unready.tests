@@ -1,5 +1,6 @@
 // Follows `unready` from the line that's typed to the text that each cook is sent, on a fixed deal.
 import ./night { Night, ann, bob, layout, total }
+import ./waterfront
 
 const reopened = "ann isn't ready after all. Waiting for ann, bob.\n"
 const prompt = "> Lay your grill with put SKEWER SPOT and flip SKEWER BEAT, then type ready.\n"
@@ -80,4 +81,13 @@ test "during the draft it isn't time for unready, even with a practice grill" {
   var night = Night.new()
   _ = night.send(ann, each("look", "try 1 5 8", "divide 1 5 8", "divide 1 5 8\ntry A"))
   expect night.send(each(ann, bob), "unready") == "! It isn't time to grill.\n"
+}
+
+test "a reopened grill is cooked as it lies when the turn ends" {
+  var night = at_the_grills()
+  _ = night.send(ann, "ready\nunready\nput 8 b1")
+  _ = night.send(bob, "ready")
+  waterfront.run_out_the_clock(edit night.state)
+  told = night.told(bob)
+  expect told.starts_with("ann is out of time.\n") and takes(told, "ann", "9,000")
 }
