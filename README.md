@@ -33,7 +33,8 @@ how each would come out. Here the mishkaki's fat brings the prawns up to the 9-1
 
 `ready` sets your grill, and the last cook's has the crowd served at once. Until then, `unready`
 reopens yours as it lies, even if the house said ready for you. Everyone is told, and the crowd
-waits until you're ready again or the turn ends.
+waits until you're ready again or the turn ends. So that nobody is flooded with that news, a stall
+can be reopened 40 times at once and then five times a second, which one connection can't exceed.
 
 Until a round's last pick you can practice in secret, whoever's turn it is, though the clock runs
 on. `try 1 5 8` lays those skewers on your coals and shows the same forecast, and `try B` does so

@@ -625,3 +625,22 @@ test "an unready that races the last ready either holds the crowd or comes too l
     }
   })
 }
+
+test "one connection can change its mind as often and as fast as it likes" with scenarios {
+  with_server(turn: "3m", () => {
+    reach_the_grills()
+    wait(10s)
+    _ = write_bytes("bo", "ready\nunready\n".repeat(200), 0s)
+    var told = ""
+    for _ in 0..8 {
+      wait(5s)
+      expect not receive("bo").contains("! ")
+      told.add(receive("ann"))
+    }
+
+    expect told
+      == "bo is ready. Waiting for ann.\nbo isn't ready after all. Waiting for ann, bo.\n".repeat(
+        200
+      )
+  })
+}

@@ -27,6 +27,10 @@ const hold_time = 30s
 const join_rate = BucketLimit { n: 10, per: 1s, burst: 50 }
 const resume_rate = BucketLimit { n: 1, per: 1s, burst: 30 }
 
+// Each `unready` is news too, and allows another `ready`, so they're also counted for the seat. One
+// connection's lines are slowed before it can reach this.
+const reopen_rate = BucketLimit { n: 5, per: 1s, burst: 40 }
+
 // Between nights, every seat has a guest. During a night, a player's seat has a ticket, and whoever
 // shows that gets the seat.
 data Seat {
@@ -35,10 +39,17 @@ data Seat {
   ticket: Text? = none,
   held_until: MonotonicTime? = none,  // set while the night waits for a cook who is cut off
   resumes: Bucket,
+  reopenings: Bucket,
 }
 
 fn Seat.new(name: Str, guest: GuestId?) -> Seat {
-  Seat { name, guest, resumes: Bucket.full(resume_rate, Clock.monotonic()) }
+  now = Clock.monotonic()
+  Seat {
+    name,
+    guest,
+    resumes: Bucket.full(resume_rate, now),
+    reopenings: Bucket.full(reopen_rate, now),
+  }
 }
 
 fn Seat.is_the_houses(self) -> Bool { @guest is none and @held_until is none }
@@ -233,7 +244,13 @@ pub fn Market.play(edit self, edit mail: Mail, guest: GuestId, move: Move) fails
     any Game.play(_, cook, _) returned _ { (old @seats).get(cook)?.guest == guest }
   }
 
-  @apply(edit mail, @seat_of(guest), move)
+  mover = @seat_of(guest)
+  if move is :unready and @night?.stall(mover)?.is_ready == true {
+    @seats[mover].reopenings = spend(@seats[mover].reopenings, reopen_rate, Clock.monotonic())
+      else fail Refusal.too_many_reopenings
+  }
+
+  @apply(edit mail, mover, move)
   @let_house_play(edit mail)
 }
 

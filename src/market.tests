@@ -169,6 +169,30 @@ test "a market lets in 50 cooks at once, and then 10 a second" {
   }
 }
 
+test "a stall can be reopened 40 times at once and then 5 a second, whatever a rival does" {
+  var pier = Pier.new(2)
+  pier.start(2)
+  pier.play(0, :divide([[1, 2, 3, 4]]))
+  pier.play(1, :pick(0))
+  for allowed in [40, 5] {
+    for cook in 0..2 {
+      for _ in 0..allowed {
+        expect pier.play(cook, :unready) fails :not_ready
+        pier.play(cook, :ready)
+        pier.play(cook, :unready)
+      }
+
+      expect pier.play(cook, :unready) fails :not_ready
+    }
+
+    if allowed == 40 { _ = tasks.sleep(1s) }
+  }
+
+  pier.play(0, :ready)
+  expect pier.play(0, :unready) fails :too_many_reopenings
+  expect pier.market.awaited() == [1]
+}
+
 // Changes with each turn: the round, the number of picks so far, and whether the tray is divided.
 fn turn_of(night: Game) -> (Int, Int?) { (night.history.size, night.draft()?.picks.size) }
 

@@ -145,6 +145,28 @@ test "a rival who resumes on thousands of connections at once doesn't get a cook
   expect not state.take_outbox(ann).is_last
 }
 
+test "four rivals who keep changing their minds, on ever new connections, don't get a cook dropped" {
+  var state = Waterfront { turn_time: 1m }
+  guests = List.filled_by(5, _ => state.arrive(home))
+  for at, guest in guests { state.enter(guest, "join pier {"e".repeat(15)}{at}") }
+  state.enter(guests[0], "start")
+  tickets = guests.filter_map(guest => resume_line(state.take_outbox(guest).text))
+  for _ in 0..5 { state.undergo(:time_is_up) }
+
+  // Each connection sends its burst of 50 lines before the first cook's has a turn.
+  for ticket in tickets[1..] {
+    for _ in 0..30 {
+      rival = state.arrive(home)
+      state.enter(rival, ticket)
+      for line in 0..49 { state.undergo(:types(rival, ["unready", "ready"][line % 2])) }
+      state.undergo(:cut_off(rival))
+    }
+  }
+
+  outbox = state.take_outbox(guests[0])
+  expect outbox.text.contains("isn't ready after all") and not outbox.is_last
+}
+
 test "a move that just beats the clock doesn't cost the next cook their turn" {
   var state = Waterfront { turn_time: 1m }, tx = Tx.for_test()
   (ann, bo) = (state.arrive(home), state.arrive(home))
@@ -228,7 +250,7 @@ test "whatever guests do, nothing panics and nothing is left behind" (seed: Int)
 }
 
 // What somebody who wants to flood a market can do with one of their connections.
-type Prank = connect_again | show_ticket | join | start | leave | make_a_move
+type Prank = connect_again | show_ticket | join | start | leave | make_a_move | change_mind
 
 // Eve has two connections, and may replace either as often as she likes. No time passes, and ann's
 // connection gets no turn to send.
@@ -248,6 +270,7 @@ fn Prankster.pull(edit self, at: Int, prank: Prank) {
     :start => ["start 5"]
     :leave => ["leave"]
     :make_a_move => ["try 1 2", "put 1 b3", "flip 2 1", "ready", "pick a", "divide 1 2 3 4", "look"]
+    :change_mind => ["ready", "unready"]
   }
 
   for line in lines {
