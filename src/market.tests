@@ -47,7 +47,11 @@ fn Pier.ticket(self, cook: Int) -> Text {
   @told[cook].filter_map(line => line.cut_text("type: resume pier ").1)[0]
 }
 
-// Any move that's allowed. At the grills, one in six is `ready`.
+fn has_a_move(night: Game, cook: Int) -> Bool {
+  night.awaits(cook) or night.stall(cook) is not none
+}
+
+// Any move that's allowed. At an open grill, one in six is `ready`.
 fn random_move(edit rng: Rng, night: Game, cook: Int) -> Move {
   match night.stage {
     :dividing => {
@@ -57,6 +61,7 @@ fn random_move(edit rng: Rng, night: Game, cook: Int) -> Move {
       :divide(portions.first_items(night.cooks - rng.below(2)))
     }
     :picking(draft) => :pick(rng.sample(draft.free_portions(), 1)[0])
+    :grilling(_, stalls) if stalls[cook].is_ready => :unready
     :grilling(_, stalls) => {
       skewer = rng.sample(stalls[cook].grill.spots.filter_map(laid => laid?.skewer.number), 1)[0]
       match rng.below(6) {
@@ -279,7 +284,7 @@ test "however cooks come and go, a stall is played just when a plain model says"
         pier.market.tick(edit mail)
         for second in 1..=seconds { model.reach(now + 1s * second) }
       }
-      else => if before[cook] == :here and model.night.awaits(cook) {
+      else => if before[cook] == :here and has_a_move(model.night, cook) {
         move = random_move(edit rng, model.night, cook)
         pier.play(cook, move)
         model.play(cook, [move])
@@ -321,7 +326,7 @@ test "whoever comes and goes, a grill that its cook has touched is served as she
         _ = tasks.sleep(20s)
         pier.market.tick(edit mail)
       }
-      else => if is_here and pier.market.game().awaits(cook) {
+      else => if is_here and has_a_move(pier.market.game(), cook) {
         move = random_move(edit rng, pier.market.game(), cook)
         pier.play(cook, move)
         if move is :put(_, _) | :flip(_, _) {
@@ -339,6 +344,44 @@ test "whoever comes and goes, a grill that its cook has touched is served as she
 
     laid = Map()
   }
+}
+
+test "whoever comes and goes, the crowd waits for a cook who is there and has reopened her grill" (
+  seed: Int,
+  cooks: CookCount,
+) {
+  var pier = Pier.new(cooks), rng = random.new(seed), mail = Mail.new()
+  pier.start(cooks)
+  while pier.market.game().stall(0) is none {
+    cook = pier.market.awaited()[0]
+    pier.play(cook, random_move(edit rng, pier.market.game(), cook))
+  }
+
+  turn_ends = Clock.monotonic() + 1m
+  for move in [Move.ready, :unready] { pier.play(0, move) }
+  reopened = copy pier.market.game().stall(0)?.grill
+  while Clock.monotonic() < turn_ends {
+    expect pier.market.game().history.is_empty()
+    expect pier.market.game().stall(0)?.grill == reopened
+    rival = rng.between(1, cooks - 1)
+    is_here = pier.market.seats[rival].guest is not none
+    match rng.below(20) {
+      0 => if is_here { pier.market.leave(edit mail, GuestId(rival), :left) }
+      1 | 2 => if is_here { pier.market.leave(edit mail, GuestId(rival), :cut_off) }
+      3 => if pier.market.seats[rival].ticket is not none {
+        _ = pier.market.resume(edit mail, GuestId(rival), pier.ticket(rival))
+      }
+      4..=8 => {
+        _ = tasks.sleep(5s)
+        pier.market.tick(edit mail)
+      }
+      else => if is_here {
+        pier.play(rival, random_move(edit rng, pier.market.game(), rival))
+      }
+    }
+  }
+
+  expect pier.market.game().history.size == 1
 }
 
 test "each night has a deal of its own" {

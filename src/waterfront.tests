@@ -206,6 +206,7 @@ const busy_lines: List<Text> = [
   "ready",
   "ready",
   "ready",
+  "unready",
   "look",
 ]
 
@@ -442,6 +443,7 @@ test "nobody else is sent a line, and no house cook makes a move, that depends o
       7..=10 => :types(guests[at], resume_lines[at])
       11..=14 => :types(guests[at], ["join pier eve", "start", "pick a", "divide 1"][rng.below(4)])
       15..=24 => :types(guests[at], "look")
+      25..=28 => :types(guests[at], "unready")
       else => :types(guests[at], laying_line(edit rng, cooks))
     }
 
@@ -490,6 +492,7 @@ test "nobody else is sent a line, and no house cook makes a move, that depends o
       8..=12 => :types(guests[at], tickets[at])
       13..=20 => :types(guests[at], ["divide 1 2 3 4", "pick a", "pick b", "ready"][rng.below(4)])
       21..=25 => :types(guests[at], "look")
+      26..=28 => :types(guests[at], "unready")
       else => :types(guests[at], practice_line(edit rng, cooks))
     }
 
