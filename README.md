@@ -77,8 +77,13 @@ counted together.
 - Your takings are exactly the prices that your customers paid, in a round and over the night.
 
 **Your stall is yours**
-- Apart from practice, the game takes a move only from a cook that it's waiting for. One that's
-  refused changes nothing. Until the crowd is served, no move changes another cook's grill.
+- Apart from practice and `unready`, the game takes a move only from a cook that it's waiting for.
+  One that's refused changes nothing. Until the crowd is served, no move changes another cook's
+  grill, or sets or reopens it.
+- `unready` is accepted only if you're ready, and then is refused only if your own stall has been
+  reopened too often. Your grill keeps its layout and its mark, and the turn clock runs on. The crowd
+  then isn't served until your stall says `ready`, which only you, the house or the clock can do for
+  it, as below. That one connection can't reopen a stall too often is only tested.
 - Your move is made as you asked, and never plays another player's seat. The house plays only seats
   that have no player and aren't being held for one.
 - Being cut off makes no move for you, and has your stall held for 30 seconds. The clock doesn't end
@@ -91,8 +96,9 @@ counted together.
   are the same, that only you are told yours, and that it gets your own seat are only tested.
 - Until the crowd is served, how a rival's grill is laid makes no difference to what `look` shows
   you, to the news of a move, to why your own move is refused, or to a house cook's moves. A rival's
-  put or flip makes no news. That nothing else that you're sent gives a grill away is only tested.
-  See src/secrecy.stet.
+  put or flip makes no news, and an `unready`, yours or theirs, sends you nothing that depends on
+  their grill. That nothing else that you're sent gives a grill away is only tested. See
+  src/secrecy.stet.
 
 **Practice**
 - Until the last pick, the game lets any cook try one to six different skewers of the tray, or any
@@ -119,7 +125,7 @@ counted together.
 The other proofs stop at a market, so they don't cover reading a line, finding its sender's market
 or delivering the replies. That every move reaches the game is only tested. The proofs about secrecy
 take one move or look at a time, assume that a connection has only one seat, and say nothing of how
-long a reply takes. All are about calls that don't panic.
+long a reply takes or of the limit on `unready`. All are about calls that don't panic.
 
 ## What's only tested
 - That the text matches the game. Random nights are followed through the text that players are

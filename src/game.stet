@@ -205,8 +205,14 @@ fn skewers_on(tray: [Skewer], numbers: [Int]) -> List<Skewer> fails Refusal {
 pub fn Game.play(edit self, cook: Int, move: Move) -> Outcome fails Refusal {
   spec is_practice = move is :put(_, _) | :flip(_, _) and (old @stage) is :dividing | :picking(_)
 
-  // Nobody moves out of turn, except to practice, and a move that's refused changes nothing.
-  claim if succeeds { is_practice or old @awaits(cook) } else { identical(self, old self) }
+  // Nobody moves out of turn, except to practice or to take back `ready`, and a move that's refused
+  // changes nothing.
+  claim if succeeds {
+    is_practice or move is :unready or old @awaits(cook)
+  } else {
+    identical(self, old self)
+  }
+
   claim if is_practice { only_practice_differs(old self, self, cook) }
   claim if succeeds { (result == :practiced) == is_practice }
 
@@ -295,6 +301,21 @@ pub fn Game.play(edit self, cook: Int, move: Move) -> Outcome fails Refusal {
   // Saying ready leaves the grill as its last forecast showed it.
   claim if move is :ready and succeeds and result != :served {
     @stall(cook)?.grill == (old self).stall(cook)?.grill and not @awaits(cook)
+  }
+
+  // Just a cook who is ready can take it back. That reopens their grill with the same layout and
+  // mark.
+  claim if move is :unready { succeeds == ((old self).stall(cook)?.is_ready == true) }
+  claim if succeeds { (result == :reopened) == (move is :unready) }
+  claim if move is :unready and succeeds {
+    (old self).stall(cook) is some(before) and @stall(cook) == Stall { ..before, is_ready: false }
+  }
+
+  // The crowd goes on waiting for an open grill, whatever is played, until its own cook's `ready`.
+  claim every owner: Int {
+    if (old self).stall(owner)?.is_ready == false and not (owner == cook and move is :ready) {
+      @stall(owner)?.is_ready == false and @history == old @history
+    }
   }
 
   // This round's crowd is offered just what comes off the grills, as they were last laid. Nothing

@@ -244,6 +244,16 @@ pub fn Market.play(edit self, edit mail: Mail, guest: GuestId, move: Move) fails
     any Game.play(_, cook, _) returned _ { (old @seats).get(cook)?.guest == guest }
   }
 
+  // A cook who is ready is refused `unready` only if their own stall has been reopened too often.
+  claim if fails and move is :unready {
+    spec own = (old self).seat_of(guest)
+    if (old @night)?.stall(own)?.is_ready == true {
+      any Clock.monotonic() returned time {
+        (old @seats)[own].reopenings.remaining(reopen_rate, time) == 0
+      }
+    }
+  }
+
   mover = @seat_of(guest)
   if move is :unready and @night?.stall(mover)?.is_ready == true {
     @seats[mover].reopenings = spend(@seats[mover].reopenings, reopen_rate, Clock.monotonic())
@@ -342,6 +352,9 @@ fn Market.apply(edit self, edit mail: Mail, cook: Int, move: Move) fails Refusal
     }
   }
 
+  // Taking back `ready` buys no time.
+  claim if move is :unready { @deadline == old @deadline }
+
   edit night = @night else fail Refusal.not_started
   outcome = night.play(cook, move)
   if narrator.news(@game(), @names(), cook, outcome) is some(news) { @announce(edit mail, news) }
@@ -363,7 +376,14 @@ fn Market.begin_turn(edit self, edit mail: Mail) {
 }
 
 fn Market.prompt(self, edit mail: Mail, cook: Int, now: MonotonicTime) {
-  @tell(edit mail, cook, "{narrator.prompt(@game(), cook)}\n{@time_left(now)}")
+  claim mail.letters
+    == old mail.letters + letters_to(@seats[cook..cook + 1], @prompt_text(cook, now))
+
+  @tell(edit mail, cook, @prompt_text(cook, now))
+}
+
+fn Market.prompt_text(self, cook: Int, now: MonotonicTime) -> Text {
+  "{narrator.prompt(@game(), cook)}\n{@time_left(now)}"
 }
 
 fn Market.time_left(self, now: MonotonicTime) -> Text {

@@ -99,7 +99,7 @@ pub fn laying_tells_nothing(
 }
 
 // Any other move is refused in both markets for the same reason, or sends the same lines in both.
-// That leaves out only the last `ready`, which has the crowd served.
+// That leaves out only `unready`, which is next, and the last `ready`, which has the crowd served.
 pub fn a_move_tells_nothing(
   edit a: Market,
   edit b: Market,
@@ -110,6 +110,7 @@ pub fn a_move_tells_nothing(
 ) -> ProofOnly<Bool> fails nothing {
   proved require markets_look_alike(a, b, viewer, guest)
   proved require a.night is some(night) and is_open_to(night, viewer, cook, move)
+  proved require move is not :unready
   claim result
 
   (first, second) = (attempt(a.game(), cook, move), attempt(b.game(), cook, move))
@@ -127,12 +128,49 @@ pub fn a_move_tells_nothing(
   )
 }
 
+// An `unready` shows its cook their own grill and the time left. So it's only the viewer who has to
+// be sent the same lines in both markets, and only if the clock reads the same.
+pub fn reopening_tells_nothing(
+  edit a: Market,
+  edit b: Market,
+  viewer: Int,
+  guest: GuestId,
+  cook: Int,
+  now: MonotonicTime,
+) -> ProofOnly<Bool> fails nothing {
+  proved require markets_look_alike(a, b, viewer, guest)
+  claim result or any Clock.monotonic() returned time { time != now }
+
+  (first, second) = (attempt(a.game(), cook, :unready), attempt(b.game(), cook, :unready))
+  proof {
+    play_alike(a.game(), b.game(), viewer, cook, :unready)
+    the_narrator_tells_nothing(first.night, second.night, viewer, a.names())
+    the_news_tells_nothing(first.night, second.night, viewer, a.names(), cook, :reopened)
+  }
+
+  var mail = Mail.new(), other_mail = Mail.new()
+  refusal = a.refusal_to_reopen(edit mail, cook, now)
+  other_refusal = b.refusal_to_reopen(edit other_mail, cook, now)
+  prove refusal == other_refusal
+  prove markets_look_alike(a, b, viewer, guest)
+  proof {
+    if refusal is none { prompts_alike(a, b, viewer, guest, cook, now) }
+  }
+
+  proof_only(
+    refusal == other_refusal
+      and mail.letters.filter(letter => letter.to == guest)
+        == other_mail.letters.filter(letter => letter.to == guest)
+      and markets_look_alike(a, b, viewer, guest)
+  )
+}
+
 // Whether the viewer may know of this move, and the grills stay hidden after it.
 pub spec fn is_open_to(night: Game, viewer: Int, cook: Int, move: Move) -> Bool {
   match move {
-    :put(_, _) | :flip(_, _) | :unready => cook == viewer
+    :put(_, _) | :flip(_, _) => cook == viewer
     :ready => any other in 0..night.cooks { other != cook and night.awaits(other) }
-    :divide(_) | :pick(_) => true
+    :divide(_) | :pick(_) | :unready => true
   }
 }
 
@@ -145,6 +183,24 @@ proof fn await_alike(a: Game, b: Game, viewer: Int) {
   claim a.awaited() == b.awaited()
 
   filter_same(a.all_cooks(), cook => a.awaits(cook), cook => b.awaits(cook))
+}
+
+proof fn prompts_alike(
+  a: Market,
+  b: Market,
+  viewer: Int,
+  guest: GuestId,
+  cook: Int,
+  now: MonotonicTime,
+) {
+  require markets_look_alike(a, b, viewer, guest), 0 <= cook < a.seats.size
+
+  claim letters_to(a.seats[cook..cook + 1], a.prompt_text(cook, now))
+      .filter(letter => letter.to == guest)
+    == letters_to(b.seats[cook..cook + 1], b.prompt_text(cook, now))
+      .filter(letter => letter.to == guest)
+
+  the_narrator_tells_nothing(a.game(), b.game(), viewer, a.names())
 }
 
 // A claim can't make a call that edits, so this makes a move on a copy.
@@ -164,6 +220,7 @@ proof fn play_alike(a: Game, b: Game, viewer: Int, cook: Int, move: Move) {
       and first.outcome == second.outcome
       and (first.outcome is none
         or first.outcome == :readied
+        or first.outcome == :reopened
         or (first.outcome == :rearranged and cook == viewer))
       and look_alike(first.night, second.night, viewer)
   }
@@ -202,5 +259,25 @@ fn Market.refusal_of(edit self, edit mail: Mail, cook: Int, move: Move) -> Refus
   }
 
   @apply(edit mail, cook, move) catch refusal { return refusal }
+  none
+}
+
+// The same for `unready`, on a clock that reads `now`.
+fn Market.refusal_to_reopen(edit self, edit mail: Mail, cook: Int, now: MonotonicTime) -> Refusal? {
+  claim if old @night is some(night) and attempt(night, cook, :unready) returns made {
+    result == made.refusal
+      and identical(self, Market { ..old self, night: made.night })
+      and (if made.outcome is none { mail == old mail })
+  }
+
+  claim if result is none and every Clock.monotonic() returned time { time == now } {
+    narrator.news(@game(), @names(), cook, :reopened) is some(news)
+      and mail.letters
+        == old mail.letters
+          + letters_to(@seats, news)
+          + letters_to(@seats[cook..cook + 1], @prompt_text(cook, now))
+  }
+
+  @apply(edit mail, cook, :unready) catch refusal { return refusal }
   none
 }
