@@ -141,7 +141,8 @@ long a reply takes or of the limit on `unready`. All are about calls that don't 
   however cooks come and go, is compared with a plain model.
 - That a stranger can't close your paused night. test/stranger.py deserts 10,050 nights on the built
   server, and needs Python 3 and the loopback addresses 127.0.0.1 to 127.0.0.3.
-- That a rival can't flood you with news, however many connections they open.
+- That a rival can't flood you with news, however many connections they open. test/fickle.py has
+  four rivals repeat `ready` and `unready` on the built server.
 - How much heat a flare-up adds and where, which is compared with a plain model.
 - Which of several suitable skewers a customer prefers, the number of rounds, the deal and its
   prices, the limits, and that the house cook's moves are allowed.
