@@ -80,10 +80,10 @@ counted together.
 - Apart from practice and `unready`, the game takes a move only from a cook that it's waiting for.
   One that's refused changes nothing. Until the crowd is served, no move changes another cook's
   grill, or sets or reopens it.
-- `unready` is accepted only if you're ready, and then is refused only if your own stall has been
-  reopened too often. Your grill keeps its layout and its mark, and the turn clock runs on. The crowd
-  then isn't served until your stall says `ready`, which only you, the house or the clock can do for
-  it, as below. That one connection can't reopen a stall too often is only tested.
+- `unready` is accepted whenever you're ready and at no other time, unless your own stall has been
+  reopened too often. Your grill keeps its layout and its mark, and the turn clock runs on. The
+  crowd then isn't served until you say `ready`, or the house or the clock says it for you, as
+  below. How often is too often, and that one connection can't get there, are only tested.
 - Your move is made as you asked, and never plays another player's seat. The house plays only seats
   that have no player and aren't being held for one.
 - Being cut off makes no move for you, and has your stall held for 30 seconds. The clock doesn't end

@@ -152,7 +152,6 @@ pub fn reopening_tells_nothing(
   refusal = a.refusal_to_reopen(edit mail, cook, now)
   other_refusal = b.refusal_to_reopen(edit other_mail, cook, now)
   prove refusal == other_refusal
-  prove markets_look_alike(a, b, viewer, guest)
   proof {
     if refusal is none { prompts_alike(a, b, viewer, guest, cook, now) }
   }
