@@ -78,54 +78,66 @@ counted together.
 
 **Your stall is yours**
 - Apart from practice and `unready`, the game takes a move only from a cook that it's waiting for.
-  One that's refused changes nothing. Until the crowd is served, no move changes another cook's
-  grill, or sets or reopens it.
-- `unready` is accepted whenever you're ready and at no other time, unless your own stall has been
-  reopened too often. Your grill keeps its layout and its mark, and the turn clock runs on. The
-  crowd then isn't served until you say `ready`, or the house or the clock says it for you, as
-  below. How often is too often, and that one connection can't get there, are only tested.
-- Your move is made as you asked, and never plays another player's seat. The house plays only seats
-  that have no player and aren't being held for one.
-- Being cut off makes no move for you, and has your stall held for 30 seconds. The clock doesn't end
-  that early, and moves for you only if your turn or your hold has run out. That nothing else cuts a
-  hold short, and that resuming a paused night renews it, are only tested.
-- A put or a flip marks your grill, and the house's only move at a marked grill is `ready`. That the
-  mark lasts for the round is only tested.
-- A ticket spells out 16 random bytes, and a market resumes a stall only for a whole ticket of one
-  of its seats. It refuses such a ticket only if that ticket has been used too often. That no two
-  are the same, that only you are told yours, and that it gets your own seat are only tested.
+  A refused move changes nothing. Until the crowd is served, no move changes another cook's grill,
+  or sets or reopens it.
+- Your move is made as you asked, and never for another player. Unless a turn has run out, the house
+  plays only stalls that have no player and aren't being held for one.
+- A put or a flip counts as beginning to lay your grill, and the house then chooses no move for it
+  but `ready`. That this lasts for the round, and that the house plays just what it chose, are only
+  tested.
+- `unready` is accepted just when you're ready, unless you've reopened your stall too often. It
+  doesn't change your layout, whether you've begun to lay, or the turn clock. The crowd then waits
+  until you say `ready`, or the house or the clock says it for you.
+- Being cut off makes no move for you, and your stall is held for 30 seconds. The clock never ends
+  that hold early. That nothing else does, and that resuming a paused night renews it, are only
+  tested.
+- The clock moves for you only once your turn or your hold has run out. How long a turn lasts, and
+  that a late grill is cooked as it lies, are only tested.
+- Your ticket, the code in your `resume` line, is 16 random bytes. Only the whole of a ticket
+  resumes a stall, and it's refused only if it has been used too often. That no two are the same,
+  that only you are told yours, and that it gets your own stall are only tested.
+
+**Your grill is secret** (src/secrecy.stet)
 - Until the crowd is served, how a rival's grill is laid makes no difference to what `look` shows
-  you, to the news of a move, to why your own move is refused, or to a house cook's moves. A rival's
-  put or flip makes no news, and an `unready`, yours or theirs, sends you nothing that depends on
-  their grill. That nothing else that you're sent gives a grill away is only tested. See
-  src/secrecy.stet.
+  you, to the news of a move, to why your own move is refused, or to a house cook's moves.
+- A rival's put or flip makes no news. An `unready`, yours or theirs, sends you nothing that depends
+  on their grill.
 
 **Practice**
 - Until the last pick, the game lets any cook try one to six different skewers of the tray, or any
-  portion. The grill has just those skewers and that cook's coals, and one that's still kept comes
-  back as it lay. Nobody has more than 20. Which one is dropped, and finding a cook by name, are
-  only tested.
+  portion, on any cook's coals. The grill has just those skewers and those coals. If it's still kept
+  from an earlier try, it comes back as it lay.
+- Nobody has more than 20 practice grills. That your latest 20 are kept is only tested.
 - A try, or a put or a flip during the draft, changes nothing in the game but your own practice. It
   sends nobody else anything, and leaves the turn clock alone.
 - If you have a practice grill with just your portion on your own coals, your real grill starts as
-  that lies, with its mark. Otherwise it starts unmarked. Nobody starts out ready, and no practice
-  grill outlasts the draft.
-- A practice forecast is worked out like a real one. For its total, the crowd is offered just what
-  comes off that grill. That the printed total is what you'd then take with no rivals is only tested.
+  that one lies. You've begun to lay only if you put or flipped on that one. Nobody starts out
+  ready, and no practice grill outlasts the draft.
+- A practice forecast's rows have the sides that its grill would come off with, and its total comes
+  from offering the crowd just those skewers. That the printed total is what you'd then take with no
+  rivals is only tested.
 - A rival's practice makes no difference to your own, to the round as `look` describes it, to the
   news of a move, to why a division or a pick is refused, or to how the house divides and picks.
-  After the last pick, its only trace is in their own grill, which is secret as above. That nothing
-  else that you're sent gives it away is only tested. See src/practice_secrecy.stet.
+  After the last pick, its only trace is in their own grill, which is secret as above. See
+  src/practice_secrecy.stet.
 
 **A full waterfront**
 - The paused night that's chosen to close is never its address's only one. It's the longest deserted
   of the addresses that have the most, and there's a choice whenever an address has two. Listing the
   paused nights with their addresses, and closing the chosen one, are only tested.
 
-The other proofs stop at a market, so they don't cover reading a line, finding its sender's market
-or delivering the replies. That every move reaches the game is only tested. The proofs about secrecy
-take one move or look at a time, assume that a connection has only one seat, and say nothing of how
-long a reply takes or of the limit on `unready`. All are about calls that don't panic.
+**Where the proofs stop**
+- Reading your line, finding your market and delivering the replies are only tested. So is that
+  every move reaches the game, and that a `try` reaches it with the skewers and coals that you
+  named.
+- What a put, a flip or an `unready` sends, and that it leaves the clock alone, is proved of the
+  move itself. That the server sends nothing more and adds no time as it handles one is only tested.
+- For `unready` and `resume`, how often is too often is only tested. So is that a rival's don't
+  count against you, and that one connection can't reach the limit on `unready`.
+- Secrecy is proved for one move or `look` at a time, if a connection has only one stall. That
+  nothing else that you're sent gives away a grill or a practice is only tested. The proofs say
+  nothing of how long a reply takes, or of the limit on `unready`.
+- No proof covers a command that panics, which means that it fails one of the server's own checks.
 
 ## What's only tested
 - That the text matches the game. Random nights are followed through the text that players are
