@@ -58,3 +58,66 @@ All of it was on the built server, and was as the documents say.
   bad divisions and tries, news partway through a line, and a half-closed connection.
 - A full waterfront of paused nights from 9,999 addresses, with 1,000 connections repeating a
   refused `join`. Another market's turns still ended on time.
+
+## 2027-01-07, second review, at 0d8c98c
+This looked where the review above didn't: between nights, the long timers, starting and stopping,
+long sessions, and the gaps that NOTES.md names. It found one bug, which is another way to break
+rule 8. The code hasn't changed since, so the two bugs above are still open.
+
+### Bugs
+**3. Before a night, a stranger can flood a slow reader off the server with `join` and `leave`.**
+- Input: ann joins a market whose name has 16 characters, and waits. Her socket has a receive buffer
+  of 4 KB, and she reads a steady 1,000 bytes a second. eve takes three more seats, with names of 16
+  characters. On two more connections in turn, she joins under a fourth such name and leaves, ten
+  times a second in all, which the limits allow. Run that for nine minutes.
+- Right answer: ann stays connected (rule 8). With eve seated but quiet, she was still there after
+  15 minutes.
+- What it did: eve made 1,800 bytes of news a second. After 528 seconds the others were told "ann
+  leaves", and her backlog ended in "You fell too far behind." She has no ticket before a night, so
+  her seat isn't held.
+- If ann stops reading, as when her client is suspended, she's dropped after 209 seconds (both
+  runs), with no reason given. With eve quiet, she was still there after 20 minutes.
+- Like bug 2, it takes small buffers: with the loopback's defaults she lasted 15 minutes without
+  reading. Unlike bug 2, it needs no night and no `unready`.
+
+### For the owner to decide
+Each of these was seen, and is allowed or not ruled out by NOTES.md.
+- **Some orders can't be filled by any layout.** If a tray's only fat is one chicken, nothing gets
+  both sides of a chicken, lobster or octopus to 9-11, or an octopus to 13-15, by a search of every
+  layout on every bed of coals. 38 of 3,000 deals for two cooks had such an order, as in "Leila
+  octopus 9-11 10,000" at the front of the crowd.
+- **A practice `put` can undo your real layout.** ann lays her portion in practice, with skewer 1 on
+  b3, and then types `try 1 4 on bob`. Her `put 1 a1` for that grill arrives just after bob's last
+  pick, and moves the skewer on her real grill. She's shown the change.
+- **A grill that you've laid is forgotten with no warning** at the 20th new `try` after it. Her real
+  grill then starts on the first spots.
+- **A cook can restart the turn clock while their only rival is cut off.** With 28 of ann's 60
+  seconds left, bob dropped. She dropped and resumed, and when he came back she had all 60.
+- **Coming back without a ticket is a dead end.** ann ends her client during a night against the
+  house, and types `join pier ann` again. She gets "That market's night is under way.", with no word
+  of `resume` or the ten minutes. Before a night, her name is refused while her old connection is
+  still open.
+- **A passer-by can lock your friends out** with `join`, `start` and `leave`, as you wait for them.
+- **The example in `help` is never accepted.** `divide 1 2 / 3 5` is refused with two, three, four
+  and five cooks.
+
+### What else was tried
+All of it was on the built server, and was as the documents say.
+- The timers, in real time. A paused night resumed at 598 seconds and was gone at 602. A guest with
+  no stall was dropped at 15 minutes, and seated cooks weren't. An unfinished line ended after three
+  minutes, with or without news, but not while it was being typed at a key every 25 seconds.
+- 180 cooks in 60 markets for eight minutes, with turns of two seconds, night after night. There
+  were about 2,000 drops, some by lines that were too long, and many turns ran out. In the text that
+  cooks were sent, the dividers, ranges, scoreboards and 1,728 results all added up. Nothing
+  panicked, and memory stayed at 11 MB.
+- 4,000 connections playing as fast as they could. `look` and `resume` still answered within 0.1
+  seconds, and a turn ended on time. With 300 idle nights as well it ran 3 seconds over, as in
+  bug 1.
+- 40 connections showing one ticket at once, of which just one was left with the stall. Tickets that
+  were short, long, in capitals, from another market and from before a restart.
+- 14,000 connections at once, 20,000 short visits, a cook who never reads her replies, and a resume
+  while another address held every connection that the server would take.
+- A line cut short by a drop, which isn't played, lines after `quit`, cooks named `on` and `a`, odd
+  numbers and spaces, bad options, a port in use, and SIGTERM, SIGINT, SIGKILL and SIGSTOP in a
+  night.
+- 400 grills that the house rearranged after a `try` with no put or flip. None had a lower total.
