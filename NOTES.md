@@ -1,7 +1,7 @@
 # Notes
 
 ## Open questions about the spec
-- **May `unready` be refused for coming too often?** Yes, though the ticket gives no limit. Each `unready` and `ready` is news, so without one a rival who keeps resuming on fresh connections could break rule 8. The limit is too high for one connection to reach.
+None.
 
 ## Rules that must always hold
 1. Every skewer on the tray goes into exactly one portion, and each portion goes to exactly one cook.
@@ -55,6 +55,7 @@ SPEC.md is a short brief, so the foods, the numbers and the protocol are ours. T
 - A mistyped command is refused, but a line of over 256 bytes ends the connection. So does falling 64 KB behind, pausing for three minutes partway through a line, or being quiet for 15 minutes without a stall.
 - After a burst of 50 lines, a connection is slowed to 10 a second.
 - A market takes a burst of 50 joins, and then 10 a second. A stall takes a burst of 30 resumes, and then one a second, and a burst of 40 `unready`s that reopen it, and then five a second. Any more are refused, and told to try again.
+- So `unready` may be refused for coming too often, though the limit is too high for one connection to reach.
 - A paused night counts against the network address of the last player to go from it, whether they left or were cut off. That holds for a night that was shared, so someone who took a seat in yours, and goes after you, can have it closed with their own.
 - Each IPv6 address counts by itself. A client with 10,000 addresses can't close your night, but can keep new markets from opening.
 - There are at most 10,000 markets. A new one then replaces a paused night of the address that has the most: the one deserted longest, among all the addresses that are tied for most. If no address has more than one, the new market is refused. Below 10,000, addresses make no difference.
