@@ -644,3 +644,81 @@ test "one connection can change its mind as often and as fast as it likes" with 
       )
   })
 }
+
+// Plays ann and bob to the grills of their last round. Returns the line that gets each one back.
+fn reach_the_last_grills() -> (Text, Text) {
+  tickets = start_night()
+  for round in 0..4 {
+    (divider, picker) = [("ann", "bob"), ("bob", "ann")][round % 2]
+    _ = send(divider, "divide 1 2 3 4")
+    _ = send(picker, "pick a")
+    if round == 3 { continue }
+    for cook in ["ann", "bob"] { _ = send(cook, "ready") }
+  }
+
+  tickets
+}
+
+// Ann says ready and is cut off, and bob ends the night. Returns what her ticket should then get.
+fn end_without_ann() -> Text {
+  _ = send("ann", "ready")
+  close("ann")
+  _ = receive("bob")
+  result = send("bob", "ready").cut_text("Type start to play").0
+  expect result.starts_with("\nThe skewers come off") and result.ends_with(" the night! ==\n")
+  "That night is over.\n{result}"
+}
+
+test "a cook who is cut off as the night ends can still learn the result" with scenarios {
+  with_server(() => {
+    (anns, _) = reach_the_last_grills()
+    result = end_without_ann()
+    _ = send("bob", "quit")
+    _ = receive("ann")
+    for _ in 0..2 { expect send("ann", anns) == result }
+    expect send("ann", "look") == "! You aren't in a market. Type join MARKET NAME.\n"
+    expect send("ann", "join pier ann").starts_with("ann sets up a stall at pier. Cooks: ann.\n")
+  })
+}
+
+test "an old ticket gets the old night's result, and leaves the next night alone" with scenarios {
+  with_server(() => {
+    (anns, bobs) = reach_the_last_grills()
+    result = end_without_ann()
+    _ = send("bob", "start 3")
+    expect send("ann", anns) == "{help.welcome}\n{result}"
+    expect send("bob2", bobs) == "{help.welcome}\n{result}"
+    expect receive("bob") == ""
+    expect send("bob", bobs) == result
+    expect look("bob").contains("> Divide the tray into 3 portions")
+  })
+}
+
+test "a result is kept for ten minutes, and only for its own tickets" with scenarios {
+  with_server(() => {
+    (anns, _) = reach_the_last_grills()
+    result = end_without_ann()
+    end = checkpoint()
+    _ = send("bob", "quit")
+    wrong_digit = "{anns[..anns.size - 1]}{if anns.ends_with("0") { 1 } else { 0 }}"
+    expect_wrong_ticket("eve", each(wrong_digit, anns.replace("pier", "fort")))
+    wait(598s - time_since(end))
+    expect send("ann", anns).ends_with(result)
+    wait(602s - time_since(end))
+    expect_wrong_ticket("ann", anns)
+  })
+}
+
+test "a cook who left before the end isn't given the result" with scenarios {
+  with_server(() => {
+    (anns, _) = reach_the_last_grills()
+    _ = send("ann", "leave")
+    expect send("bob", "ready").contains(" the night! ==")
+    expect_wrong_ticket("ann", anns)
+  })
+}
+
+fn expect_wrong_ticket(client: Str, line: Str) {
+  reply = write_bytes(client, "{line}\n", 1s)
+  expect reply.bytes().ends_with("! No stall has that ticket.\n") and reply.is_closed()
+}
