@@ -500,3 +500,48 @@ test "nobody else is sent a line, and no house cook makes a move, that depends o
     if compare_outboxes(edit worlds, guests, owner) { return }
   }
 }
+
+// A night can be ended by a move, a departure, a resume, the turn clock or the end of a hold.
+test "however a night ends, everyone who didn't leave can learn the result that the others saw" (
+  seed: Int,
+  cooks: draft.CookCount,
+) {
+  var state = Waterfront { turn_time: 1m }, tx = Tx.for_test(), rng = random.new(seed)
+  players = rng.between(1, cooks)
+  guests = List.filled_by(players, _ => state.arrive(home))
+  for cook, guest in guests { state.enter(guest, "join pier cook{cook}") }
+  state.enter(guests[0], "start {cooks}")
+  tickets = guests.filter_map(guest => resume_line(state.take_outbox(guest).text))
+
+  var has_left = List.filled(players, false), last_news = ""
+  while not last_news.contains(" the night! ==") {
+    at = rng.below(players)
+    match rng.below(40) {
+      0 => if at > 0 and state.is_seated(guests[at]) {
+        state.undergo(:types(guests[at], "leave"))
+        has_left[at] = true
+      }
+      1..=4 => state.undergo(:cut_off(guests[at]))
+      5..=14 => if not has_left[at] { state.undergo(:types(guests[at], tickets[at])) }
+      15..=24 => state.undergo(:types(guests[at], "ready"))
+      else => if not state.markets.at("pier").is_deserted() {
+        _ = tasks.sleep(31s)
+        state.call_time(edit tx, "pier", Clock.monotonic())
+      }
+    }
+
+    last_news = guests.map(guest => state.take_outbox(guest).text).max_by(text => text.size) else ""
+  }
+
+  last_round = last_news.split_text(serving).last() else panic("the crowd was served")
+  result = "That night is over.\n\n{serving}{last_round.cut_text("Type start").0}"
+  for guest in guests { state.undergo(:cut_off(guest)) }
+  for at, ticket in tickets {
+    guest = state.arrive(home)
+    _ = state.take_outbox(guest)
+    state.undergo(:types(guest, ticket))
+    expect state.take_outbox(guest).text
+      == if has_left[at] { "! No stall has that ticket.\n" } else { result }
+    expect not state.is_seated(guest) and state.markets.is_empty()
+  }
+}
