@@ -20,6 +20,7 @@ None.
 14. Practice never divides, picks or says ready for me, and changes no grill but mine.
 15. `unready` moves no skewer, and reopens no grill but mine.
 16. If my `unready` is accepted, the crowd isn't served until my stall is ready again or the turn ends.
+17. A brief drop never keeps me from learning how my night ended.
 
 ## Other rules
 SPEC.md is a short brief, so the foods, the numbers and the protocol are ours. The `rules` page in src/help.stet gives the game itself, and the table in src/food.stet has the menu.
@@ -48,6 +49,7 @@ SPEC.md is a short brief, so the foods, the numbers and the protocol are ours. T
 - Once you've had a put or a flip accepted on your grill, or on the practice grill that it started as, even one that changes nothing, the house cooks it as it lies. It may lay one that you haven't touched, but only once in a round.
 - Choosing the order of a `try` doesn't count as beginning to lay: the real grill starts in that order, but the house may rearrange it. Nor do `ready` and `unready` change whether you've begun.
 - A ticket gets a stall back until its cook leaves or the night ends, and unseats any connection that has it. A wrong ticket ends the connection.
+- For ten minutes after a night ends, a ticket that was good at its end gets "That night is over." and the night's last news, as often as it's shown, even by someone who has a seat. That seats and unseats nobody, and makes no news. A result takes no room from any market. A paused night that closes has none.
 - A night with no players connected is paused, and waits ten minutes for a ticket. Resuming it starts the turn clock afresh, and gives 30 seconds to each cook who is still cut off, even one whose stall the house was minding. Whoever resumed is told of each.
 - After a night, the players who are connected stay seated for another.
 - Commands and names ignore case. A name is up to 16 ASCII letters and digits, and a cook's is unique within a market.

@@ -48,7 +48,9 @@ Games are kept in memory, so they end when the server stops. Connections aren't 
 
 If you're cut off, connect again and type the `resume` line that you were given when the night
 began. Your move waits for 30 seconds, though the turn clock runs on. After that a house cook minds
-your stall until you're back, but never rearranges a grill that you've begun to lay.
+your stall until you're back, but never rearranges a grill that you've begun to lay. If the night
+has ended, the same line gets you its last sales, the takings and the winner, for ten minutes. The
+server keeps the results of up to 100,000 nights, and then forgets the oldest.
 
 A night with nobody connected is paused for ten minutes, and counts against the network address of
 the last player to go. Once there are 10,000 markets, a new one replaces a paused night of the
@@ -148,6 +150,7 @@ counted together.
   have to send everyone else the same text.
 - Where a practice grill's skewers lie and which grills are kept, which are compared with a plain
   model, and that they outlast a drop, a pause and `leave`.
+- That everyone who didn't leave can get a night's result, however it ended, and for how long.
 - That a connection has only one seat, and what happens when players act at once.
 - That a turn or a hold ends within a second of its time, and when tickets expire. Who moves when,
   however cooks come and go, is compared with a plain model.

@@ -1,11 +1,14 @@
 // What a change to a market has to tell its players. The rules only collect it, and the waterfront
 // delivers it.
+import ./results { Result }
 
 // Identifies a connection. No id is used twice.
 pub type GuestId = distinct Int
 
 pub data Letter { to: GuestId, text: Text }
-pub type Mail { pub readonly letters: List<Letter> = [] }
+
+// A change that ends a night also has its result, for those who aren't there to be told.
+pub type Mail { pub readonly letters: List<Letter> = [], pub result: Result? = none }
 
 pub fn Mail.new() -> Mail { Mail {} }
 

@@ -443,14 +443,16 @@ test "a night that everyone was cut off from waits for ten minutes" with scenari
   })
 }
 
-test "a ticket is void once its cook has left, or its night is over" with scenarios {
+test "a ticket is void once its cook has left, and gets no stall once its night is over"
+    with scenarios {
   with_server(() => {
     seat(["ann", "bo"])
     anns = resume_line(send("ann", "start"))
     bos = resume_line(send("bo", "leave"))
     expect send("bo", bos) == "! No stall has that ticket.\n"
     _ = play_alone("ann", "look")
-    expect send("eve", anns).ends_with("! No stall has that ticket.\n")
+    expect send("eve", anns).contains("That night is over.\n")
+    expect send("eve", "look") == "! You aren't in a market. Type join MARKET NAME.\n"
   })
 }
 

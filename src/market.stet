@@ -12,6 +12,7 @@ import ./house
 import ./mail { GuestId, Letter, Mail }
 import ./narrator
 import ./refusal { Refusal }
+import ./results { Result }
 
 // A player's name can't have a hyphen, so it's never one of these.
 const house_names: List<Text> = ["mama-zuhura", "mzee-juma", "bibi-mosi", "babu-ali"]
@@ -395,6 +396,13 @@ fn Market.time_left(self, now: MonotonicTime) -> Text {
 }
 
 fn Market.end_night(edit self, edit mail: Mail) {
+  mail.result = Result {
+    market: @name,
+    tickets: @seats.filter_map(seat => seat.ticket),
+    text: narrator.serving(@game(), @names()),
+    ended: Clock.monotonic(),
+  }
+
   @night = none
   @deadline = none
   @seats.retain(seat => seat.guest is not none)

@@ -18,12 +18,15 @@ pub fn news(game: Game, names: [Text], cook: Int, outcome: Outcome) -> Text? {
     :drafted => "{names[cook]} picks {picked_letter(game, cook)}.\n{drafting(game, names)}"
     :readied => "{names[cook]} is ready. {waiting_for(game, names)}"
     :reopened => "{names[cook]} isn't ready after all. {waiting_for(game, names)}"
-    :served => {
-      sales = game.history.last() else panic("the crowd was just served")
-      next = if game.stage is :over { view.result(game, names) } else { view.round(game, names) }
-      "\n{view.sales(sales, names)}\n{view.takings(game, names)}\n\n{next}"
-    }
+    :served => serving(game, names)
   }
+}
+
+// The latest sales and the takings, and then the next round or the winner.
+pub fn serving(game: Game, names: [Text]) -> Text {
+  sales = game.history.last() else panic("the crowd was just served")
+  next = if game.stage is :over { view.result(game, names) } else { view.round(game, names) }
+  "\n{view.sales(sales, names)}\n{view.takings(game, names)}\n\n{next}"
 }
 
 // What a cook is asked for when the game is waiting for them.

@@ -9,6 +9,7 @@ import ./mail { GuestId, Mail }
 import ./market { Departure, Market }
 import ./paused { PausedNight }
 import ./refusal { Refusal }
+import ./results { Results }
 
 // A guest who falls further behind than this is disconnected.
 pub const max_outbox_size = 64 << 10
@@ -30,23 +31,26 @@ pub type Waterfront {
   max_markets: Size = 10_000,
   guests: Table<GuestId, Guest> = Table(),
   markets: Table<Name, Market> = Table(),
+  results: Results = Results.new(),
   arrivals: Int = 0,
 }
 
 fn Waterfront.visit_tables(edit self, edit visitor: Visitor) {
   @guests.visit(edit visitor)
   @markets.visit(edit visitor)
+  @results.visit_tables(edit visitor)
 }
 
 pub fn new(turn_time: Duration) -> SharedState<Waterfront> {
   shared_state.new(Waterfront { turn_time }, Waterfront.visit_tables)
 }
 
-// Ends each turn and each hold that has run out of time, and closes each market that nobody came
-// back to.
+// Ends each turn and each hold that has run out of time, closes each market that nobody came back
+// to, and forgets old results.
 pub fn keep_time() {
   while tasks.sleep(tick) is :woke {
     now = Clock.monotonic()
+    shared_state.change(Shared, (state, _) => state.results.forget_expired(now))
     overdue = shared_state.read(
       Shared,
       state => state.markets.keys_where((_, each) => each.is_overdue(now)),
@@ -146,6 +150,7 @@ fn Waterfront.call_time(edit self, edit tx: Tx, name: Name, now: MonotonicTime) 
 
 fn Waterfront.deliver(edit self, edit tx: Tx, mail: Mail) {
   for letter in mail.letters { @tell(edit tx, letter.to, letter.text) }
+  if mail.result is some(result) { @results.keep(result) }
 }
 
 fn Waterfront.market_of(self, guest: GuestId) -> Name fails Refusal {
@@ -175,6 +180,10 @@ fn Waterfront.close_a_deserted_market(edit self) fails Refusal {
 }
 
 fn Waterfront.resume(edit self, edit mail: Mail, guest: GuestId, name: Name, ticket: Str) {
+  if @results.find(name, ticket, Clock.monotonic()) is some(result) {
+    return mail.send(guest, "That night is over.\n{result}")
+  }
+
   if @is_seated(guest) { fail Refusal.already_seated }
   edit market = @markets.get_to_edit(name) else fail Refusal.wrong_ticket
   if market.resume(edit mail, guest, ticket) is some(displaced) {

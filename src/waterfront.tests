@@ -545,3 +545,13 @@ test "however a night ends, everyone who didn't leave can learn the result that 
     expect not state.is_seated(guest) and state.markets.is_empty()
   }
 }
+
+test "a kept result takes no room on the waterfront" {
+  var state = Waterfront { turn_time: 1m, max_markets: 1 }
+  (ann, ticket) = state.open_night("pier", [home])[0]
+  while not state.take_outbox(ann).text.contains(" the night! ==") { state.undergo(:time_is_up) }
+  state.enter(ann, "leave")
+  state.enter(ann, "join fort ann")
+  state.enter(ann, ticket)
+  expect state.take_outbox(ann).text.contains("That night is over.")
+}
