@@ -21,6 +21,7 @@ None.
 15. `unready` moves no skewer, and reopens no grill but mine.
 16. If my `unready` is accepted, the crowd isn't served until my stall is ready again or the turn ends.
 17. A brief drop never keeps me from learning how my night ended.
+18. Every customer can be pleased by someone: her order, taken alone, can be filled by some portion of the tray on some cook's coals.
 
 ## Other rules
 SPEC.md is a short brief, so the foods, the numbers and the protocol are ours. The `rules` page in src/help.stet gives the game itself, and the table in src/food.stet has the menu.
@@ -28,6 +29,7 @@ SPEC.md is a short brief, so the foods, the numbers and the protocol are ours. T
 - Two cooks play four rounds, three play six, four play four and five play five. Cooks with equal takings share the win.
 - A tray has three skewers for each cook and two more, always with some seafood, meat and bread. The crowd has three customers for each cook, and is new each round.
 - One crowd is shared by all the stalls, so cooks compete for each order. A customer's range includes its ends.
+- About one order in seven needs a flare-up. It's dealt only if a single fatty skewer can give that flare-up.
 - A portion holds one to six skewers.
 - A tie between skewers goes by the takings from before the round.
 - Customers who pay more stand nearer the front. One pays her food's price, or her kind's lowest price if any of that kind will do. A range of three pays 1,000 more than a range of five.

@@ -158,6 +158,7 @@ counted together.
   server, and needs Python 3 and the loopback addresses 127.0.0.1 to 127.0.0.3.
 - That a rival can't flood you with news, however many connections they open. test/fickle.py has
   four rivals repeat `ready` and `unready` on the built server.
+- That every order can be filled on some cook's coals, by a search of the layouts of 12,000 deals.
 - How much heat a flare-up adds and where, which is compared with a plain model.
 - Which of several suitable skewers a customer prefers, the number of rounds, the deal and its
   prices, the limits, and that the house cook's moves are allowed.

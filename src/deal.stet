@@ -3,7 +3,7 @@ import random { Rng }
 import ./crowd { Customer, Wish }
 import ./draft { CookCount }
 import ./food { Food, Kind, Skewer }
-import ./grill { Coals }
+import ./grill { Coals, Grill, evenly_flipped, spot_count }
 
 // Everyone has the same coals, raked into a different order.
 const bed_of_coals: Coals = [1, 1, 2, 2, 3, 3]
@@ -18,18 +18,23 @@ pub data Deal { tray: List<Skewer>, crowd: List<Customer>, coals: List<Coals> }
 
 pub fn deal(edit rng: Rng, cooks: CookCount) -> Deal {
   tray = fill_tray(edit rng, 3 * cooks + 2)
+  var coals = List.filled(cooks, bed_of_coals)
+  for edit bed in coals { rng.shuffle(edit bed) }
 
   // Each customer has her eye on a different skewer, but there are two more skewers than customers.
   names = rng.sample(customer_names, 3 * cooks)
   var crowd = List<Customer>()
   for at, skewer in rng.sample(tray, 3 * cooks) {
-    crowd.push(new_customer(edit rng, names[at], skewer.food))
+    // At least half of the orders for any food need no flare-up, so this soon ends.
+    var customer = new_customer(edit rng, names[at], skewer.food)
+    while not can_fill(customer, tray, coals) {
+      customer = new_customer(edit rng, names[at], skewer.food)
+    }
+
+    crowd.push(customer)
   }
 
   crowd.sort_by(customer => -customer.price)
-
-  var coals = List.filled(cooks, bed_of_coals)
-  for edit bed in coals { rng.shuffle(edit bed) }
   Deal { tray, crowd, coals }
 }
 
@@ -67,6 +72,35 @@ fn lowest_price(kind: Kind) -> Int {
 
 // Coals alone give two sides that add up to 8, 16 or 24.
 fn needs_flare_up(low: Int, high: Int) -> Bool { not [4, 8, 12].any(side => low <= side <= high) }
+
+// Whether some cook could please a customer whose food is on the tray. A flare-up has to come from
+// one fatty skewer, so the few orders that would take more are never dealt either.
+fn can_fill(customer: Customer, tray: [Skewer], coals: [Coals]) -> Bool {
+  if not needs_flare_up(customer.low, customer.high) { return true }
+  for wanted in tray.filter(skewer => customer.wants(skewer.food)) {
+    for fatty in tray.filter(skewer => skewer.food.fat > 0 and skewer != wanted) {
+      if coals.any(bed => pair_can_please(customer, bed, [wanted, fatty])) { return true }
+    }
+  }
+
+  false
+}
+
+fn pair_can_please(customer: Customer, bed: Coals, pair: [Skewer; 2]) -> Bool {
+  var grill = Grill.new(bed, pair)
+  for first in 0..spot_count {
+    for second in 0..spot_count {
+      for at, spot in [first, second] {
+        grill.put(pair[at].number, spot) catch _ { panic("moving a skewer keeps it on the grill") }
+      }
+
+      cooked = evenly_flipped(grill).cook()
+      if cooked.any(one => customer.accepts(one.skewer.food, one.sides)) { return true }
+    }
+  }
+
+  false
+}
 
 test "a deal has every kind of food, and a skewer for each customer" (seed: Int, cooks: CookCount) {
   var rng = random.new(seed)

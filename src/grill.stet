@@ -215,3 +215,26 @@ fn Cooking.drip(self, spot: Spot) -> Fat {
   has_melted = @sides[spot].first + @sides[spot].second >= melting_point
   if has_melted { laid.skewer.food.fat } else { 0 }
 }
+
+// A flip doesn't change when fat melts, so each skewer's can be chosen by itself.
+pub fn evenly_flipped(start: Grill) -> Grill {
+  var grill = copy start
+  for cooked in start.cook() {
+    grill.set_flip(cooked.skewer.number, even_flip(cooked)) catch _ {
+      panic("a cooked skewer is on the grill")
+    }
+  }
+
+  grill
+}
+
+fn even_flip(cooked: Cooked) -> Flip {
+  var best: Flip = 1
+  for flip in 2..beat_count {
+    if unevenness(cooked.heats, flip) < unevenness(cooked.heats, best) { best = flip }
+  }
+
+  best
+}
+
+fn unevenness(heats: [Int], flip: Flip) -> Int { (heats[..flip].sum() - heats[flip..].sum()).abs() }

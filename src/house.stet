@@ -4,7 +4,7 @@ import ./deal { Deal }
 import ./draft { CookCount, Draft }
 import ./food { Skewer }
 import ./game { Game, Move, takings_without_rivals }
-import ./grill { Cooked, Flip, Grill, beat_count, spot_count }
+import ./grill { Grill, evenly_flipped, spot_count }
 
 // The moves that finish this cook's turn.
 pub fn moves(game: Game, cook: Int) -> List<Move> {
@@ -66,29 +66,6 @@ fn improved(start: Grill, crowd: [Customer]) -> Grill {
 
   best
 }
-
-// A flip doesn't change when fat melts, so each skewer's can be chosen by itself.
-fn evenly_flipped(start: Grill) -> Grill {
-  var grill = copy start
-  for cooked in start.cook() {
-    grill.set_flip(cooked.skewer.number, even_flip(cooked)) catch _ {
-      panic("a cooked skewer is on the grill")
-    }
-  }
-
-  grill
-}
-
-fn even_flip(cooked: Cooked) -> Flip {
-  var best: Flip = 1
-  for flip in 2..beat_count {
-    if unevenness(cooked.heats, flip) < unevenness(cooked.heats, best) { best = flip }
-  }
-
-  best
-}
-
-fn unevenness(heats: [Int], flip: Flip) -> Int { (heats[..flip].sum() - heats[flip..].sum()).abs() }
 
 // No two skewers have the same spot, so a later move never displaces one that's already been put.
 fn moves_to_lay(grill: Grill) -> List<Move> {
