@@ -81,6 +81,36 @@ def idle_nights():
         return max(turn.result() for turn in turns)
 
 
+def stay_away(delay, ann, bob):
+    time.sleep(delay)
+    ann.send("start")
+    ann.read_past("Round 1")
+    drop = time.monotonic()
+    ann.connection.close()
+    return expect_on_time(bob, "A house cook minds ann's stall.", drop + 30)
+
+
+def restless_nights():
+    """The stranger also has a seat in most of the pairs' nights, and moves as their turns end."""
+    with waterfront() as (eves, pairs, threads):
+        seated = [Cook(STRANGER, f"p{n}", "eve") for n in range(PAIRS) if n % 3]
+        waits = [
+            threads.submit([run_out_of_time, stay_away][n % 2], n / 4, *pair)
+            for n, pair in enumerate(pairs)
+        ]
+        start_all(eves)
+        time.sleep(9)
+
+        # Each move that's accepted makes work for four house cooks.
+        moves = ["divide 1 2 3 / 4 5 6 / 7 8 9 / 10 11 12", "ready", *(f"pick {p}" for p in "abcde")]
+        for n, eve in enumerate(eves):
+            eve.send("\n".join(moves * 3) if n % 10 else f"leave\njoin n{n} eve\nstart 5\n" * 5)
+        latest = max(wait.result() for wait in waits)
+        for eve in seated:
+            eve.connection.close()
+        return latest
+
+
 most_files = resource.getrlimit(resource.RLIMIT_NOFILE)[1]
 if 0 <= most_files < NIGHTS + 1000:
     with open(os.environ["SKIP_FILE"], "w") as reason:
@@ -88,3 +118,4 @@ if 0 <= most_files < NIGHTS + 1000:
 else:
     resource.setrlimit(resource.RLIMIT_NOFILE, (NIGHTS + 1000, most_files))
     print(f"beside idle nights, at most {idle_nights():.2f} s late")
+    print(f"beside restless nights, at most {restless_nights():.2f} s late")
