@@ -45,7 +45,7 @@ SPEC.md is a short brief, so the foods, the numbers and the protocol are ours. T
 - Your real grill starts as your practice grill lies, flips included, if you have one on your own coals with exactly your portion's skewers, whoever made your pick. Otherwise your share starts out on the first spots.
 - Every forecast ends with what the grill would take if the crowd were served from it alone, and names the buyers front to back.
 - A grill is secret only until the crowd is served. Everyone then sees both sides of every skewer, and a cook's leftovers are listed in the order of their spots, which can give the layout away.
-- A turn may run up to a second over. When time runs out, the house divides or picks for you, and your grill is cooked as it lies.
+- A turn may run up to a second over. A line that comes any later, after a turn or a hold, finds that the house has moved. When time runs out, the house divides or picks for you, and your grill is cooked as it lies.
 - If you're cut off during a night, the others are told, and your stall is held for 30 seconds from each drop. The turn clock runs on, and if it runs out first you're late like any other cook.
 - Within a second of the 30 passing, the others are told, and the house plays your stall without waiting until you resume. After `leave` or `quit` it does so at once. The stall can still win.
 - Once you've had a put or a flip accepted on your grill, or on the practice grill that it started as, even one that changes nothing, the house cooks it as it lies. It may lay one that you haven't touched, but only once in a round.

@@ -61,10 +61,13 @@ pub fn handle_connection(edit connection: listener.Connection) {
 // People mistype, so a line that isn't a command is refused and doesn't end the connection.
 fn run_line(guest: GuestId, line: Str) {
   if line.is_blank() { return }
-  shared_state.change(
-    Shared,
-    (state, tx) => state.run(edit tx, guest, command.parse(line)),
-  ) catch refusal {
+  {
+    typed = command.parse(line)
+
+    // This is a change of its own, so that it stands even if the command is then refused.
+    shared_state.change(Shared, (state, tx) => state.catch_up(edit tx, guest, typed))
+    shared_state.change(Shared, (state, tx) => state.run(edit tx, guest, typed))
+  } catch refusal {
     shared_state.change(Shared, (state, tx) => state.refuse(edit tx, guest, refusal))
   }
 }

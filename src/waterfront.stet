@@ -16,6 +16,7 @@ pub const max_outbox_size = 64 << 10
 
 // Whatever falls due has to happen within a second, and that includes the time that a tick takes.
 const tick = 500ms
+const max_lateness = 1s
 
 const output_added = tasks.Notify.new()
 
@@ -88,6 +89,17 @@ pub fn Waterfront.has_output(self, guest: GuestId) -> Bool { @guests.at(guest).o
 
 pub fn Waterfront.take_outbox(edit self, guest: GuestId) -> Outbox {
   replace(edit @guests.at_to_edit(guest).outbox, Outbox {})
+}
+
+// Calls time in the market that a command is for, if the clock has been too busy to.
+pub fn Waterfront.catch_up(edit self, edit tx: Tx, guest: GuestId, command: Command) {
+  name = match command {
+    :join(market, _) | :resume(market, _) => market
+    else => copy @guests.at(guest).market else return
+  }
+
+  now = Clock.monotonic()
+  if @markets.get(name)?.is_overdue(now - max_lateness) == true { @call_time(edit tx, name, now) }
 }
 
 pub fn Waterfront.run(edit self, edit tx: Tx, guest: GuestId, command: Command) fails Refusal {
