@@ -80,6 +80,8 @@ pub fn Market.new(name: Name, turn_time: Duration) -> Market {
 
 pub fn Market.is_deserted(self) -> Bool { @seats.all(seat => seat.guest is none) }
 
+pub fn Market.guests(self) -> List<GuestId> { @seats.filter_map(seat => seat.guest) }
+
 pub fn Market.closing_time(self) -> MonotonicTime {
   require @is_deserted()
 
@@ -289,10 +291,16 @@ pub fn Market.list_trials(self, guest: GuestId) -> Text fails Refusal {
 
 pub fn Market.is_draft_over(self) -> Bool { @night is some(night) and not night.is_drafting() }
 
-// No hold ends while a night is paused.
+// When the clock next has something to do here. No hold ends while a night is paused.
+pub fn Market.due_time(self) -> MonotonicTime? {
+  var due = try @deadline
+  if @is_deserted() { return due }
+  for seat in @seats { due = min(due, seat.held_until else due) }
+  due
+}
+
 pub fn Market.is_overdue(self, now: MonotonicTime) -> Bool {
-  (@deadline is some(deadline) and deadline <= now)
-    or (@seats.any(seat => seat.hold_ends_by(now)) and not @is_deserted())
+  @due_time() is some(due) and due <= now
 }
 
 // Finishes the turn of each cook who is late, whose grill is cooked as it lies. Then it gives the

@@ -3,9 +3,6 @@ import tasks
 import ./crowd
 import ./deal { Deal }
 
-// The guest at each seat that has one.
-pub fn guests_at(market: Market) -> List<GuestId> { market.seats.filter_map(seat => seat.guest) }
-
 pub fn redeal(edit market: Market, dealt: Deal) {
   if edit market.night is some(night) { game.redeal(edit night, dealt) }
 }

@@ -15,7 +15,7 @@ import ./results { Results }
 pub const max_outbox_size = 64 << 10
 
 // Whatever falls due has to happen within a second, and that includes the time that a tick takes.
-const tick = 500ms
+const tick = 250ms
 const max_lateness = 1s
 
 const output_added = tasks.Notify.new()
@@ -49,21 +49,46 @@ pub fn new(turn_time: Duration) -> SharedState<Waterfront> {
 // Ends each turn and each hold that has run out of time, closes each market that nobody came back
 // to, and forgets old results.
 pub fn keep_time() {
-  while tasks.sleep(tick) is :woke {
+  var next_tick = Clock.monotonic() + tick
+  while tasks.sleep(max(next_tick - Clock.monotonic(), 0s)) is :woke {
     now = Clock.monotonic()
+    next_tick = now + tick
     shared_state.change(Shared, (state, _) => state.results.forget_expired(now))
-    overdue = shared_state.read(
-      Shared,
-      state => state.markets.keys_where((_, each) => each.is_overdue(now)),
-    )
-    for name in overdue {
+    for name in shared_state.read(Shared, state => state.overdue_markets(now)) {
       tasks.isolated(
         () => shared_state.change(Shared, (state, tx) => state.call_time(edit tx, name, now))
       ) catch why {
         Log.line("couldn't end a turn in {name}: {why}")
       }
+
+      // The rest can wait, since a market that should go before them may have fallen due.
+      if Clock.monotonic() >= next_tick { break }
     }
   }
+}
+
+// The house takes time to move, so the markets of an address that has few overdue go first. One
+// that's shared goes by its least busy address, or a stranger could slow it by taking a seat.
+fn Waterfront.overdue_markets(self, now: MonotonicTime) -> List<Name> {
+  var overdue = List<(Name, MonotonicTime, List<Addr?>)>(), counts = Map<Addr?, Int>()
+  @markets.each((name, market) => if market.due_time() is some(due) and due <= now {
+    addresses = @addresses_at(market)
+    for address in addresses { counts.increment(address) }
+    overdue.push((name, due, addresses))
+  })
+
+  ranked = overdue.map(((name, due, addresses)) => {
+    fewest = addresses.map(address => counts[address]).min() else panic("a market has an address")
+    (fewest, due, name)
+  })
+
+  ranked.sorted().map(((_, _, name)) => name)
+}
+
+// The addresses that a market counts against, each once.
+fn Waterfront.addresses_at(self, market: Market) -> List<Addr?> {
+  if market.is_deserted() { return [market.last_to_go] }
+  Set.of(market.guests().map(guest => @guests.at(guest).address)).keys()
 }
 
 // Is woken whenever something is added to this guest's outbox.

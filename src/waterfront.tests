@@ -234,9 +234,7 @@ test "whatever guests do, nothing panics and nothing is left behind" (seed: Int)
     for guest in guests {
       // src/secrecy.stet relies on this: a guest has just one seat, in the market that they're in.
       seats = state.markets.keys().flat_map(
-        name => market.guests_at(state.markets.at(name))
-          .filter(each => each == guest)
-          .map(_ => name)
+        name => state.markets.at(name).guests().filter(each => each == guest).map(_ => name)
       )
       expect seats.size <= 1 and seats.first() == state.guests.at(guest).market
 
@@ -554,4 +552,31 @@ test "a kept result takes no room on the waterfront" {
   state.enter(ann, "join fort ann")
   state.enter(ann, ticket)
   expect state.take_outbox(ann).text.contains("That night is over.")
+}
+
+test "the clock takes a quiet address's nights first, even shared ones, and then the most overdue" {
+  var state = Waterfront { turn_time: 1m }, tx = Tx.for_test()
+  (stranger, neighbor) = (Addr.v4(1), Addr.v4(2))
+  nights: List<(Text, List<Addr>)> = [
+    ("m3", [stranger]),
+    ("m1", [stranger]),
+    ("m2", [stranger]),
+    ("pier", [stranger, home]),
+    ("fort", [home, home]),
+    ("dock", [neighbor]),
+  ]
+  for (name, addresses) in nights {
+    _ = state.open_night(name, addresses)
+    _ = tasks.sleep(1s)
+  }
+
+  expect state.overdue_markets(Clock.monotonic()).is_empty()
+  expect state.overdue_markets(Clock.monotonic() + 1m) == ["dock", "pier", "fort", "m3", "m1", "m2"]
+
+  // Paused nights that close together don't get ahead either.
+  for name in ["m1", "m2", "m3"] {
+    state.disconnect(edit tx, state.markets.at(name).guests()[0])
+  }
+
+  expect state.overdue_markets(Clock.monotonic() + 10m)[..3] == ["dock", "pier", "fort"]
 }
