@@ -22,6 +22,7 @@ None.
 16. If my `unready` is accepted, the crowd isn't served until my stall is ready again or the turn ends.
 17. A brief drop never keeps me from learning how my night ended.
 18. Every customer can be pleased by someone: her order, taken alone, can be filled by some portion of the tray on some cook's coals.
+19. However many nights another address runs, my turns and holds end within a second of their time. README.md gives the limits of this.
 
 ## Other rules
 SPEC.md is a short brief, so the foods, the numbers and the protocol are ours. The `rules` page in src/help.stet gives the game itself, and the table in src/food.stet has the menu.
@@ -57,9 +58,10 @@ SPEC.md is a short brief, so the foods, the numbers and the protocol are ours. T
 - Commands and names ignore case. A name is up to 16 ASCII letters and digits, and a cook's is unique within a market.
 - Markets aren't private. Anyone who knows a market's name may join it, and then start its night.
 - A mistyped command is refused, but a line of over 256 bytes ends the connection. So does falling 64 KB behind, pausing for three minutes partway through a line, or being quiet for 15 minutes without a stall.
-- After a burst of 50 lines, a connection is slowed to 10 a second.
+- After a burst of 50 lines, a connection is slowed to 10 a second. An address's lines run one at a time, in the order that they were read.
+- When several nights are overdue, the clock first takes those whose address has the fewest overdue, and among those the one that has waited longest. A night that's shared goes by the least busy address of its connected players.
 - A market takes a burst of 50 joins, and then 10 a second. A stall takes a burst of 30 resumes, and then one a second, and a burst of 40 `unready`s that reopen it, and then five a second. Any more are refused, and told to try again.
 - So `unready` may be refused for coming too often, though the limit is too high for one connection to reach.
 - A paused night counts against the network address of the last player to go from it, whether they left or were cut off. That holds for a night that was shared, so someone who took a seat in yours, and goes after you, can have it closed with their own.
 - Each IPv6 address counts by itself. A client with 10,000 addresses can't close your night, but can keep new markets from opening.
-- There are at most 10,000 markets. A new one then replaces a paused night of the address that has the most: the one deserted longest, among all the addresses that are tied for most. If no address has more than one, the new market is refused. Below 10,000, addresses make no difference.
+- There are at most 10,000 markets. A new one then replaces a paused night of the address that has the most: the one deserted longest, among all the addresses that are tied for most. If no address has more than one, the new market is refused. Below 10,000, addresses make no difference to that.

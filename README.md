@@ -57,6 +57,12 @@ the last player to go. Once there are 10,000 markets, a new one replaces a pause
 address that has the most, but never an address's only one. Players who share an address are
 counted together.
 
+Turns and holds end within a second of their time, however many nights another address runs or plays.
+The house needs about a millisecond to move for a night, and serves the addresses with the fewest
+overdue nights first. So once more than about 500 nights time out together, the second can't be kept
+for an address that has that many, or if they belong to that many addresses. Even then, a line that's
+over a second late comes after the house's move.
+
 ## What's proved
 **The draft**
 - In a division that's accepted, every skewer on the tray is in exactly one portion. The game never
@@ -153,7 +159,8 @@ counted together.
 - That everyone who didn't leave can get a night's result, however it ended, and for how long.
 - That a connection has only one seat, and what happens when players act at once.
 - That a turn or a hold ends within a second of its time, and when tickets expire. Who moves when,
-  however cooks come and go, is compared with a plain model.
+  however cooks come and go, is compared with a plain model. test/busy.py times turns and holds on
+  the built server beside a stranger's 9,000 nights, and needs 10,000 open files and 127.0.0.4.
 - That a stranger can't close your paused night. test/stranger.py deserts 10,050 nights on the built
   server, and needs Python 3 and the loopback addresses 127.0.0.1 to 127.0.0.3.
 - That a rival can't flood you with news, however many connections they open. test/fickle.py has

@@ -1,9 +1,11 @@
 // Handles one connection: it runs each line that arrives, and sends what's in the guest's outbox.
+import addr { Addr }
 import net
 import rate_limit { Bucket, BucketLimit }
 import shared_state
 import tasks
 import server/listener
+import server/slots
 import ./command
 import ./mail { GuestId }
 import ./waterfront { Shared }
@@ -49,13 +51,25 @@ pub fn handle_connection(edit connection: listener.Connection) {
       () => shared_state.read(Shared, state => state.has_output(visit.guest)),
     ) else continue
 
+    connection.flush()
     while allowance.try_take(line_rate, Clock.monotonic()) is :wait(delay) {
-      connection.flush()
       if tasks.sleep(delay) is not :woke { return }
     }
 
-    run_line(visit.guest, line.utf8_lossy())
+    if not run_in_turn(address, visit.guest, line.utf8_lossy()) { return }
   }
+}
+
+// An address's lines run one at a time, and all other tasks get a turn between two of them. So its
+// thousands of connections hold up the clock no more than one would. Returns false if canceled.
+fn run_in_turn(address: Addr?, guest: GuestId, line: Str) -> Bool {
+  key = if address is some(known) { "{known}" } else { "" }
+  pause = slots.run_when_free(key, () => 1, forever, () => {
+    run_line(guest, line)
+    tasks.sleep(0s)
+  })
+
+  pause == :woke
 }
 
 // People mistype, so a line that isn't a command is refused and doesn't end the connection.

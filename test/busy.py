@@ -11,7 +11,7 @@ from contextlib import ExitStack, contextmanager
 
 PORT = int(os.environ["PORT"])
 HOME, STRANGER = "127.0.0.1", "127.0.0.4"
-NIGHTS, PAIRS = 9000, 12
+NIGHTS = 9000
 
 
 class Cook:
@@ -37,17 +37,18 @@ class Cook:
 
 
 @contextmanager
-def waterfront():
+def waterfront(pair_count):
     """Starts a server. Yields the stranger's cooks and the pairs, all seated, and some threads."""
     command = [os.environ["PROGRAM"], "--listen", f"127.0.0.1:{PORT}", "--turn-time", "10s"]
     with subprocess.Popen(command, stdout=subprocess.PIPE) as server, ExitStack() as stack:
         stack.callback(server.kill)
         assert server.stdout.readline(), "the server didn't start"
-        eves = [Cook(STRANGER, f"m{n}", "eve") for n in range(NIGHTS)]
-        pairs = [(Cook(HOME, f"p{n}", "ann"), Cook(HOME, f"p{n}", "bob")) for n in range(PAIRS)]
+        threads = stack.enter_context(ThreadPoolExecutor(pair_count))
+        eves = list(threads.map(lambda n: Cook(STRANGER, f"m{n}", "eve"), range(NIGHTS)))
+        pairs = [[Cook(HOME, f"p{n}", name) for name in ("ann", "bob")] for n in range(pair_count)]
         for cook in eves + [cook for pair in pairs for cook in pair]:
             stack.enter_context(cook.connection)
-        yield eves, pairs, stack.enter_context(ThreadPoolExecutor(2 * PAIRS))
+        yield eves, pairs, threads
 
 
 def expect_on_time(cook, wanted, due):
@@ -75,7 +76,7 @@ def start_all(eves):
 
 
 def idle_nights():
-    with waterfront() as (eves, pairs, threads):
+    with waterfront(12) as (eves, pairs, threads):
         turns = [threads.submit(run_out_of_time, n / 4, *pair) for n, pair in enumerate(pairs)]
         start_all(eves)
         return max(turn.result() for turn in turns)
@@ -92,10 +93,10 @@ def stay_away(delay, ann, bob):
 
 def restless_nights():
     """The stranger also has a seat in most of the pairs' nights, and moves as their turns end."""
-    with waterfront() as (eves, pairs, threads):
-        seated = [Cook(STRANGER, f"p{n}", "eve") for n in range(PAIRS) if n % 3]
+    with waterfront(240) as (eves, pairs, threads):
+        seated = [Cook(STRANGER, f"p{n}", "eve") for n in range(len(pairs)) if n % 3]
         waits = [
-            threads.submit([run_out_of_time, stay_away][n % 2], n / 4, *pair)
+            threads.submit([run_out_of_time, stay_away][n % 2], n / 100, *pair)
             for n, pair in enumerate(pairs)
         ]
         start_all(eves)
