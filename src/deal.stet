@@ -3,7 +3,7 @@ import random { Rng }
 import ./crowd { Customer, Wish }
 import ./draft { CookCount }
 import ./food { Food, Kind, Skewer }
-import ./grill { Coals, Grill, evenly_flipped, spot_count }
+import ./grill { Coals, Grill, Heat, evenly_flipped }
 
 // Everyone has the same coals, raked into a different order.
 const bed_of_coals: Coals = [1, 1, 2, 2, 3, 3]
@@ -77,25 +77,22 @@ fn needs_flare_up(low: Int, high: Int) -> Bool { not [4, 8, 12].any(side => low 
 // one fatty skewer, so the few orders that would take more are never dealt either.
 fn can_fill(customer: Customer, tray: [Skewer], coals: [Coals]) -> Bool {
   if not needs_flare_up(customer.low, customer.high) { return true }
-  for wanted in tray.filter(skewer => customer.wants(skewer.food)) {
-    for fatty in tray.filter(skewer => skewer.food.fat > 0 and skewer != wanted) {
-      if coals.any(bed => pair_can_please(customer, bed, [wanted, fatty])) { return true }
+
+  // Two skewers that are alone on a grill and side by side cook the same on any such pair of heats.
+  var heats = List<(Heat, Heat)>()
+  for bed in coals {
+    for (one, other) in grill.neighbors {
+      heats.push_unique((bed[one], bed[other]))
+      heats.push_unique((bed[other], bed[one]))
     }
   }
 
-  false
-}
-
-fn pair_can_please(customer: Customer, bed: Coals, pair: [Skewer; 2]) -> Bool {
-  var grill = Grill.new(bed, pair)
-  for first in 0..spot_count {
-    for second in 0..spot_count {
-      for at, spot in [first, second] {
-        grill.put(pair[at].number, spot) catch _ { panic("moving a skewer keeps it on the grill") }
+  for wanted in tray.filter(skewer => customer.wants(skewer.food)) {
+    for fatty in tray.filter(skewer => skewer.food.fat > 0 and skewer != wanted) {
+      for (first, second) in heats {
+        pair = Grill.new([first, second, 1, 1, 1, 1], [wanted, fatty])
+        if customer.accepts(wanted.food, evenly_flipped(pair).cook()[0].sides) { return true }
       }
-
-      cooked = evenly_flipped(grill).cook()
-      if cooked.any(one => customer.accepts(one.skewer.food, one.sides)) { return true }
     }
   }
 

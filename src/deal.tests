@@ -1,5 +1,5 @@
 import ./food { Sides }
-import ./grill { Cooked, beat_count }
+import ./grill { Cooked, beat_count, spot_count }
 
 test "nobody orders mishkaki at 9-11 when it's the only fat on the tray" {
   var rng = random.new(1)

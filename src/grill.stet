@@ -12,6 +12,9 @@ pub const melting_point = 6
 pub type Spot = Int where 0 <= it < spot_count
 pub const spot_names: [Str; spot_count] = ["a1", "a2", "a3", "b1", "b2", "b3"]
 
+// The pairs of spots that are side by side, or one above the other.
+pub const neighbors: [(Spot, Spot); 7] = [(0, 1), (1, 2), (3, 4), (4, 5), (0, 3), (1, 4), (2, 5)]
+
 pub type Heat = Int where 1 <= it <= 3
 pub type Coals = [Heat; spot_count]
 
