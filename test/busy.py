@@ -5,9 +5,9 @@ import resource
 import socket
 import struct
 import subprocess
+import sys
 import time
 from concurrent.futures import ThreadPoolExecutor
-from contextlib import ExitStack, contextmanager
 
 PORT = int(os.environ["PORT"])
 HOME, STRANGER = "127.0.0.1", "127.0.0.4"
@@ -36,19 +36,8 @@ class Cook:
         return before
 
 
-@contextmanager
-def waterfront(pair_count):
-    """Starts a server. Yields the stranger's cooks and the pairs, all seated, and some threads."""
-    command = [os.environ["PROGRAM"], "--listen", f"127.0.0.1:{PORT}", "--turn-time", "10s"]
-    with subprocess.Popen(command, stdout=subprocess.PIPE) as server, ExitStack() as stack:
-        stack.callback(server.kill)
-        assert server.stdout.readline(), "the server didn't start"
-        threads = stack.enter_context(ThreadPoolExecutor(pair_count))
-        eves = list(threads.map(lambda n: Cook(STRANGER, f"m{n}", "eve"), range(NIGHTS)))
-        pairs = [[Cook(HOME, f"p{n}", name) for name in ("ann", "bob")] for n in range(pair_count)]
-        for cook in eves + [cook for pair in pairs for cook in pair]:
-            stack.enter_context(cook.connection)
-        yield eves, pairs, threads
+def seat_pairs(prefix, count):
+    return [[Cook(HOME, f"{prefix}{n}", name) for name in ("ann", "bob")] for n in range(count)]
 
 
 def expect_on_time(cook, wanted, due):
@@ -69,19 +58,6 @@ def run_out_of_time(delay, ann, bob):
     return late
 
 
-def start_all(eves):
-    time.sleep(0.05)
-    for eve in eves:
-        eve.send("start 5")
-
-
-def idle_nights():
-    with waterfront(12) as (eves, pairs, threads):
-        turns = [threads.submit(run_out_of_time, n / 4, *pair) for n, pair in enumerate(pairs)]
-        start_all(eves)
-        return max(turn.result() for turn in turns)
-
-
 def stay_away(delay, ann, bob):
     time.sleep(delay)
     ann.send("start")
@@ -91,32 +67,49 @@ def stay_away(delay, ann, bob):
     return expect_on_time(bob, "A house cook minds ann's stall.", drop + 30)
 
 
-def restless_nights():
-    """The stranger also has a seat in most of the pairs' nights, and moves as their turns end."""
-    with waterfront(240) as (eves, pairs, threads):
-        seated = [Cook(STRANGER, f"p{n}", "eve") for n in range(len(pairs)) if n % 3]
-        waits = [
-            threads.submit([run_out_of_time, stay_away][n % 2], n / 100, *pair)
-            for n, pair in enumerate(pairs)
-        ]
-        start_all(eves)
-        time.sleep(9)
+def begin(threads, test, pairs, gap):
+    return [threads.submit(test, n * gap, *pair) for n, pair in enumerate(pairs)]
 
-        # Each move that's accepted makes work for four house cooks.
-        moves = ["divide 1 2 3 / 4 5 6 / 7 8 9 / 10 11 12", "ready", *(f"pick {p}" for p in "abcde")]
-        for n, eve in enumerate(eves):
-            eve.send("\n".join(moves * 3) if n % 10 else f"leave\njoin n{n} eve\nstart 5\n" * 5)
-        latest = max(wait.result() for wait in waits)
-        for eve in seated:
-            eve.connection.close()
-        return latest
+
+def report(what, waits):
+    print(f"{what} were at most {max(wait.result() for wait in waits):.2f} s late")
+
+
+def time_turns_and_holds(threads):
+    eves = list(threads.map(lambda n: Cook(STRANGER, f"m{n}", "eve"), range(NIGHTS)))
+    first, absent, later = seat_pairs("first", 12), seat_pairs("away", 60), seat_pairs("later", 180)
+
+    # The stranger also has a seat in some of the others' nights.
+    _seated = [Cook(STRANGER, f"{kind}{n}", "eve") for kind in ("away", "later") for n in range(40)]
+
+    turns = begin(threads, run_out_of_time, first, 0.25)
+    holds = begin(threads, stay_away, absent, 0.05)
+    time.sleep(0.05)
+    for eve in eves:
+        eve.send("start 5")
+    report("turns beside idle nights", turns)
+
+    # Each move that's accepted makes work for four house cooks, just as the others' time runs out.
+    turns = begin(threads, run_out_of_time, later, 0.01)
+    time.sleep(9)
+    moves = ["divide 1 2 3 / 4 5 6 / 7 8 9 / 10 11 12", "ready", *(f"pick {p}" for p in "abcde")]
+    for n, eve in enumerate(eves):
+        eve.send("\n".join(moves * 3) if n % 10 else f"leave\njoin n{n} eve\nstart 5\n" * 5)
+    report("turns beside restless nights", turns)
+    report("holds", holds)
 
 
 most_files = resource.getrlimit(resource.RLIMIT_NOFILE)[1]
 if 0 <= most_files < NIGHTS + 1000:
     with open(os.environ["SKIP_FILE"], "w") as reason:
         reason.write(f"a process may only open {most_files} files")
-else:
-    resource.setrlimit(resource.RLIMIT_NOFILE, (NIGHTS + 1000, most_files))
-    print(f"beside idle nights, at most {idle_nights():.2f} s late")
-    print(f"beside restless nights, at most {restless_nights():.2f} s late")
+    sys.exit()
+
+resource.setrlimit(resource.RLIMIT_NOFILE, (NIGHTS + 1000, most_files))
+command = [os.environ["PROGRAM"], "--listen", f"127.0.0.1:{PORT}", "--turn-time", "10s"]
+with subprocess.Popen(command, stdout=subprocess.PIPE) as server, ThreadPoolExecutor(240) as pool:
+    try:
+        assert server.stdout.readline(), "the server didn't start"
+        time_turns_and_holds(pool)
+    finally:
+        server.kill()
