@@ -5,7 +5,7 @@ import server/scenarios { Checkpoint, checkpoint, close, send_sigterm, wait, wri
 import ./help
 import ./narrator
 
-fn with_server(turn: Str = "1m", scenario: fn()) {
+pub fn with_server(turn: Str = "1m", scenario: fn()) {
   scenarios.run(main, settings: ["--listen", "127.0.0.1:8090", "--turn-time", turn], scenario)
 }
 
