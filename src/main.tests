@@ -44,7 +44,7 @@ fn reach_the_grills() {
 }
 
 // The line that `told` gives for getting a stall back.
-fn resume_line(told: Str) -> Text {
+pub fn resume_line(told: Str) -> Text {
   (told.cut_text("connect again and type: ").1 else panic("no ticket")).cut('\n').0
 }
 
@@ -52,7 +52,7 @@ fn resume_line(told: Str) -> Text {
 fn look(client: Str) -> Text { send(client, "look").cut_text("This turn ends").0 }
 
 // The simplest answer to the prompt that `text` has, if it has one.
-fn answer(text: Str) -> Text? {
+pub fn answer(text: Str) -> Text? {
   prompt = try text.lines().last_where(line => line.starts_with("> "))
   if prompt.starts_with("> Lay") { return "ready" }
   (try prompt.cut_text(": ").1).cut(',').0

@@ -3,7 +3,7 @@
 import net
 import tasks
 import server/scenarios
-import ./main { with_server }
+import ./main { answer, resume_line, with_server }
 
 type Client { socket: net.Conn, heard: List<u8> = [], is_closed: Bool = false }
 
@@ -86,4 +86,54 @@ test "a stranger who keeps joining and leaving doesn't get a slow reader dropped
     scene.rivals[0].send("start")
     expect scene.read_until("== Round 1").contains("type: resume {pier} ")
   })
+}
+
+type Habit = play_on | change_mind | come_and_go | reconnect
+
+// Everyone but ann answers each prompt and starts each night as soon as they can, and has a habit.
+fn Scene.act(edit self, at: Int, habit: Habit, edit ticket: Text) {
+  told = replace(edit @rivals[at].heard, []).utf8_lossy()
+  if told.contains("and type: ") { ticket = resume_line(told) }
+  if told.contains("Type start") { @rivals[at].send("start 5") }
+  if answer(told) is some(line) { return @rivals[at].send(line) }
+  match habit {
+    :play_on => {}
+    :change_mind => @rivals[at].send("unready")
+    :come_and_go => @rivals[at].send(if told.contains("! ") { "leave" } else { join_line(at) })
+    :reconnect => {
+      @rivals[at] = Client.new()
+      @rivals[at].send(ticket)
+    }
+  }
+}
+
+// Lets the rivals keep these habits for five minutes, while ann only reads.
+fn expect_to_outlast(habits: [Habit; 4], turn: Str) {
+  with_server(turn, () => {
+    var scene = Scene.new(seated: 4), tickets = List.filled_by(4, join_line)
+    for _ in 0..3000 {
+      for at, habit in habits { scene.act(at, habit, edit tickets[at]) }
+      scene.tick()
+    }
+
+    scene.ann.send("help")
+    nights = scene.read_until("give up your stall").split_text("type: resume {pier} ").list()
+    expect nights.size > 2
+    for night in nights[1..nights.size - 1] {
+      expect night.count("> Lay your grill") == 5 and night.count("The skewers come off") == 5
+      expect night.count(" the night! ==") == 1
+    }
+  })
+}
+
+// With turns of a second, the game's own text comes faster than she reads.
+test "whatever habit her rivals share, a slow reader stays, and gets every ticket, sale and result"
+    with scenarios {
+  set_time_limit(120s)
+  expect_to_outlast([each(Habit.all); 4], turn: "1s")
+}
+
+test "a slow reader outlasts a mix of habits too" with scenarios {
+  set_time_limit(120s)
+  expect_to_outlast([:change_mind, :change_mind, :change_mind, each(Habit.all)], turn: "10s")
 }
