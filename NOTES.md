@@ -11,7 +11,7 @@ None.
 5. No skewer is sold twice, no customer pays twice, and my takings are just what my customers paid.
 6. Nobody else can make my move or see how I've laid my grill before the crowd is served.
 7. However a rival stalls, drops or resumes, I'm never held up for more than a second past the turn clock.
-8. A rival can't get me disconnected by flooding me with news, however many connections they open.
+8. If I read at least 1,000 bytes a second, nothing that others do gets me disconnected, in any mix, on any number of connections and for any length of time. I always get my ticket, my replies and prompts, the sales and the result. If I read more slowly, I may be dropped.
 9. If I resume within 30 seconds of a drop, and my turn hasn't run out, nobody has moved for me.
 10. The house never rearranges a grill that I've begun to lay.
 11. If mine is the only paused night from my address, it waits its full ten minutes, whatever strangers do.
@@ -57,7 +57,8 @@ SPEC.md is a short brief, so the foods, the numbers and the protocol are ours. T
 - After a night, the players who are connected stay seated for another.
 - Commands and names ignore case. A name is up to 16 ASCII letters and digits, and a cook's is unique within a market.
 - Markets aren't private. Anyone who knows a market's name may join it, and then start its night.
-- A mistyped command is refused, but a line of over 256 bytes ends the connection. So does falling 64 KB behind, pausing for three minutes partway through a line, or being quiet for 15 minutes without a stall.
+- A mistyped command is refused, but a line of over 256 bytes ends the connection. So does falling 64 KB behind, taking none of what's waiting to be sent for seven minutes, pausing for three minutes partway through a line, or being quiet for 15 minutes without a stall.
+- A cook is behind while over 8 KB waits in her outbox, or once over 1 KB has gone unacknowledged for half a second. She's then spared news of who came, went or is ready, unless her own command made it. When she has caught up she's told so, and shown the cooks, who is cut off or played by the house, and who is awaited.
 - After a burst of 50 lines, a connection is slowed to 10 a second. An address's lines run one at a time, in the order that they were read.
 - When several nights are overdue, the clock first takes those whose address has the fewest overdue, and among those the one that has waited longest. A night that's shared goes by the least busy address of its connected players.
 - A market takes a burst of 50 joins, and then 10 a second. A stall takes a burst of 30 resumes, and then one a second, and a burst of 40 `unready`s that reopen it, and then five a second. Any more are refused, and told to try again.

@@ -57,6 +57,10 @@ the last player to go. Once there are 10,000 markets, a new one replaces a pause
 address that has the most, but never an address's only one. Players who share an address are
 counted together.
 
+If you read at least 1,000 bytes a second, nothing that others do gets you disconnected. While you're
+behind, you're spared news of who came, went or is ready. Once you've caught up, you're told so and
+shown how things stand. A client that reads more slowly, or not at all, may be dropped.
+
 Turns and holds end within a second of their time, however many nights another address runs or plays.
 The house needs about a millisecond to move for a night, and serves the addresses with the fewest
 overdue nights first. So once more than about 500 nights time out together, the second can't be kept
@@ -163,8 +167,10 @@ over a second late comes after the house's move.
   the built server beside a stranger's 9,000 nights, and needs 10,000 open files and 127.0.0.4.
 - That a stranger can't close your paused night. test/stranger.py deserts 10,050 nights on the built
   server, and needs Python 3 and the loopback addresses 127.0.0.1 to 127.0.0.3.
-- That a rival can't flood you with news, however many connections they open. test/fickle.py has
-  four rivals repeat `ready` and `unready` on the built server.
+- That others can't flood you off the server, however many connections they open, and what you're
+  spared while you're behind. src/slow_reader.tests reads 1,000 bytes a second on a simulated
+  network. On the built server, test/fickle.py has four rivals repeat `ready` and `unready`, and
+  slow/reader.py floods slow readers for nine minutes, so it has to be run by hand.
 - That every order can be filled on some cook's coals, by a search of the layouts of 12,000 deals.
 - How much heat a flare-up adds and where, which is compared with a plain model.
 - Which of several suitable skewers a customer prefers, the number of rounds, the deal and its

@@ -90,6 +90,7 @@ def coming_and_going(market, buffer_size):
     seated[0].send("start")
     ann.wait_for(f"type: resume {market} ")
     ann.wait_for("== Round 1")
+    assert b"you missed some news" in ann.heard
 
 
 command = [os.environ["PROGRAM"], "--listen", f"127.0.0.1:{PORT}"]

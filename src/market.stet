@@ -9,7 +9,7 @@ import ./command { Name }
 import ./draft { CookCount, max_cooks }
 import ./game { Choice, Game, Move, Outcome }
 import ./house
-import ./mail { GuestId, Letter, Mail }
+import ./mail { GuestId, Letter, Mail, Weight }
 import ./narrator
 import ./refusal { Refusal }
 import ./results { Result }
@@ -55,6 +55,11 @@ fn Seat.new(name: Str, guest: GuestId?) -> Seat {
 
 fn Seat.is_the_houses(self) -> Bool { @guest is none and @held_until is none }
 
+fn Seat.label(self) -> Text {
+  if @guest is not none { return @name }
+  "{@name} ({if @is_the_houses() { "house" } else { "cut off" }})"
+}
+
 // The claims use this, so that a slip in `is_the_houses` can't change them too.
 spec fn house_may_play(seat: Seat) -> Bool { seat.guest is none and seat.held_until is none }
 
@@ -99,7 +104,7 @@ pub fn Market.join(edit self, edit mail: Mail, guest: GuestId, name: Name) fails
   if @seats.size == max_cooks { fail Refusal.market_full }
   @joins = spend(@joins, join_rate, Clock.monotonic()) else fail Refusal.too_many_arrivals
   @seats.push(Seat.new(name, guest))
-  @announce(edit mail, "{name} sets up a stall at {@name}. Cooks: {@names().join(", ")}.")
+  @announce(edit mail, "{name} sets up a stall at {@name}. Cooks: {@names().join(", ")}.", :gossip)
   mail.send(guest, narrator.how_to_start)
 }
 
@@ -120,14 +125,14 @@ pub fn Market.leave(edit self, edit mail: Mail, guest: GuestId, departure: Depar
   cook = @seat_of(guest)
   name = @seats[cook].name
   if @night is none {
-    @announce(edit mail, "{name} leaves {@name}.")
+    @announce(edit mail, "{name} leaves {@name}.", :gossip)
     _ = @seats.remove(cook)
     return
   }
 
   match departure {
     :left => {
-      @announce(edit mail, "{name} leaves {@name}, and a house cook takes the stall.")
+      @announce(edit mail, "{name} leaves {@name}, and a house cook takes the stall.", :gossip)
       @seats[cook].ticket = none
     }
     :cut_off => @hold(edit mail, cook, Clock.monotonic())
@@ -146,6 +151,7 @@ fn Market.hold(edit self, edit mail: Mail, cook: Int, now: MonotonicTime) {
   @announce(
     edit mail,
     "{@seats[cook].name} is cut off, and has {hold_time.seconds()} seconds to come back.",
+    :gossip,
   )
 }
 
@@ -181,7 +187,7 @@ pub fn Market.resume(edit self, edit mail: Mail, guest: GuestId, ticket: Str) ->
   was_paused = @is_deserted()
   displaced = replace(edit @seats[cook].guest, guest)
   @seats[cook].held_until = none
-  @announce(edit mail, "{@seats[cook].name} is back.")
+  @announce(edit mail, "{@seats[cook].name} is back.", :gossip)
   if was_paused { @unpause(edit mail, now) }
   mail.send(guest, @look(guest, now))
   @let_house_play(edit mail)
@@ -231,7 +237,7 @@ pub fn Market.start(edit self, edit mail: Mail, wanted: CookCount?) fails Refusa
   }
 
   @night = Game.new(cooks, Random.bytes(8).load_le64(0))
-  @announce(edit mail, narrator.opening(@game(), @names()))
+  @announce(edit mail, narrator.opening(@game(), @names()), :essential)
   @begin_turn(edit mail)
 }
 
@@ -324,7 +330,7 @@ pub fn Market.call_time(edit self, edit mail: Mail, now: MonotonicTime) {
   for cook in @late_cooks(now) {
     invariant @night is none or @seats == old @seats
 
-    @announce(edit mail, "{@seats[cook].name} is out of time.")
+    @announce(edit mail, "{@seats[cook].name} is out of time.", :essential)
     is_grilling = @game().stall(cook) is not none
     @play_for(edit mail, cook, if is_grilling { [:ready] } else { house.moves(@game(), cook) })
   }
@@ -332,7 +338,7 @@ pub fn Market.call_time(edit self, edit mail: Mail, now: MonotonicTime) {
   for cook in 0..@seats.size {
     if not @seats[cook].hold_ends_by(now) { continue }
     @seats[cook].held_until = none
-    @announce(edit mail, "A house cook minds {@seats[cook].name}'s stall.")
+    @announce(edit mail, "A house cook minds {@seats[cook].name}'s stall.", :gossip)
   }
 
   @let_house_play(edit mail)
@@ -346,8 +352,14 @@ fn Market.late_cooks(self, now: MonotonicTime) -> List<Int> {
 }
 
 pub fn Market.look(self, guest: GuestId, now: MonotonicTime) -> Text {
-  night = @night else return "Cooks at {@name}: {@names().join(", ")}.\n{narrator.how_to_start}"
+  night = @night else return "{@standing()}\n{narrator.how_to_start}"
   "{narrator.recap(night, @names(), @seat_of(guest))}\n{@time_left(now)}"
+}
+
+// What all the gossip so far comes to: who is here, and whom the night is waiting for.
+pub fn Market.standing(self) -> Text {
+  cooks = "Cooks at {@name}: {@seats.map(seat => seat.label()).join(", ")}."
+  if @night is some(night) { "{cooks} {narrator.waiting_for(night, @names())}" } else { cooks }
 }
 
 // Every move comes through here, whoever makes it.
@@ -366,7 +378,9 @@ fn Market.apply(edit self, edit mail: Mail, cook: Int, move: Move) fails Refusal
 
   edit night = @night else fail Refusal.not_started
   outcome = night.play(cook, move)
-  if narrator.news(@game(), @names(), cook, outcome) is some(news) { @announce(edit mail, news) }
+  if narrator.news(@game(), @names(), cook, outcome) is some(news) {
+    @announce(edit mail, news, if outcome is :readied | :reopened { :gossip } else { :essential })
+  }
 
   match outcome {
     :practiced => @tell(edit mail, cook, narrator.practice_grill(@game(), @names(), cook))
@@ -386,7 +400,7 @@ fn Market.begin_turn(edit self, edit mail: Mail) {
 
 fn Market.prompt(self, edit mail: Mail, cook: Int, now: MonotonicTime) {
   claim mail.letters
-    == old mail.letters + letters_to(@seats[cook..cook + 1], @prompt_text(cook, now))
+    == old mail.letters + letters_to(@seats[cook..cook + 1], @prompt_text(cook, now), :essential)
 
   @tell(edit mail, cook, @prompt_text(cook, now))
 }
@@ -415,7 +429,7 @@ fn Market.end_night(edit self, edit mail: Mail) {
   @deadline = none
   @seats.retain(seat => seat.guest is not none)
   for edit seat in @seats { seat.ticket = none }
-  @announce(edit mail, "Type start to play another night, or leave.")
+  @announce(edit mail, "Type start to play another night, or leave.", :essential)
 }
 
 // Plays on until the game is waiting only for players.
@@ -451,20 +465,20 @@ fn Market.seat_of(self, guest: GuestId) -> Int {
   @seats.find_where(seat => seat.guest == guest) else panic("a guest's market has their seat")
 }
 
-fn Market.tell(self, edit mail: Mail, cook: Int, text: Str) {
-  if @seats[cook].guest is some(guest) { mail.send(guest, text) }
+fn Market.tell(self, edit mail: Mail, cook: Int, text: Str, weight: Weight = :essential) {
+  if @seats[cook].guest is some(guest) { mail.send(guest, text, weight) }
 }
 
-fn Market.announce(self, edit mail: Mail, text: Str) {
-  claim mail.letters == old mail.letters + letters_to(@seats, text)
+fn Market.announce(self, edit mail: Mail, text: Str, weight: Weight) {
+  claim mail.letters == old mail.letters + letters_to(@seats, text, weight)
 
   for cook in 0..@seats.size {
-    invariant mail.letters == old mail.letters + letters_to(@seats[..cook], text)
+    invariant mail.letters == old mail.letters + letters_to(@seats[..cook], text, weight)
 
-    @tell(edit mail, cook, text)
+    @tell(edit mail, cook, text, weight)
   }
 }
 
-spec fn letters_to(seats: [Seat], text: Str) -> List<Letter> {
-  seats.filter_map(seat => seat.guest).map(guest => Letter { to: guest, text })
+spec fn letters_to(seats: [Seat], text: Str, weight: Weight) -> List<Letter> {
+  seats.filter_map(seat => seat.guest).map(guest => Letter { to: guest, text, weight })
 }

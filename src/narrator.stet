@@ -82,7 +82,7 @@ fn picked_letter(game: Game, cook: Int) -> Text {
   view.letter(game.draft()?.portion_of(cook) else panic("the cook has just picked"))
 }
 
-fn waiting_for(game: Game, names: [Text]) -> Text {
+pub fn waiting_for(game: Game, names: [Text]) -> Text {
   "Waiting for {game.awaited().map(cook => names[cook]).join(", ")}."
 }
 

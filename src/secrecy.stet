@@ -194,9 +194,9 @@ proof fn prompts_alike(
 ) {
   require markets_look_alike(a, b, viewer, guest), 0 <= cook < a.seats.size
 
-  claim letters_to(a.seats[cook..cook + 1], a.prompt_text(cook, now))
+  claim letters_to(a.seats[cook..cook + 1], a.prompt_text(cook, now), :essential)
       .filter(letter => letter.to == guest)
-    == letters_to(b.seats[cook..cook + 1], b.prompt_text(cook, now))
+    == letters_to(b.seats[cook..cook + 1], b.prompt_text(cook, now), :essential)
       .filter(letter => letter.to == guest)
 
   the_narrator_tells_nothing(a.game(), b.game(), viewer, a.names())
@@ -249,11 +249,11 @@ fn Market.refusal_of(edit self, edit mail: Mail, cook: Int, move: Move) -> Refus
       and (if made.outcome == :rearranged {
         mail.letters
           == old mail.letters
-            + letters_to(@seats[cook..cook + 1], narrator.own_grill(made.night, cook))
+            + letters_to(@seats[cook..cook + 1], narrator.own_grill(made.night, cook), :essential)
       })
       and (if made.outcome == :readied {
         narrator.news(made.night, @names(), cook, :readied) is some(news)
-          and mail.letters == old mail.letters + letters_to(@seats, news)
+          and mail.letters == old mail.letters + letters_to(@seats, news, :gossip)
       })
   }
 
@@ -273,8 +273,8 @@ fn Market.refusal_to_reopen(edit self, edit mail: Mail, cook: Int, now: Monotoni
     narrator.news(@game(), @names(), cook, :reopened) is some(news)
       and mail.letters
         == old mail.letters
-          + letters_to(@seats, news)
-          + letters_to(@seats[cook..cook + 1], @prompt_text(cook, now))
+          + letters_to(@seats, news, :gossip)
+          + letters_to(@seats[cook..cook + 1], @prompt_text(cook, now), :essential)
   }
 
   @apply(edit mail, cook, :unready) catch refusal { return refusal }

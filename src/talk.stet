@@ -15,10 +15,16 @@ const max_line_size = 256
 // Faster lines are delayed, so that one connection can't keep the server busy.
 const line_rate = BucketLimit { n: 10, per: 1s, burst: 50 }
 
+// The system would buffer minutes of news for a slow reader, and her prompts would wait behind it.
+// So a guest is lagging once it has held more than this for a while.
+const max_unacked_size = 1 << 10
+const lag_time = 500ms
+
 // A guest with no stall may be reading the rules, so has longer than a program would need.
 pub const options: listener.Options = listener.Options {
   idle_timeout: 15m,
   read_timeout: 3m,
+  write_timeout: 7m,  // A client's system may report nothing until it has read 360 KB.
   shutdown_timeout: 4s,
   files_per_connection: 0,
   memory_per_connection: 2 * waterfront.max_outbox_size,
@@ -36,8 +42,12 @@ pub fn handle_connection(edit connection: listener.Connection) {
   address = connection.address()  // It can't be had once the connection has closed.
   visit = Visit { guest: shared_state.change(Shared, (state, _) => state.arrive(address)) }
   var allowance = Bucket.full(line_rate, Clock.monotonic())
+  var backed_up_since: MonotonicTime? = none
   loop {
-    outbox = shared_state.change(Shared, (state, _) => state.take_outbox(visit.guest))
+    now = Clock.monotonic()
+    backed_up_since = if is_backed_up(connection.socket) { backed_up_since else now } else { none }
+    is_lagging = backed_up_since is some(since) and now - since >= lag_time
+    outbox = shared_state.change(Shared, (state, _) => state.take_outbox(visit.guest, is_lagging))
     connection.send(outbox.text)
     if outbox.is_last { return }
 
@@ -45,11 +55,7 @@ pub fn handle_connection(edit connection: listener.Connection) {
     is_seated = shared_state.read(Shared, state => state.is_seated(visit.guest))
     connection.idle_timeout = if is_seated { forever } else { options.idle_timeout }
     connection.mark_idle()  // A shutdown doesn't wait for a connection that is between commands.
-    line = connection.read_line_or(
-      max_line_size,
-      waterfront.doorbell(visit.guest),
-      () => shared_state.read(Shared, state => state.has_output(visit.guest)),
-    ) else continue
+    line = next_line(edit connection, visit.guest, is_lagging) else continue
 
     connection.flush()
     while allowance.try_take(line_rate, Clock.monotonic()) is :wait(delay) {
@@ -58,6 +64,30 @@ pub fn handle_connection(edit connection: listener.Connection) {
 
     if not run_in_turn(address, visit.guest, line.utf8_lossy()) { return }
   }
+}
+
+fn is_backed_up(socket: net.ConnId) -> Bool { Net.unacked_bytes(socket) > max_unacked_size }
+
+// Returns none if there's something to send first, or if a guest who was lagging has caught up.
+fn next_line(edit connection: listener.Connection, guest: GuestId, is_lagging: Bool) -> List<u8>? {
+  (doorbell, socket) = (waterfront.doorbell(guest), connection.socket)
+  if not is_lagging {
+    return connection.read_line_or(max_line_size, doorbell, () => has_output(guest))
+  }
+
+  // The system doesn't say when it has drained, so this looks every second.
+  tasks.cancel_when(
+    () => connection.read_line_or(
+      max_line_size,
+      doorbell,
+      () => has_output(guest) or not is_backed_up(socket),
+    ),
+    () => while tasks.sleep(1s) is :woke { doorbell.wake_all() },
+  )
+}
+
+fn has_output(guest: GuestId) -> Bool {
+  shared_state.read(Shared, state => state.has_output(guest))
 }
 
 // An address's lines run one at a time, and all other tasks get a turn between two of them. So its

@@ -14,6 +14,9 @@ import ./results { Results }
 // A guest who falls further behind than this is disconnected.
 pub const max_outbox_size = 64 << 10
 
+// A guest who is further behind than this is spared gossip. It's more than any one change sends.
+const gossip_limit = 8 << 10
+
 // Whatever falls due has to happen within a second, and that includes the time that a tick takes.
 const tick = 250ms
 const max_lateness = 1s
@@ -25,7 +28,15 @@ pub shared port Shared = SharedState<Waterfront>
 // What a guest has yet to be sent. If `is_last` is set, their connection ends after that.
 pub data Outbox { text: Text = "", is_last: Bool = false }
 
-data Guest { address: Addr?, outbox: Outbox = Outbox {}, market: Name? = none }
+data Guest {
+  address: Addr?,
+  outbox: Outbox = Outbox {},
+  market: Name? = none,
+  is_lagging: Bool = false,  // whether what has left the outbox is backed up on the network
+  has_missed_gossip: Bool = false,
+}
+
+fn Guest.is_behind(self) -> Bool { @is_lagging or @outbox.text.size > gossip_limit }
 
 pub type Waterfront {
   turn_time: Duration,
@@ -112,8 +123,18 @@ pub fn Waterfront.is_seated(self, guest: GuestId) -> Bool { @guests.at(guest).ma
 
 pub fn Waterfront.has_output(self, guest: GuestId) -> Bool { @guests.at(guest).outbox.text != "" }
 
-pub fn Waterfront.take_outbox(edit self, guest: GuestId) -> Outbox {
-  replace(edit @guests.at_to_edit(guest).outbox, Outbox {})
+// A guest who has missed gossip is brought up to date as soon as they aren't lagging.
+pub fn Waterfront.take_outbox(edit self, guest: GuestId, is_lagging: Bool = false) -> Outbox {
+  edit taker = @guests.at_to_edit(guest)
+  taker.is_lagging = is_lagging
+  var outbox = replace(edit taker.outbox, Outbox {})
+  if taker.has_missed_gossip and not is_lagging and not outbox.is_last {
+    taker.has_missed_gossip = false
+    outbox.text.add("You were behind, so you missed some news of who came, went or is ready.\n")
+    if taker.market is some(name) { outbox.text.add("{@markets.at(name).standing()}\n") }
+  }
+
+  outbox
 }
 
 // Calls time in the market that a command is for, if the clock has been too busy to.
@@ -154,7 +175,7 @@ pub fn Waterfront.run(edit self, edit tx: Tx, guest: GuestId, command: Command) 
     }
   }
 
-  @deliver(edit tx, mail)
+  @deliver(edit tx, mail, asked_by: guest)
   if command is :quit { @hang_up(guest) }
 }
 
@@ -185,8 +206,16 @@ fn Waterfront.call_time(edit self, edit tx: Tx, name: Name, now: MonotonicTime) 
   @deliver(edit tx, mail)
 }
 
-fn Waterfront.deliver(edit self, edit tx: Tx, mail: Mail) {
-  for letter in mail.letters { @tell(edit tx, letter.to, letter.text) }
+// Whatever a guest's own command sends them is their reply, so they're spared none of it.
+fn Waterfront.deliver(edit self, edit tx: Tx, mail: Mail, asked_by: GuestId? = none) {
+  for letter in mail.letters {
+    if letter.weight is :gossip and letter.to != asked_by and @guests.at(letter.to).is_behind() {
+      @guests.at_to_edit(letter.to).has_missed_gossip = true
+    } else {
+      @tell(edit tx, letter.to, letter.text)
+    }
+  }
+
   if mail.result is some(result) { @results.keep(result) }
 }
 

@@ -580,3 +580,65 @@ test "the clock takes a quiet address's nights first, even shared ones, and then
 
   expect state.overdue_markets(Clock.monotonic() + 10m)[..3] == ["dock", "pier", "fort"]
 }
+
+const missed = "You were behind, so you missed some news of who came, went or is ready.\n"
+
+test "a cook who lags gets her replies and no gossip, and is then shown how things stand" {
+  var state = Waterfront { turn_time: 1m }
+  [ann, bob, cy, di] = List.filled_by(4, _ => state.arrive(home)) else panic("four arrived")
+  state.enter(ann, "join pier ann")
+  _ = state.take_outbox(ann, is_lagging: true)
+  for (guest, name) in [(bob, "bob"), (cy, "cy"), (di, "di")] {
+    state.enter(guest, "join pier {name}")
+  }
+
+  expect state.take_outbox(ann, is_lagging: true).text == ""
+  expect state.take_outbox(ann).text == "{missed}Cooks at pier: ann, bob, cy, di.\n"
+  expect state.take_outbox(ann).text == ""
+
+  state.enter(ann, "start")
+  for _ in 0..4 { state.undergo(:time_is_up) }
+  _ = state.take_outbox(ann, is_lagging: true)
+  for event in [Event.types(bob, "ready"), :cut_off(cy), :types(di, "leave")] {
+    state.undergo(event)
+  }
+
+  state.enter(ann, "ready")
+  expect state.take_outbox(ann, is_lagging: true).text == "ann is ready. Waiting for cy.\n"
+  expect state.take_outbox(ann).text
+    == "{missed}Cooks at pier: ann, bob, cy (cut off), di (house). Waiting for cy.\n"
+}
+
+fn is_gossip(line: Str) -> Bool {
+  [" sets up ", " leaves ", " is cut off", " is back", " minds ", " is ready", " isn't ready"].any(
+    words => line.contains(words)
+  )
+}
+
+// Two copies of a night go through the same events, and in the second ann lags throughout.
+test "a cook who lags is spared all that others make of who came, went or is ready, and no more" (
+  seed: Int,
+) {
+  var state = Waterfront { turn_time: 1m }, rng = random.new(seed)
+  cooks = state.open_night("pier", [home, home])
+  ((ann, _), (bob, ticket)) = (cooks[0], cooks[1])
+  var worlds = [state, state], has_missed = false
+  _ = worlds[1].take_outbox(ann, is_lagging: true)
+  for _ in 0..60 {
+    event: Event = match rng.below(10) {
+      0 => :time_is_up
+      1 => :cut_off(bob)
+      2 | 3 => :types(bob, ticket)
+      kind => :types(if kind < 6 { ann } else { bob }, busy_lines[rng.between(7, 23)])
+    }
+
+    for edit world in worlds { world.undergo(event) }
+    told = worlds[0].take_outbox(ann).text
+    is_reply = event is :types(guest, _) and guest == ann
+    needed = told.split('\n').filter(line => is_reply or not is_gossip(line)).join("\n")
+    expect worlds[1].take_outbox(ann, is_lagging: true).text == needed
+    has_missed = has_missed or needed != told
+  }
+
+  expect worlds[1].take_outbox(ann).text.starts_with(missed) == has_missed
+}
