@@ -1,7 +1,7 @@
 # Notes
 
 ## Open questions about the spec
-None.
+- **May `start` be refused for the sake of a cook who is behind?** Yes, though the ticket gives no such limit. With turns of a second or two, the text that she always has to get comes faster than 1,000 bytes a second, so rivals who kept starting nights could break rule 8. So while another cook is behind, a night can't begin within 30 seconds of when the last one began. No turn clock runs then, so we take rule 7 to allow that wait.
 
 ## Rules that must always hold
 1. Every skewer on the tray goes into exactly one portion, and each portion goes to exactly one cook.

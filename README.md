@@ -59,7 +59,9 @@ counted together.
 
 If you read at least 1,000 bytes a second, nothing that others do gets you disconnected. While you're
 behind, you're spared news of who came, went or is ready. Once you've caught up, you're told so and
-shown how things stand. A client that reads more slowly, or not at all, may be dropped.
+shown how things stand. So that very short turns can't bury you either, the others can't start a night
+within 30 seconds of the last one's start while you're behind. A client that reads more slowly, or
+not at all, may be dropped.
 
 Turns and holds end within a second of their time, however many nights another address runs or plays.
 The house needs about a millisecond to move for a night, and serves the addresses with the fewest

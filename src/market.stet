@@ -32,6 +32,10 @@ const resume_rate = BucketLimit { n: 1, per: 1s, burst: 30 }
 // connection's lines are slowed before it can reach this.
 const reopen_rate = BucketLimit { n: 5, per: 1s, burst: 40 }
 
+// A night sends a cook less than 30 KB apart from gossip. With turns of a second or two, that could
+// come faster than she reads, so while she's behind, nights begin at least this far apart.
+const reading_time = 30s
+
 // Between nights, every seat has a guest. During a night, a player's seat has a ticket, and whoever
 // shows that gets the seat.
 data Seat {
@@ -76,7 +80,8 @@ pub type Market {
   seats: List<Seat> = [],
   night: Game? = none,
   deadline: MonotonicTime? = none,  // when the turn ends, or when a deserted market closes
-  pub last_to_go: Addr? = none,     // the address that the night counts against while it's paused
+  last_start: MonotonicTime? = none,
+  pub last_to_go: Addr? = none,  // the address that the night counts against while it's paused
 }
 
 pub fn Market.new(name: Name, turn_time: Duration) -> Market {
@@ -214,7 +219,8 @@ fn Seat.has_ticket(self, shown: Str) -> Bool {
 }
 
 // With `wanted`, house cooks make up that number.
-pub fn Market.start(edit self, edit mail: Mail, wanted: CookCount?) fails Refusal {
+pub fn Market.start(edit self, edit mail: Mail, wanted: CookCount?, is_rival_behind: Bool = false)
+    fails Refusal {
   // Each player's ticket spells out 16 random bytes, so that nobody can guess it.
   claim if succeeds {
     every seat in @seats {
@@ -227,6 +233,12 @@ pub fn Market.start(edit self, edit mail: Mail, wanted: CookCount?) fails Refusa
   if @night is not none { fail Refusal.under_way }
   cooks = wanted else CookCount.of(@seats.size) else fail Refusal.alone
   if cooks < @seats.size { fail Refusal.too_few_stalls(@seats.size) }
+  now = Clock.monotonic()
+  if is_rival_behind and @last_start is some(last) and now < last + reading_time {
+    fail Refusal.too_many_nights
+  }
+
+  @last_start = now
   for name in house_names[..cooks - @seats.size] { @seats.push(Seat.new(name, none)) }
 
   for edit seat in @seats {

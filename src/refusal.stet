@@ -32,6 +32,7 @@ pub type Refusal =
   | wrong_ticket
   | too_many_arrivals
   | too_many_reopenings
+  | too_many_nights
   | too_many_markets
   | bad_try
   | no_such_cook
@@ -71,6 +72,7 @@ pub fn Refusal.message(self) -> Text {
     :wrong_ticket => "No stall has that ticket."
     :too_many_arrivals => "There's been too much coming and going. Try again in a second."
     :too_many_reopenings => "You've changed your mind too often. Try again in a second."
+    :too_many_nights => "A cook is still catching up on the last night. Try again in a moment."
     :too_many_markets => "There's no room for another market. Join one that's open."
     :bad_try => "Type try and some skewers or a portion, as in try 1 5 8 or try B on NAME."
     :no_such_cook => "No cook here has that name."

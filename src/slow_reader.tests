@@ -94,12 +94,15 @@ type Habit = play_on | change_mind | come_and_go | reconnect
 fn Scene.act(edit self, at: Int, habit: Habit, edit ticket: Text) {
   told = replace(edit @rivals[at].heard, []).utf8_lossy()
   if told.contains("and type: ") { ticket = resume_line(told) }
-  if told.contains("Type start") { @rivals[at].send("start 5") }
+  if told.contains("Type start") or told.contains("still catching up") {
+    @rivals[at].send("start 5")
+  }
+
   if answer(told) is some(line) { return @rivals[at].send(line) }
   match habit {
     :play_on => {}
     :change_mind => @rivals[at].send("unready")
-    :come_and_go => @rivals[at].send(if told.contains("! ") { "leave" } else { join_line(at) })
+    :come_and_go => @rivals[at].send(if told.contains("already") { "leave" } else { join_line(at) })
     :reconnect => {
       @rivals[at] = Client.new()
       @rivals[at].send(ticket)

@@ -4,6 +4,7 @@ import addr { Addr }
 import shared_state { SharedState, Table, Tx, Visitor }
 import tasks
 import ./command { Command, Name }
+import ./draft { CookCount }
 import ./help
 import ./mail { GuestId, Mail }
 import ./market { Departure, Market }
@@ -155,7 +156,7 @@ pub fn Waterfront.run(edit self, edit tx: Tx, guest: GuestId, command: Command) 
     :rules => mail.send(guest, help.rules)
     :join(market, cook) => @join(edit mail, guest, market, cook)
     :resume(market, ticket) => @resume(edit mail, guest, market, ticket)
-    :start(cooks) => @markets.at_to_edit(@market_of(guest)).start(edit mail, cooks)
+    :start(cooks) => @start(edit mail, guest, cooks)
     :play(move) => @markets.at_to_edit(@market_of(guest)).play(edit mail, guest, move)
     :try_out(choice, coals_of) =>
       @markets.at_to_edit(@market_of(guest)).try_out(edit mail, guest, choice, coals_of)
@@ -258,6 +259,12 @@ fn Waterfront.resume(edit self, edit mail: Mail, guest: GuestId, name: Name, tic
   }
 
   @guests.at_to_edit(guest).market = name
+}
+
+fn Waterfront.start(edit self, edit mail: Mail, guest: GuestId, cooks: CookCount?) {
+  edit market = @markets.at_to_edit(@market_of(guest))
+  is_rival_behind = market.guests().any(other => other != guest and @guests.at(other).is_behind())
+  market.start(edit mail, cooks, is_rival_behind)
 }
 
 // Does nothing if the guest isn't in a market.

@@ -1,6 +1,5 @@
 import random
 import ./deal { Deal }
-import ./draft
 
 const home = Addr.v4(0)
 
@@ -408,7 +407,7 @@ fn compare_outboxes(edit worlds: [Waterfront], guests: [GuestId], owner: Int) ->
 // different ways. The last guest has no stall.
 test "nobody else is sent a line, and no house cook makes a move, that depends on a grill" (
   seed: Int,
-  cooks: draft.CookCount,
+  cooks: CookCount,
 ) {
   var state = Waterfront { turn_time: 1m }, rng = random.new(seed)
   players = rng.between(2, cooks)
@@ -464,7 +463,7 @@ fn practice_line(edit rng: random.Rng, cooks: Int) -> Text {
 // The same from the start of a round, where one cook practices in different ways.
 test "nobody else is sent a line, and no house cook makes a move, that depends on practice" (
   seed: Int,
-  cooks: draft.CookCount,
+  cooks: CookCount,
 ) {
   var state = Waterfront { turn_time: 1m }, rng = random.new(seed)
   players = rng.between(2, cooks)
@@ -502,7 +501,7 @@ test "nobody else is sent a line, and no house cook makes a move, that depends o
 // A night can be ended by a move, a departure, a resume, the turn clock or the end of a hold.
 test "however a night ends, everyone who didn't leave can learn the result that the others saw" (
   seed: Int,
-  cooks: draft.CookCount,
+  cooks: CookCount,
 ) {
   var state = Waterfront { turn_time: 1m }, tx = Tx.for_test(), rng = random.new(seed)
   players = rng.between(1, cooks)
@@ -641,4 +640,31 @@ test "a cook who lags is spared all that others make of who came, went or is rea
   }
 
   expect worlds[1].take_outbox(ann).text.starts_with(missed) == has_missed
+}
+
+test "a night's text can be read in 30 seconds, and the next waits that long for a cook who lags" (
+  cooks: CookCount,
+  lags: Bool,
+) {
+  var state = Waterfront { turn_time: 1s }
+  guests = List.filled_by(cooks, _ => state.arrive(home))
+  for at, guest in guests { state.enter(guest, "join pier {"e".repeat(15)}{at}") }
+  state.enter(guests[0], "start")
+
+  // Everyone runs out of time at every turn, which makes the most text.
+  var told = ""
+  while not told.contains(" the night! ==") {
+    state.undergo(:time_is_up)
+    for guest in guests[1..] { _ = state.take_outbox(guest) }
+    told.add(state.take_outbox(guests[0], is_lagging: lags).text)
+  }
+
+  expect told.size < 30_000
+  if lags {
+    _ = tasks.sleep(29s)
+    expect state.enter(guests[1], "start") fails :too_many_nights
+    _ = tasks.sleep(1s)
+  }
+
+  expect state.enter(guests[1], "start") succeeds
 }
