@@ -245,6 +245,7 @@ fn Market.refusal_of(edit self, edit mail: Mail, cook: Int, move: Move) -> Refus
       and (made.outcome is none or made.outcome == :readied or made.outcome == :rearranged) {
     result == made.refusal
       and identical(self, Market { ..old self, night: made.night })
+      and mail.result == old mail.result
       and (if made.outcome is none { mail == old mail })
       and (if made.outcome == :rearranged {
         mail.letters
