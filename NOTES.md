@@ -11,7 +11,7 @@
 5. No skewer is sold twice, no customer pays twice, and my takings are just what my customers paid.
 6. Nobody else can make my move or see how I've laid my grill before the crowd is served.
 7. However a rival stalls, drops or resumes, I'm never held up for more than a second past the turn clock.
-8. If I read at least 1,000 bytes a second, nothing that others do gets me disconnected, in any mix, on any number of connections and for any length of time. I always get my ticket, my replies and prompts, the sales and the result. If I read more slowly, I may be dropped.
+8. If I have a seat and read at least 1,000 bytes a second, nothing that others do gets me disconnected, in any mix, on any number of connections and for any length of time. I always get my ticket, my replies and prompts, the sales and the result. If I read more slowly, I may be dropped.
 9. If I resume within 30 seconds of a drop, and my turn hasn't run out, nobody has moved for me.
 10. The house never rearranges a grill that I've begun to lay.
 11. If mine is the only paused night from my address, it waits its full ten minutes, whatever strangers do.

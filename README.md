@@ -50,24 +50,26 @@ If you're cut off, connect again and type the `resume` line that you were given 
 began. Your move waits for 30 seconds, though the turn clock runs on. After that a house cook minds
 your stall until you're back, but never rearranges a grill that you've begun to lay. If the night
 has ended, the same line gets you its last sales, the takings and the winner, for ten minutes. The
-server keeps the results of up to 100,000 nights, and then forgets the oldest.
+server keeps the results of up to 100,000 nights, and then forgets the oldest. That many take about
+100 MB, and over two minutes to play at the server's top speed.
 
 A night with nobody connected is paused for ten minutes, and counts against the network address of
 the last player to go. Once there are 10,000 markets, a new one replaces a paused night of the
 address that has the most, but never an address's only one. Players who share an address are
 counted together.
 
-If you read at least 1,000 bytes a second, nothing that others do gets you disconnected. While you're
-behind, you're spared news of who came, went or is ready. Once you've caught up, you're told so and
-shown how things stand. So that very short turns can't bury you either, the others can't start a night
-within 30 seconds of the last one's start while you're behind. A client that reads more slowly, or
-not at all, may be dropped.
+Once you have a seat, and so long as you read at least 1,000 bytes a second, nothing that others do
+gets you disconnected. While you're behind, you're spared news of who came, went or is ready. When
+you've caught up, you're told so and shown how things stand. So that very short turns can't bury you
+either, the others can't start a night within 30 seconds of the last one's start while you're
+behind. A client that reads more slowly, or not at all, may be dropped.
 
-Turns and holds end within a second of their time, however many nights another address runs or plays.
-The house needs about a millisecond to move for a night, and serves the addresses with the fewest
-overdue nights first. So once more than about 500 nights time out together, the second can't be kept
-for an address that has that many, or if they belong to that many addresses. Even then, a line that's
-over a second late comes after the house's move.
+Turns and holds end within a second of their time, however many nights another address runs or
+plays. The house needs about a millisecond to move for a night, and serves the addresses with the
+fewest overdue nights first. So once more than about 500 nights time out together, the second can't
+be kept for an address that has that many, or if they belong to that many addresses. An address's
+lines also wait for one another, so a busy one slows the players who share it. Even then, a line
+that's over a second late comes after the house's move.
 
 ## What's proved
 **The draft**

@@ -15,7 +15,7 @@ RIVALS = [f"{'e' * 15}{n}" for n in range(4)]
 
 
 class Client:
-    """Reads in the background: at once, or at 1,000 bytes a second through a buffer of this size."""
+    """Reads in the background: at once, or 1,000 bytes a second through a buffer of this size."""
 
     def __init__(self, buffer_size=None):
         self.connection = socket.socket()
