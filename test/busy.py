@@ -43,15 +43,18 @@ def seat_pairs(prefix, count):
 def expect_on_time(cook, wanted, due):
     cook.read_past(wanted)
     late = time.monotonic() - due
-    assert 0 <= late <= 1, f"{wanted!r} came {late:.1f} s late"
+    assert late <= 1, f"{wanted!r} came {late:.1f} s late"
     return late
 
 
 def run_out_of_time(delay, ann, bob):
     time.sleep(delay)
-    start = time.monotonic()
+    asked = time.monotonic()
     ann.send("start")
+    bob.read_past("Round 1")
+    start = time.monotonic()
     late = expect_on_time(bob, "ann is out of time.", start + 10)
+    assert time.monotonic() >= asked + 10, "the turn ended early"
     time.sleep(start + 11.5 - time.monotonic())
     ann.send("divide 1 2 3")
     assert "ann has divided" in ann.read_past("! It isn't your turn to divide.")
@@ -64,7 +67,9 @@ def stay_away(delay, ann, bob):
     ann.read_past("Round 1")
     drop = time.monotonic()
     ann.connection.close()
-    return expect_on_time(bob, "A house cook minds ann's stall.", drop + 30)
+    late = expect_on_time(bob, "A house cook minds ann's stall.", drop + 30)
+    assert late >= 0, "the hold ended early"
+    return late
 
 
 def begin(threads, test, pairs, gap):
