@@ -724,3 +724,75 @@ fn expect_wrong_ticket(client: Str, line: Str) {
   reply = write_bytes(client, "{line}\n", 1s)
   expect reply.bytes().ends_with("! No stall has that ticket.\n") and reply.is_closed()
 }
+
+test "a mistyped try is told how to type it, except at the grills" with scenarios {
+  with_server(() => {
+    how = "! Type try and some skewers or a portion, as in try 1 5 8 or try B on NAME.\n"
+    _ = receive("ann")
+    expect send("ann", "try it") == how
+    expect send("ann", "try") == "! You aren't in a market. Type join MARKET NAME.\n"
+    seat(["ann", "bob"])
+    expect send("ann", "try it") == how
+    _ = send("ann", "start\ndivide 1 2 3 4")
+    _ = send("bob", "pick a\nready")
+    _ = receive("ann")
+    expect send("ann", "try it") == "! The draft is over, so lay your own grill.\n"
+    expect send("ann", "ready").contains("== Round 2")
+    expect send("ann", "try it") == how
+  })
+}
+
+test "a cook who has a stall can't resume one, and isn't hung up on for trying" with scenarios {
+  with_server(() => {
+    (_, bobs) = start_night()
+    expect send("ann", "resume pier")
+      == "! Type resume MARKET TICKET, as you were told when the night began.\n"
+    for line in [bobs, "resume pier 0"] {
+      expect send("ann", line) == "! You're in a market already. Type leave first.\n"
+    }
+
+    expect look("ann").contains("> Divide the tray")
+    expect receive("bob") == ""
+  })
+}
+
+test "a ticket unseats the connection that has its stall" with scenarios {
+  with_server(() => {
+    (anns, _) = start_night()
+    expect send("ann2", anns).starts_with("{help.welcome}\nann is back.\n")
+    expect receive("bob") == "ann is back.\n"
+    expect receive("ann") == "Your stall has been resumed from another connection.\n"
+    expect send("ann", "look") == "! You aren't in a market. Type join MARKET NAME.\n"
+  })
+}
+
+test "a line may have 256 bytes, not counting its end" with scenarios {
+  with_server(() => {
+    end = each("\n", "\r\n")
+    _ = receive("ann")
+    expect write_bytes("ann", "{"look".pad_end(256)}{end}", 1s).bytes()
+      == "! You aren't in a market. Type join MARKET NAME.\n"
+    reply = write_bytes("ann", "{"look".pad_end(257)}{end}", 1s)
+    expect reply.bytes() == "That line is too long. Kwaheri!\n" and reply.is_closed()
+  })
+}
+
+test "a turn can last from a second to a day" with scenarios {
+  (turn, in_words) = each(("1s", "1 second"), ("24h", "86,400 seconds"))
+  with_server(turn, () => {
+    seat(["ann", "bob"])
+    expect send("ann", "start").ends_with("\nThis turn ends in {in_words}.\n")
+  })
+}
+
+test "the exit code is 2 for a bad option, and 1 for a port that's in use" with scenarios {
+  with_server(() => {
+    (arguments, exit_code) = each(
+      ("--listen 127.0.0.1:8091 --turn-time 999ms", 2),
+      ("--listen 127.0.0.1:8091 --turn-time 25h", 2),
+      ("--turn-time 1m", 2),
+      ("--listen 127.0.0.1:8090", 1),
+    )
+    expect scenarios.run_command(arguments).exit_code == exit_code
+  })
+}

@@ -230,3 +230,18 @@ test "practice agrees with a plain model, and what it last showed comes off the 
   takings = (total(practiced) else panic("no total")).cut_text(", from").0.replace("nothing.", "0")
   expect sales.lines().any(line => line.words().list().join(" ") == "ann {takings} +{takings}")
 }
+
+test "a try or a division with several faults is refused for the first" {
+  var night = Night.new()
+  (line, message) = each(
+    ("try 2 2 1 1", "Skewer 1 is listed more than once."),
+    ("try 1 2 3 4 5 6 6", "Skewer 6 is listed more than once."),
+    ("try 10 9 on cat", "The tray has no skewer 10."),
+    ("try A on cat", "There's no such portion."),
+    ("divide 2 2 3 / 4 5 6 7 8", "Skewer 1 isn't in any portion."),
+    ("divide 1 1 3 / 4 5 6 7 8", "Skewer 1 is listed more than once."),
+    ("divide 1 1 / 9", "The tray has no skewer 9."),
+    ("divide 9 / 1 / 2", "Make 2 portions, with a / between them."),
+  )
+  expect night.send(ann, line) == "! {message}\n"
+}

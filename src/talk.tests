@@ -45,3 +45,11 @@ test "a resume that's over a second late comes after the house has minded the st
   run_line(arrive(), ticket)
   expect told(bob).starts_with("A house cook minds ann's stall.\nann has divided the tray.")
 }
+
+test "a mistyped try that's over a second late finds that the house has ended the draft"
+    with Shared = waterfront.new(1m) {
+  (ann, _, _) = begin_night(1)
+  _ = tasks.sleep(61_001ms)
+  run_line(ann, "try it")
+  expect told(ann).ends_with("! The draft is over, so lay your own grill.\n")
+}

@@ -668,3 +668,23 @@ test "a night's text can be read in 30 seconds, and the next waits that long for
 
   expect state.enter(guests[1], "start") succeeds
 }
+
+test "a cook who is behind can start the next night herself, and so can others once she's caught up" {
+  var state = Waterfront { turn_time: 1m }
+  cooks = state.open_night("pier", [home, home])
+  (ann, bob) = (cooks[0].0, cooks[1].0)
+
+  // She's behind either because her network is, or because her outbox holds the whole night.
+  is_lagging = each(true, false)
+  while not state.take_outbox(bob).text.contains(" the night! ==") {
+    state.undergo(:time_is_up)
+    if is_lagging { _ = state.take_outbox(ann, is_lagging) }
+  }
+
+  state.undergo(:types(bob, "start"))
+  expect state.take_outbox(bob).text
+    == "! A cook is still catching up on the last night. Try again in a moment.\n"
+  starter = each(ann, bob)
+  if starter == bob { _ = state.take_outbox(ann) }
+  expect state.enter(starter, "start") succeeds
+}
