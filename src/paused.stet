@@ -1,17 +1,31 @@
-// Chooses the paused night that a new market replaces when the waterfront is full.
-import addr { Addr }
-import ./command { Name }
+// Closes a paused night when the waterfront is full, to make room for a new market.
+part of waterfront
+
+// Otherwise one player could fill the waterfront, by starting nights and hanging up.
+fn Waterfront.close_a_deserted_market(edit self) fails Refusal {
+  var nights = List<PausedNight>()
+  @markets.each((name, market) => if market.is_deserted() {
+    nights.push(PausedNight {
+      market: name,
+      address: market.last_to_go,
+      closing_time: market.closing_time(),
+    })
+  })
+
+  at = first_to_close(nights) else fail Refusal.too_many_markets
+  @markets.remove(nights[at].market)
+}
 
 // `address` is that of the last player to go. Every night waits equally long, so the one that
 // closes soonest has been deserted longest.
-pub data PausedNight { market: Name, address: Addr?, closing_time: MonotonicTime }
+data PausedNight { market: Name, address: Addr?, closing_time: MonotonicTime }
 
-pub spec fn count_at(nights: [PausedNight], address: Addr?) -> Int {
+spec fn count_at(nights: [PausedNight], address: Addr?) -> Int {
   nights.count(night => night.address == address)
 }
 
 // Returns a position in `nights`.
-pub fn first_to_close(nights: [PausedNight]) -> Int? {
+fn first_to_close(nights: [PausedNight]) -> Int? {
   // Nobody loses the only night that is paused from their address.
   claim if result is some(at) { count_at(nights, nights[at].address) > 1 }
 

@@ -1,0 +1,79 @@
+// Runs a guest's command, and takes it to their market if it's for one.
+part of waterfront
+
+pub fn Waterfront.run(edit self, edit tx: Tx, guest: GuestId, command: Command) fails Refusal {
+  var mail = Mail.new()
+  match command {
+    :help => mail.send(guest, help.commands)
+    :rules => mail.send(guest, help.rules)
+    :join(market, cook) => @join(edit mail, guest, market, cook)
+    :resume(market, ticket) => @resume(edit mail, guest, market, ticket)
+    :start(cooks) => @start(edit mail, guest, cooks)
+    :play(move) => @markets.at_to_edit(@market_of(guest)).play(edit mail, guest, move)
+    :try_out(choice, coals_of) =>
+      @markets.at_to_edit(@market_of(guest)).try_out(edit mail, guest, choice, coals_of)
+    :list_trials => mail.send(guest, @markets.at(@market_of(guest)).list_trials(guest))
+    :mistyped_try => {
+      is_late = @guests.at(guest).market is some(name) and @markets.at(name).is_draft_over()
+      fail if is_late { Refusal.draft_over } else { Refusal.bad_try }
+    }
+    :look => mail.send(guest, @markets.at(@market_of(guest)).look(guest, Clock.monotonic()))
+    :leave => {
+      if not @is_seated(guest) { fail Refusal.not_seated }
+      @leave(edit mail, guest, :left)
+    }
+    :quit => {
+      @leave(edit mail, guest, :left)
+      mail.send(guest, "Kwaheri!")
+    }
+  }
+
+  @deliver(edit tx, mail, asked_by: guest)
+  if command is :quit { @hang_up(guest) }
+}
+
+pub fn Waterfront.refuse(edit self, edit tx: Tx, guest: GuestId, refusal: Refusal) {
+  @tell(edit tx, guest, "! {refusal.message()}")
+  if refusal is :wrong_ticket { @hang_up(guest) }
+}
+
+fn Waterfront.market_of(self, guest: GuestId) -> Name fails Refusal {
+  @guests.at(guest).market else fail Refusal.not_seated
+}
+
+fn Waterfront.join(edit self, edit mail: Mail, guest: GuestId, name: Name, cook: Name) {
+  if @is_seated(guest) { fail Refusal.already_seated }
+  if not @markets.has(name) and @markets.size() >= @max_markets { @close_a_deserted_market() }
+  @markets.get_or_insert(name, Market.new(name, @turn_time)).join(edit mail, guest, cook)
+  @guests.at_to_edit(guest).market = name
+}
+
+fn Waterfront.resume(edit self, edit mail: Mail, guest: GuestId, name: Name, ticket: Str) {
+  if @results.find(name, ticket, Clock.monotonic()) is some(result) {
+    return mail.send(guest, "That night is over.\n{result}")
+  }
+
+  if @is_seated(guest) { fail Refusal.already_seated }
+  edit market = @markets.get_to_edit(name) else fail Refusal.wrong_ticket
+  if market.resume(edit mail, guest, ticket) is some(displaced) {
+    @guests.at_to_edit(displaced).market = none
+    mail.send(displaced, "Your stall has been resumed from another connection.")
+  }
+
+  @guests.at_to_edit(guest).market = name
+}
+
+fn Waterfront.start(edit self, edit mail: Mail, guest: GuestId, cooks: CookCount?) {
+  edit market = @markets.at_to_edit(@market_of(guest))
+  is_rival_behind = market.guests().any(other => other != guest and @guests.at(other).is_behind())
+  market.start(edit mail, cooks, is_rival_behind)
+}
+
+// Does nothing if the guest isn't in a market.
+fn Waterfront.leave(edit self, edit mail: Mail, guest: GuestId, departure: Departure) {
+  name = @guests.at_to_edit(guest).market.take() else return
+  edit market = @markets.at_to_edit(name)
+  market.leave(edit mail, guest, departure)
+  market.last_to_go = @guests.at(guest).address
+  if market.is_abandoned() { @markets.remove(name) }
+}
