@@ -109,7 +109,7 @@ fn run_line(guest: GuestId, line: Str) {
     typed = command.parse(line)
 
     // This is a change of its own, so that it stands even if the command is then refused.
-    shared_state.change(Shared, (state, tx) => state.catch_up(edit tx, guest, typed))
+    shared_state.change(Shared, (state, tx) => state.call_time_if_late(edit tx, guest, typed))
     shared_state.change(Shared, (state, tx) => state.run(edit tx, guest, typed))
   } catch refusal {
     shared_state.change(Shared, (state, tx) => state.refuse(edit tx, guest, refusal))

@@ -51,7 +51,7 @@ fn Waterfront.addresses_at(self, market: Market) -> List<Addr?> {
 }
 
 // Calls time in the market that a command is for, if the clock has been too busy to.
-pub fn Waterfront.catch_up(edit self, edit tx: Tx, guest: GuestId, command: Command) {
+pub fn Waterfront.call_time_if_late(edit self, edit tx: Tx, guest: GuestId, command: Command) {
   name = match command {
     :join(market, _) | :resume(market, _) => market
     else => copy @guests.at(guest).market else return
