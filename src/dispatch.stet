@@ -9,15 +9,14 @@ pub fn Waterfront.run(edit self, edit tx: Tx, guest: GuestId, command: Command) 
     :join(market, cook) => @join(edit mail, guest, market, cook)
     :resume(market, ticket) => @resume(edit mail, guest, market, ticket)
     :start(cooks) => @start(edit mail, guest, cooks)
-    :play(move) => @markets.at_to_edit(@market_of(guest)).play(edit mail, guest, move)
-    :try_out(choice, coals_of) =>
-      @markets.at_to_edit(@market_of(guest)).try_out(edit mail, guest, choice, coals_of)
-    :list_trials => mail.send(guest, @markets.at(@market_of(guest)).list_trials(guest))
+    :play(move) => @market_to_edit(guest).play(edit mail, guest, move)
+    :try_out(choice, coals_of) => @market_to_edit(guest).try_out(edit mail, guest, choice, coals_of)
+    :list_trials => mail.send(guest, @market_of(guest).list_trials(guest))
     :mistyped_try => {
-      is_late = @guests.at(guest).market is some(name) and @markets.at(name).is_draft_over()
+      is_late = @is_seated(guest) and @market_of(guest).is_draft_over()
       fail if is_late { Refusal.draft_over } else { Refusal.bad_try }
     }
-    :look => mail.send(guest, @markets.at(@market_of(guest)).look(guest, Clock.monotonic()))
+    :look => mail.send(guest, @market_of(guest).look(guest, Clock.monotonic()))
     :leave => {
       if not @is_seated(guest) { fail Refusal.not_seated }
       @leave(edit mail, guest, :left)
@@ -37,14 +36,21 @@ pub fn Waterfront.refuse(edit self, edit tx: Tx, guest: GuestId, refusal: Refusa
   if refusal is :wrong_ticket { @hang_up(guest) }
 }
 
-fn Waterfront.market_of(self, guest: GuestId) -> Name fails Refusal {
-  @guests.at(guest).market else fail Refusal.not_seated
+fn Waterfront.market_of(self, guest: GuestId) -> read Market fails Refusal {
+  name = @guests.at(guest).market else fail Refusal.not_seated
+  @sites.at(name).market
+}
+
+fn Waterfront.market_to_edit(edit self, guest: GuestId) -> edit Market fails Refusal {
+  name = @guests.at(guest).market else fail Refusal.not_seated
+  @sites.at_to_edit(name).market
 }
 
 fn Waterfront.join(edit self, edit mail: Mail, guest: GuestId, name: Name, cook: Name) {
   if @is_seated(guest) { fail Refusal.already_seated }
-  if not @markets.has(name) and @markets.size() >= @max_markets { @close_a_deserted_market() }
-  @markets.get_or_insert(name, Market.new(name, @turn_time)).join(edit mail, guest, cook)
+  if not @sites.has(name) and @sites.size() >= @max_markets { @close_a_paused_night() }
+  edit site = @sites.get_or_insert(name, Site { market: Market.new(name, @turn_time) })
+  site.market.join(edit mail, guest, cook)
   @guests.at_to_edit(guest).market = name
 }
 
@@ -54,8 +60,8 @@ fn Waterfront.resume(edit self, edit mail: Mail, guest: GuestId, name: Name, tic
   }
 
   if @is_seated(guest) { fail Refusal.already_seated }
-  edit market = @markets.get_to_edit(name) else fail Refusal.wrong_ticket
-  if market.resume(edit mail, guest, ticket) is some(displaced) {
+  edit site = @sites.get_to_edit(name) else fail Refusal.wrong_ticket
+  if site.market.resume(edit mail, guest, ticket) is some(displaced) {
     @guests.at_to_edit(displaced).market = none
     mail.send(displaced, "Your stall has been resumed from another connection.")
   }
@@ -64,16 +70,16 @@ fn Waterfront.resume(edit self, edit mail: Mail, guest: GuestId, name: Name, tic
 }
 
 fn Waterfront.start(edit self, edit mail: Mail, guest: GuestId, cooks: CookCount?) {
-  edit market = @markets.at_to_edit(@market_of(guest))
-  is_rival_behind = market.guests().any(other => other != guest and @guests.at(other).is_behind())
-  market.start(edit mail, cooks, is_rival_behind)
+  is_rival_behind =
+    @market_of(guest).guests().any(other => other != guest and @guests.at(other).is_behind())
+  @market_to_edit(guest).start(edit mail, cooks, is_rival_behind)
 }
 
 // Does nothing if the guest isn't in a market.
 fn Waterfront.leave(edit self, edit mail: Mail, guest: GuestId, departure: Departure) {
   name = @guests.at_to_edit(guest).market.take() else return
-  edit market = @markets.at_to_edit(name)
-  market.leave(edit mail, guest, departure)
-  market.last_to_go = @guests.at(guest).address
-  if market.is_abandoned() { @markets.remove(name) }
+  edit site = @sites.at_to_edit(name)
+  site.market.leave(edit mail, guest, departure)
+  site.last_to_go = @guests.at(guest).address
+  if site.market.is_abandoned() { @sites.remove(name) }
 }

@@ -1,7 +1,6 @@
 // One market: its seats, the night that's being played there, and what its players are told.
 part practice_secrecy, secrecy
 
-import addr { Addr }
 import codec
 import rate_limit { Bucket, BucketLimit }
 import sha256
@@ -81,7 +80,6 @@ pub type Market {
   night: Game? = none,
   deadline: MonotonicTime? = none,  // when the turn ends, or when a deserted market closes
   last_start: MonotonicTime? = none,
-  pub last_to_go: Addr? = none,  // the address that the night counts against while it's paused
 }
 
 pub fn Market.new(name: Name, turn_time: Duration) -> Market {

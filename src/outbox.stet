@@ -25,7 +25,7 @@ pub fn Waterfront.take_outbox(edit self, guest: GuestId, is_lagging: Bool = fals
   if taker.has_missed_gossip and not is_lagging and not outbox.is_last {
     taker.has_missed_gossip = false
     outbox.text.add("You were behind, so you missed some news of who came, went or is ready.\n")
-    if taker.market is some(name) { outbox.text.add("{@markets.at(name).standing()}\n") }
+    if taker.market is some(name) { outbox.text.add("{@sites.at(name).market.standing()}\n") }
   }
 
   outbox

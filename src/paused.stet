@@ -2,18 +2,18 @@
 part of waterfront
 
 // Otherwise one player could fill the waterfront, by starting nights and hanging up.
-fn Waterfront.close_a_deserted_market(edit self) fails Refusal {
+fn Waterfront.close_a_paused_night(edit self) fails Refusal {
   var nights = List<PausedNight>()
-  @markets.each((name, market) => if market.is_deserted() {
+  @sites.each((name, site) => if site.market.is_deserted() {
     nights.push(PausedNight {
       market: name,
-      address: market.last_to_go,
-      closing_time: market.closing_time(),
+      address: site.last_to_go,
+      closing_time: site.market.closing_time(),
     })
   })
 
   at = first_to_close(nights) else fail Refusal.too_many_markets
-  @markets.remove(nights[at].market)
+  @sites.remove(nights[at].market)
 }
 
 // `address` is that of the last player to go. Every night waits equally long, so the one that

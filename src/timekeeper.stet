@@ -30,8 +30,8 @@ pub fn keep_time() {
 // that's shared goes by its least busy address, or a stranger could slow it by taking a seat.
 fn Waterfront.overdue_markets(self, now: MonotonicTime) -> List<Name> {
   var overdue = List<(Name, MonotonicTime, List<Addr?>)>(), counts = Map<Addr?, Int>()
-  @markets.each((name, market) => if market.due_time() is some(due) and due <= now {
-    addresses = @addresses_at(market)
+  @sites.each((name, site) => if site.market.due_time() is some(due) and due <= now {
+    addresses = @addresses_at(site)
     for address in addresses { counts.increment(address) }
     overdue.push((name, due, addresses))
   })
@@ -45,9 +45,9 @@ fn Waterfront.overdue_markets(self, now: MonotonicTime) -> List<Name> {
 }
 
 // The addresses that a market counts against, each once.
-fn Waterfront.addresses_at(self, market: Market) -> List<Addr?> {
-  if market.is_deserted() { return [market.last_to_go] }
-  Set.of(market.guests().map(guest => @guests.at(guest).address)).keys()
+fn Waterfront.addresses_at(self, site: Site) -> List<Addr?> {
+  if site.market.is_deserted() { return [site.last_to_go] }
+  Set.of(site.market.guests().map(guest => @guests.at(guest).address)).keys()
 }
 
 // Calls time in the market that a command is for, if the clock has been too busy to.
@@ -58,14 +58,16 @@ pub fn Waterfront.call_time_if_late(edit self, edit tx: Tx, guest: GuestId, comm
   }
 
   now = Clock.monotonic()
-  if @markets.get(name)?.is_overdue(now - max_lateness) == true { @call_time(edit tx, name, now) }
+  if @sites.get(name)?.market.is_overdue(now - max_lateness) == true {
+    @call_time(edit tx, name, now)
+  }
 }
 
 // The market may have moved on, or closed, since it was found to be overdue.
 fn Waterfront.call_time(edit self, edit tx: Tx, name: Name, now: MonotonicTime) {
-  if @markets.get(name)?.is_overdue(now) != true { return }
-  if @markets.at(name).is_deserted() { return @markets.remove(name) }
+  if @sites.get(name)?.market.is_overdue(now) != true { return }
+  if @sites.at(name).market.is_deserted() { return @sites.remove(name) }
   var mail = Mail.new()
-  @markets.at_to_edit(name).call_time(edit mail, now)
+  @sites.at_to_edit(name).market.call_time(edit mail, now)
   @deliver(edit tx, mail)
 }

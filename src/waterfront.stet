@@ -24,18 +24,21 @@ data Guest {
   has_missed_gossip: Bool = false,
 }
 
+// A market's place on the waterfront. While its night is paused, that counts against `last_to_go`.
+data Site { market: Market, last_to_go: Addr? = none }
+
 pub type Waterfront {
   turn_time: Duration,
   max_markets: Size = 10_000,
   guests: Table<GuestId, Guest> = Table(),
-  markets: Table<Name, Market> = Table(),
+  sites: Table<Name, Site> = Table(),
   results: Results = Results.new(),
   arrivals: Int = 0,
 }
 
 fn Waterfront.visit_tables(edit self, edit visitor: Visitor) {
   @guests.visit(edit visitor)
-  @markets.visit(edit visitor)
+  @sites.visit(edit visitor)
   @results.visit_tables(edit visitor)
 }
 

@@ -24,7 +24,7 @@ test "a full waterfront closes the market that has been deserted longest, and ne
   _ = tasks.sleep(1s)
   state.disconnect(edit tx, guests[0])
   state.enter(guests[3], "join quay di")
-  expect state.markets.keys().sorted() == ["dock", "pier", "quay"]
+  expect state.sites.keys().sorted() == ["dock", "pier", "quay"]
 }
 
 // Starts a night with a player at each address. Returns their connections and their resume lines.
@@ -74,13 +74,13 @@ test "whoever comes and goes, and from where, a new market closes just the night
     _ = tasks.sleep(1s)
     addresses = List.filled_by(rng.between(1, 2), _ => Addr.v4(u32(rng.below(4))))
     if players.is_empty() or rng.below(4) == 0 {
-      is_full = state.markets.size() == room
+      is_full = state.sites.size() == room
       closed = if is_full { first_to_go(paused) } else { none }
       opened = state.open_night("m{step}", addresses) catch :too_many_markets { [] }
 
       // Nobody loses the only night that is paused from their address.
       for (name, address) in paused {
-        if paused.count(other => other.1 == address) == 1 { expect state.markets.has(name) }
+        if paused.count(other => other.1 == address) == 1 { expect state.sites.has(name) }
       }
 
       expect opened.is_empty() == (is_full and closed is none)
@@ -113,7 +113,7 @@ test "whoever comes and goes, and from where, a new market closes just the night
       }
     }
 
-    expect Set.of(state.markets.keys().map(name => "{name}"))
+    expect Set.of(state.sites.keys().map(name => "{name}"))
       == Set.of(players.map(player => player.market))
   }
 }
@@ -176,7 +176,7 @@ test "a move that just beats the clock doesn't cost the next cook their turn" {
 
   // The clock finds the market overdue, and ann moves before it acts on that.
   found_at = Clock.monotonic()
-  expect state.markets.at("pier").is_overdue(found_at)
+  expect state.sites.at("pier").market.is_overdue(found_at)
   state.enter(ann, "divide 1 2 3 4")
   state.call_time(edit tx, "pier", found_at)
   expect state.enter(bo, "pick a") succeeds
@@ -232,8 +232,8 @@ test "whatever guests do, nothing panics and nothing is left behind" (seed: Int)
 
     for guest in guests {
       // src/secrecy.stet relies on this: a guest has just one seat, in the market that they're in.
-      seats = state.markets.keys().flat_map(
-        name => state.markets.at(name).guests().filter(each => each == guest).map(_ => name)
+      seats = state.sites.keys().flat_map(
+        name => state.sites.at(name).market.guests().filter(each => each == guest).map(_ => name)
       )
       expect seats.size <= 1 and seats.first() == state.guests.at(guest).market
 
@@ -244,7 +244,7 @@ test "whatever guests do, nothing panics and nothing is left behind" (seed: Int)
 
   for guest in guests { state.disconnect(edit tx, guest) }
   for name in ["pier", "fort"] { state.call_time(edit tx, name, Clock.monotonic() + 10m) }
-  expect state.guests.is_empty() and state.markets.is_empty()
+  expect state.guests.is_empty() and state.sites.is_empty()
 }
 
 // What somebody who wants to flood a market can do with one of their connections.
@@ -354,7 +354,7 @@ pub fn ann_and_bob_with(dealt: Deal) -> Waterfront {
   state.enter(ann, "join pier ann")
   state.enter(bob, "join pier bob")
   state.enter(ann, "start")
-  market.redeal(edit state.markets.at_to_edit("pier"), dealt)
+  market.redeal(edit state.sites.at_to_edit("pier").market, dealt)
   for guest in [ann, bob] { _ = state.take_outbox(guest) }
   state
 }
@@ -521,7 +521,7 @@ test "however a night ends, everyone who didn't leave can learn the result that 
       1..=4 => state.undergo(:cut_off(guests[at]))
       5..=14 => if not has_left[at] { state.undergo(:types(guests[at], tickets[at])) }
       15..=24 => state.undergo(:types(guests[at], "ready"))
-      else => if not state.markets.at("pier").is_deserted() {
+      else => if not state.sites.at("pier").market.is_deserted() {
         _ = tasks.sleep(31s)
         state.call_time(edit tx, "pier", Clock.monotonic())
       }
@@ -539,7 +539,7 @@ test "however a night ends, everyone who didn't leave can learn the result that 
     state.undergo(:types(guest, ticket))
     expect state.take_outbox(guest).text
       == if has_left[at] { "! No stall has that ticket.\n" } else { result }
-    expect not state.is_seated(guest) and state.markets.is_empty()
+    expect not state.is_seated(guest) and state.sites.is_empty()
   }
 }
 
@@ -574,7 +574,7 @@ test "the clock takes a quiet address's nights first, even shared ones, and then
 
   // Paused nights that close together don't get ahead either.
   for name in ["m1", "m2", "m3"] {
-    state.disconnect(edit tx, state.markets.at(name).guests()[0])
+    state.disconnect(edit tx, state.sites.at(name).market.guests()[0])
   }
 
   expect state.overdue_markets(Clock.monotonic() + 10m)[..3] == ["dock", "pier", "fort"]
