@@ -8,7 +8,10 @@ pub fn Waterfront.run(edit self, edit tx: Tx, guest: GuestId, command: Command) 
     :rules => mail.send(guest, help.rules)
     :join(market, cook) => @join(edit mail, guest, market, cook)
     :resume(market, ticket) => @resume(edit mail, guest, market, ticket)
-    :start(cooks) => @start(edit mail, guest, cooks)
+    :start(cooks) => {
+      gap = @gap_between_nights(guest)
+      @market_to_edit(guest).start(edit mail, cooks, gap)
+    }
     :play(move) => @market_to_edit(guest).play(edit mail, guest, move)
     :try_out(choice, coals_of) => @market_to_edit(guest).try_out(edit mail, guest, choice, coals_of)
     :list_trials => mail.send(guest, @market_of(guest).list_trials(guest))
@@ -67,12 +70,6 @@ fn Waterfront.resume(edit self, edit mail: Mail, guest: GuestId, name: Name, tic
   }
 
   @guests.at_to_edit(guest).market = name
-}
-
-fn Waterfront.start(edit self, edit mail: Mail, guest: GuestId, cooks: CookCount?) {
-  is_rival_behind =
-    @market_of(guest).guests().any(other => other != guest and @guests.at(other).is_behind())
-  @market_to_edit(guest).start(edit mail, cooks, is_rival_behind)
 }
 
 // Does nothing if the guest isn't in a market.

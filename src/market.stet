@@ -31,10 +31,6 @@ const resume_rate = BucketLimit { n: 1, per: 1s, burst: 30 }
 // connection's lines are slowed before it can reach this.
 const reopen_rate = BucketLimit { n: 5, per: 1s, burst: 40 }
 
-// A night sends a cook less than 30 KB apart from gossip. With turns of a second or two, that could
-// come faster than she reads, so while she's behind, nights begin at least this far apart.
-const reading_time = 30s
-
 // Between nights, every seat has a guest. During a night, a player's seat has a ticket, and whoever
 // shows that gets the seat.
 data Seat {
@@ -216,9 +212,9 @@ fn Seat.has_ticket(self, shown: Str) -> Bool {
   @ticket is some(ticket) and sha256.constant_time_eq(ticket, shown)
 }
 
-// With `wanted`, house cooks make up that number.
-pub fn Market.start(edit self, edit mail: Mail, wanted: CookCount?, is_rival_behind: Bool = false)
-    fails Refusal {
+// With `wanted`, house cooks make up that number. The night is refused if the last one began less
+// than `gap` ago.
+pub fn Market.start(edit self, edit mail: Mail, wanted: CookCount?, gap: Duration) fails Refusal {
   // Each player's ticket spells out 16 random bytes, so that nobody can guess it.
   claim if succeeds {
     every seat in @seats {
@@ -232,9 +228,7 @@ pub fn Market.start(edit self, edit mail: Mail, wanted: CookCount?, is_rival_beh
   cooks = wanted else CookCount.of(@seats.size) else fail Refusal.alone
   if cooks < @seats.size { fail Refusal.too_few_stalls(@seats.size) }
   now = Clock.monotonic()
-  if is_rival_behind and @last_start is some(last) and now < last + reading_time {
-    fail Refusal.too_many_nights
-  }
+  if @last_start is some(last) and now < last + gap { fail Refusal.too_many_nights }
 
   @last_start = now
   for name in house_names[..cooks - @seats.size] { @seats.push(Seat.new(name, none)) }

@@ -24,7 +24,7 @@ fn Pier.deliver(edit self, mail: Mail) {
 
 fn Pier.start(edit self, cooks: CookCount) {
   var mail = Mail.new()
-  @market.start(edit mail, cooks)
+  @market.start(edit mail, cooks, gap: 0s)
   @deliver(mail)
 }
 

@@ -30,7 +30,7 @@ pub fn Night.new(first: Deal = dealt) -> Night {
 }
 
 // What a cook has been sent since this was last asked.
-pub fn Night.told(edit self, cook: GuestId) -> Text { @state.take_outbox(cook).text }
+pub fn Night.told(edit self, cook: GuestId) -> Text { @state.take_outbox(cook, :flowing).text }
 
 // Returns the answer to the last of the lines.
 pub fn Night.send(edit self, cook: GuestId, lines: Str) -> Text {

@@ -1,11 +1,8 @@
 // Each guest's outbox, which holds what they've been told until their connection can send it.
 part of waterfront
 
-// A guest who falls further behind than this is disconnected.
+// A guest whose outbox would grow past this is disconnected.
 pub const max_outbox_size = 64 << 10
-
-// A guest who is further behind than this is spared gossip. It's more than any one change sends.
-const gossip_limit = 8 << 10
 
 const output_added = tasks.Notify.new()
 
@@ -17,27 +14,20 @@ pub fn doorbell(guest: GuestId) -> tasks.Notify { output_added.derive(Int(guest)
 
 pub fn Waterfront.has_output(self, guest: GuestId) -> Bool { @guests.at(guest).outbox.text != "" }
 
-// A guest who has missed gossip is brought up to date as soon as they aren't lagging.
-pub fn Waterfront.take_outbox(edit self, guest: GuestId, is_lagging: Bool = false) -> Outbox {
+// `link` says what has become of the text that was taken before.
+pub fn Waterfront.take_outbox(edit self, guest: GuestId, link: Link) -> Outbox {
   edit taker = @guests.at_to_edit(guest)
-  taker.is_lagging = is_lagging
+  taker.link = link
   var outbox = replace(edit taker.outbox, Outbox {})
-  if taker.has_missed_gossip and not is_lagging and not outbox.is_last {
-    taker.has_missed_gossip = false
-    outbox.text.add("You were behind, so you missed some news of who came, went or is ready.\n")
-    if taker.market is some(name) { outbox.text.add("{@sites.at(name).market.standing()}\n") }
-  }
-
+  @catch_up(guest, edit outbox)
   outbox
 }
-
-fn Guest.is_behind(self) -> Bool { @is_lagging or @outbox.text.size > gossip_limit }
 
 // Whatever a guest's own command sends them is their reply, so they're spared none of it.
 fn Waterfront.deliver(edit self, edit tx: Tx, mail: Mail, asked_by: GuestId? = none) {
   for letter in mail.letters {
-    if letter.weight is :gossip and letter.to != asked_by and @guests.at(letter.to).is_behind() {
-      @guests.at_to_edit(letter.to).has_missed_gossip = true
+    if letter.weight is :gossip and letter.to != asked_by {
+      @tell_gossip(edit tx, letter.to, letter.text)
     } else {
       @tell(edit tx, letter.to, letter.text)
     }

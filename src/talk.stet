@@ -8,17 +8,12 @@ import server/listener
 import server/slots
 import ./command
 import ./mail { GuestId }
-import ./waterfront { Shared }
+import ./waterfront { LinkGauge, Shared }
 
 const max_line_size = 256
 
 // Faster lines are delayed, so that one connection can't keep the server busy.
 const line_rate = BucketLimit { n: 10, per: 1s, burst: 50 }
-
-// The system would buffer minutes of news for a slow reader, and her prompts would wait behind it.
-// So a guest is lagging once it has held more than this for a while.
-const max_unacked_size = 1 << 10
-const lag_time = 500ms
 
 // A guest with no stall may be reading the rules, so has longer than a program would need.
 pub const options: listener.Options = listener.Options {
@@ -41,53 +36,48 @@ fn disconnect(guest: GuestId) {
 pub fn handle_connection(edit connection: listener.Connection) {
   address = connection.address()  // It can't be had once the connection has closed.
   visit = Visit { guest: shared_state.change(Shared, (state, _) => state.arrive(address)) }
+  var gauge = LinkGauge.new(connection.socket)
   var allowance = Bucket.full(line_rate, Clock.monotonic())
-  var backed_up_since: MonotonicTime? = none
   loop {
-    now = Clock.monotonic()
-    backed_up_since = if is_backed_up(connection.socket) { backed_up_since else now } else { none }
-    is_lagging = backed_up_since is some(since) and now - since >= lag_time
-    outbox = shared_state.change(Shared, (state, _) => state.take_outbox(visit.guest, is_lagging))
+    link = gauge.measure()
+    outbox = shared_state.change(Shared, (state, _) => state.take_outbox(visit.guest, link))
     connection.send(outbox.text)
     if outbox.is_last { return }
 
-    // A cook may wait any time for friends or for their turn. TCP keepalive drops a dead one.
-    is_seated = shared_state.read(Shared, state => state.is_seated(visit.guest))
-    connection.idle_timeout = if is_seated { forever } else { options.idle_timeout }
-    connection.mark_idle()  // A shutdown doesn't wait for a connection that is between commands.
-    line = next_line(edit connection, visit.guest, is_lagging) else continue
-
+    line = next_line(edit connection, visit.guest, gauge) else continue
     connection.flush()
-    while allowance.try_take(line_rate, Clock.monotonic()) is :wait(delay) {
-      if tasks.sleep(delay) is not :woke { return }
-    }
-
+    if not keep_to_line_rate(edit allowance) { return }
     if not run_in_turn(address, visit.guest, line.utf8_lossy()) { return }
   }
 }
 
-fn is_backed_up(socket: net.ConnId) -> Bool { Net.unacked_bytes(socket) > max_unacked_size }
+// Returns none if there may be something to send first.
+fn next_line(edit connection: listener.Connection, guest: GuestId, gauge: LinkGauge) -> List<u8>? {
+  connection.idle_timeout = idle_timeout(guest)
+  connection.mark_idle()  // A shutdown doesn't wait for a connection that is between commands.
+  doorbell = waterfront.doorbell(guest)
+  gauge.polling(doorbell, () => {
+    connection.read_line_or(max_line_size, doorbell, () => has_output(guest) or gauge.has_cleared())
+  })
+}
 
-// Returns none if there's something to send first, or if a guest who was lagging has caught up.
-fn next_line(edit connection: listener.Connection, guest: GuestId, is_lagging: Bool) -> List<u8>? {
-  (doorbell, socket) = (waterfront.doorbell(guest), connection.socket)
-  if not is_lagging {
-    return connection.read_line_or(max_line_size, doorbell, () => has_output(guest))
-  }
-
-  // The system doesn't say when it has drained, so this looks every second.
-  tasks.cancel_when(
-    () => connection.read_line_or(
-      max_line_size,
-      doorbell,
-      () => has_output(guest) or not is_backed_up(socket),
-    ),
-    () => while tasks.sleep(1s) is :woke { doorbell.wake_all() },
-  )
+// A cook may wait any time for friends or for their turn. TCP keepalive drops a dead one.
+fn idle_timeout(guest: GuestId) -> Duration {
+  is_seated = shared_state.read(Shared, state => state.is_seated(guest))
+  if is_seated { forever } else { options.idle_timeout }
 }
 
 fn has_output(guest: GuestId) -> Bool {
   shared_state.read(Shared, state => state.has_output(guest))
+}
+
+// Waits until the connection is allowed another line. Returns false if canceled.
+fn keep_to_line_rate(edit allowance: Bucket) -> Bool {
+  while allowance.try_take(line_rate, Clock.monotonic()) is :wait(delay) {
+    if tasks.sleep(delay) is not :woke { return false }
+  }
+
+  true
 }
 
 // An address's lines run one at a time, and all other tasks get a turn between two of them. So its

@@ -6,7 +6,7 @@ fn arrive() -> GuestId {
 }
 
 fn told(guest: GuestId) -> Text {
-  shared_state.change(Shared, (state, _) => state.take_outbox(guest)).text
+  shared_state.change(Shared, (state, _) => state.take_outbox(guest, :flowing)).text
 }
 
 // Starts a night of ann and bob, and makes its first moves. Returns them, and ann's resume line.

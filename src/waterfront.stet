@@ -1,9 +1,10 @@
 // The state that all connections share: the guests, the markets and the latest results. A change
 // runs on a draft, so if it's refused or panics, the state stays as it was and nobody is told
 // anything. Each job that's done on this state has a part of its own.
-part dispatch, outbox, paused, timekeeper
+part dispatch, outbox, paused, slow_reader, timekeeper
 
 import addr { Addr }
+import net
 import shared_state { SharedState, Table, Tx, Visitor }
 import tasks
 import ./command { Command, Name }
@@ -20,7 +21,7 @@ data Guest {
   address: Addr?,
   outbox: Outbox = Outbox {},
   market: Name? = none,
-  is_lagging: Bool = false,  // whether what has left the outbox is backed up on the network
+  link: Link = :flowing,
   has_missed_gossip: Bool = false,
 }
 

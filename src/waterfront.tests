@@ -33,7 +33,9 @@ fn Waterfront.open_night(edit self, name: Str, addresses: [Addr]) -> List<(Guest
   guests = addresses.map(address => @arrive(address))
   for at, guest in guests { @enter(guest, "join {name} cook{at}") }
   @enter(guests[0], "start 2")
-  guests.map(guest => (guest, resume_line(@take_outbox(guest).text) else panic("no ticket")))
+  guests.map(
+    guest => (guest, resume_line(@take_outbox(guest, :flowing).text) else panic("no ticket"))
+  )
 }
 
 test "a full waterfront refuses a new market if no address has two paused nights" {
@@ -122,7 +124,7 @@ test "a guest who falls too far behind is dropped" {
   var state = Waterfront { turn_time: 1m }
   guest = state.arrive(home)
   for _ in 0..1000 { state.enter(guest, "help") }
-  outbox = state.take_outbox(guest)
+  outbox = state.take_outbox(guest, :flowing)
   expect outbox.is_last and outbox.text.ends_with("You fell too far behind.\n")
   expect outbox.text.size < max_outbox_size + 100
 }
@@ -133,15 +135,15 @@ test "a rival who resumes on thousands of connections at once doesn't get a cook
   state.enter(ann, "join pier ann")
   state.enter(eve, "join pier {"e".repeat(16)}")
   state.enter(ann, "start")
-  line = resume_line(state.take_outbox(eve).text) else panic("no ticket")
-  _ = state.take_outbox(ann)
+  line = resume_line(state.take_outbox(eve, :flowing).text) else panic("no ticket")
+  _ = state.take_outbox(ann, :flowing)
 
   // Each of those connections can have a turn before ann's does, however fast she reads.
   for _ in 0..3000 {
     state.enter(state.arrive(home), line) catch _ {}
   }
 
-  expect not state.take_outbox(ann).is_last
+  expect not state.take_outbox(ann, :flowing).is_last
 }
 
 test "four rivals who keep changing their minds, on ever new connections, don't get a cook dropped" {
@@ -149,7 +151,7 @@ test "four rivals who keep changing their minds, on ever new connections, don't 
   guests = List.filled_by(5, _ => state.arrive(home))
   for at, guest in guests { state.enter(guest, "join pier {"e".repeat(15)}{at}") }
   state.enter(guests[0], "start")
-  tickets = guests.filter_map(guest => resume_line(state.take_outbox(guest).text))
+  tickets = guests.filter_map(guest => resume_line(state.take_outbox(guest, :flowing).text))
   for _ in 0..5 { state.undergo(:time_is_up) }
 
   // Each connection sends its burst of 50 lines before the first cook's has a turn.
@@ -162,7 +164,7 @@ test "four rivals who keep changing their minds, on ever new connections, don't 
     }
   }
 
-  outbox = state.take_outbox(guests[0])
+  outbox = state.take_outbox(guests[0], :flowing)
   expect outbox.text.contains("isn't ready after all") and not outbox.is_last
 }
 
@@ -237,7 +239,7 @@ test "whatever guests do, nothing panics and nothing is left behind" (seed: Int)
       )
       expect seats.size <= 1 and seats.first() == state.guests.at(guest).market
 
-      told = state.take_outbox(guest).text
+      told = state.take_outbox(guest, :flowing).text
       if resume_line(told) is some(line) { tickets = [line] }
     }
   }
@@ -275,7 +277,7 @@ fn Prankster.pull(edit self, at: Int, prank: Prank) {
     @state.enter(guest, line) catch _ {}
   }
 
-  if resume_line(@state.take_outbox(guest).text) is some(line) { @ticket = line }
+  if resume_line(@state.take_outbox(guest, :flowing).text) is some(line) { @ticket = line }
 }
 
 test "whatever a rival repeats, on however many connections, a cook soon hears no more of it" (
@@ -294,7 +296,7 @@ test "whatever a rival repeats, on however many connections, a cook soon hears n
     for _ in 0..rng.below(3) { eve.state.undergo(:time_is_up) }
   }
 
-  _ = eve.state.take_outbox(ann)
+  _ = eve.state.take_outbox(ann, :flowing)
   routine = List.filled_by(rng.between(1, 6), _ => (rng.below(2), rng.sample(Prank.all, 1)[0]))
   var heard = List<Outbox>()
   for times in [100, 10] {
@@ -302,7 +304,7 @@ test "whatever a rival repeats, on however many connections, a cook soon hears n
       for (at, prank) in routine { eve.pull(at, prank) }
     }
 
-    heard.push(eve.state.take_outbox(ann))
+    heard.push(eve.state.take_outbox(ann, :flowing))
   }
 
   // There's room for four such rivals before ann would be dropped.
@@ -355,7 +357,7 @@ pub fn ann_and_bob_with(dealt: Deal) -> Waterfront {
   state.enter(bob, "join pier bob")
   state.enter(ann, "start")
   market.redeal(edit state.sites.at_to_edit("pier").market, dealt)
-  for guest in [ann, bob] { _ = state.take_outbox(guest) }
+  for guest in [ann, bob] { _ = state.take_outbox(guest, :flowing) }
   state
 }
 
@@ -384,7 +386,8 @@ const serving = "The skewers come off the coals"
 fn compare_outboxes(edit worlds: [Waterfront], guests: [GuestId], owner: Int) -> Bool {
   var is_served = false
   for cook, guest in guests {
-    (first, second) = (worlds[0].take_outbox(guest).text, worlds[1].take_outbox(guest).text)
+    (first, second) =
+      (worlds[0].take_outbox(guest, :flowing).text, worlds[1].take_outbox(guest, :flowing).text)
     ((before, sales), (other_before, other_sales)) =
       (first.cut_text(serving), second.cut_text(serving))
     if cook != owner { expect before == other_before }
@@ -417,7 +420,7 @@ test "nobody else is sent a line, and no house cook makes a move, that depends o
 
   // The clock divides, and then picks for each player but the divider.
   for _ in 0..players { state.undergo(:time_is_up) }
-  told = guests.map(guest => state.take_outbox(guest).text)
+  told = guests.map(guest => state.take_outbox(guest, :flowing).text)
   expect told[..players].all(text => text.contains("> Lay your grill"))
   resume_lines =
     told.map(text => "resume {(text.cut_text("type: resume ").1 else "pier 0").cut('\n').0}")
@@ -470,7 +473,7 @@ test "nobody else is sent a line, and no house cook makes a move, that depends o
   guests = List.filled_by(players, _ => state.arrive(home))
   for cook, guest in guests { state.enter(guest, "join pier cook{cook}") }
   state.enter(guests[0], "start {cooks}")
-  tickets = guests.filter_map(guest => resume_line(state.take_outbox(guest).text))
+  tickets = guests.filter_map(guest => resume_line(state.take_outbox(guest, :flowing).text))
 
   owner = rng.below(players)
   var worlds = [state, state]
@@ -508,7 +511,7 @@ test "however a night ends, everyone who didn't leave can learn the result that 
   guests = List.filled_by(players, _ => state.arrive(home))
   for cook, guest in guests { state.enter(guest, "join pier cook{cook}") }
   state.enter(guests[0], "start {cooks}")
-  tickets = guests.filter_map(guest => resume_line(state.take_outbox(guest).text))
+  tickets = guests.filter_map(guest => resume_line(state.take_outbox(guest, :flowing).text))
 
   var has_left = List.filled(players, false), last_news = ""
   while not last_news.contains(" the night! ==") {
@@ -527,7 +530,8 @@ test "however a night ends, everyone who didn't leave can learn the result that 
       }
     }
 
-    last_news = guests.map(guest => state.take_outbox(guest).text).max_by(text => text.size) else ""
+    last_news =
+      guests.map(guest => state.take_outbox(guest, :flowing).text).max_by(text => text.size) else ""
   }
 
   last_round = last_news.split_text(serving).last() else panic("the crowd was served")
@@ -535,9 +539,9 @@ test "however a night ends, everyone who didn't leave can learn the result that 
   for guest in guests { state.undergo(:cut_off(guest)) }
   for at, ticket in tickets {
     guest = state.arrive(home)
-    _ = state.take_outbox(guest)
+    _ = state.take_outbox(guest, :flowing)
     state.undergo(:types(guest, ticket))
-    expect state.take_outbox(guest).text
+    expect state.take_outbox(guest, :flowing).text
       == if has_left[at] { "! No stall has that ticket.\n" } else { result }
     expect not state.is_seated(guest) and state.sites.is_empty()
   }
@@ -546,11 +550,14 @@ test "however a night ends, everyone who didn't leave can learn the result that 
 test "a kept result takes no room on the waterfront" {
   var state = Waterfront { turn_time: 1m, max_markets: 1 }
   (ann, ticket) = state.open_night("pier", [home])[0]
-  while not state.take_outbox(ann).text.contains(" the night! ==") { state.undergo(:time_is_up) }
+  while not state.take_outbox(ann, :flowing).text.contains(" the night! ==") {
+    state.undergo(:time_is_up)
+  }
+
   state.enter(ann, "leave")
   state.enter(ann, "join fort ann")
   state.enter(ann, ticket)
-  expect state.take_outbox(ann).text.contains("That night is over.")
+  expect state.take_outbox(ann, :flowing).text.contains("That night is over.")
 }
 
 test "the clock takes a quiet address's nights first, even shared ones, and then the most overdue" {
@@ -586,25 +593,25 @@ test "a cook who lags gets her replies and no gossip, and is then shown how thin
   var state = Waterfront { turn_time: 1m }
   [ann, bob, cy, di] = List.filled_by(4, _ => state.arrive(home)) else panic("four arrived")
   state.enter(ann, "join pier ann")
-  _ = state.take_outbox(ann, is_lagging: true)
+  _ = state.take_outbox(ann, :jammed)
   for (guest, name) in [(bob, "bob"), (cy, "cy"), (di, "di")] {
     state.enter(guest, "join pier {name}")
   }
 
-  expect state.take_outbox(ann, is_lagging: true).text == ""
-  expect state.take_outbox(ann).text == "{missed}Cooks at pier: ann, bob, cy, di.\n"
-  expect state.take_outbox(ann).text == ""
+  expect state.take_outbox(ann, :jammed).text == ""
+  expect state.take_outbox(ann, :flowing).text == "{missed}Cooks at pier: ann, bob, cy, di.\n"
+  expect state.take_outbox(ann, :flowing).text == ""
 
   state.enter(ann, "start")
   for _ in 0..4 { state.undergo(:time_is_up) }
-  _ = state.take_outbox(ann, is_lagging: true)
+  _ = state.take_outbox(ann, :jammed)
   for event in [Event.types(bob, "ready"), :cut_off(cy), :types(di, "leave")] {
     state.undergo(event)
   }
 
   state.enter(ann, "ready")
-  expect state.take_outbox(ann, is_lagging: true).text == "ann is ready. Waiting for cy.\n"
-  expect state.take_outbox(ann).text
+  expect state.take_outbox(ann, :jammed).text == "ann is ready. Waiting for cy.\n"
+  expect state.take_outbox(ann, :flowing).text
     == "{missed}Cooks at pier: ann, bob, cy (cut off), di (house). Waiting for cy.\n"
 }
 
@@ -622,7 +629,7 @@ test "a cook who lags is spared all that others make of who came, went or is rea
   cooks = state.open_night("pier", [home, home])
   ((ann, _), (bob, ticket)) = (cooks[0], cooks[1])
   var worlds = [state, state], has_missed = false
-  _ = worlds[1].take_outbox(ann, is_lagging: true)
+  _ = worlds[1].take_outbox(ann, :jammed)
   for _ in 0..60 {
     event: Event = match rng.below(10) {
       0 => :time_is_up
@@ -632,19 +639,19 @@ test "a cook who lags is spared all that others make of who came, went or is rea
     }
 
     for edit world in worlds { world.undergo(event) }
-    told = worlds[0].take_outbox(ann).text
+    told = worlds[0].take_outbox(ann, :flowing).text
     is_reply = event is :types(guest, _) and guest == ann
     needed = told.split('\n').filter(line => is_reply or not is_gossip(line)).join("\n")
-    expect worlds[1].take_outbox(ann, is_lagging: true).text == needed
+    expect worlds[1].take_outbox(ann, :jammed).text == needed
     has_missed = has_missed or needed != told
   }
 
-  expect worlds[1].take_outbox(ann).text.starts_with(missed) == has_missed
+  expect worlds[1].take_outbox(ann, :flowing).text.starts_with(missed) == has_missed
 }
 
 test "a night's text can be read in 30 seconds, and the next waits that long for a cook who lags" (
   cooks: CookCount,
-  lags: Bool,
+  link: Link,
 ) {
   var state = Waterfront { turn_time: 1s }
   guests = List.filled_by(cooks, _ => state.arrive(home))
@@ -655,12 +662,12 @@ test "a night's text can be read in 30 seconds, and the next waits that long for
   var told = ""
   while not told.contains(" the night! ==") {
     state.undergo(:time_is_up)
-    for guest in guests[1..] { _ = state.take_outbox(guest) }
-    told.add(state.take_outbox(guests[0], is_lagging: lags).text)
+    for guest in guests[1..] { _ = state.take_outbox(guest, :flowing) }
+    told.add(state.take_outbox(guests[0], link).text)
   }
 
   expect told.size < 30_000
-  if lags {
+  if link is :jammed {
     _ = tasks.sleep(29s)
     expect state.enter(guests[1], "start") fails :too_many_nights
     _ = tasks.sleep(1s)
@@ -675,16 +682,16 @@ test "a cook who is behind can start the next night herself, and so can others o
   (ann, bob) = (cooks[0].0, cooks[1].0)
 
   // She's behind either because her network is, or because her outbox holds the whole night.
-  is_lagging = each(true, false)
-  while not state.take_outbox(bob).text.contains(" the night! ==") {
+  is_jammed = each(true, false)
+  while not state.take_outbox(bob, :flowing).text.contains(" the night! ==") {
     state.undergo(:time_is_up)
-    if is_lagging { _ = state.take_outbox(ann, is_lagging) }
+    if is_jammed { _ = state.take_outbox(ann, :jammed) }
   }
 
   state.undergo(:types(bob, "start"))
-  expect state.take_outbox(bob).text
+  expect state.take_outbox(bob, :flowing).text
     == "! A cook is still catching up on the last night. Try again in a moment.\n"
   starter = each(ann, bob)
-  if starter == bob { _ = state.take_outbox(ann) }
+  if starter == bob { _ = state.take_outbox(ann, :flowing) }
   expect state.enter(starter, "start") succeeds
 }
