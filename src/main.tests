@@ -4,6 +4,7 @@ import tasks
 import server/scenarios { Checkpoint, checkpoint, close, send_sigterm, wait, write_bytes }
 import ./help
 import ./narrator
+import ./transcript { answer, forecast_rows, is_served_as, resume_line }
 
 pub fn with_server(turn: Str = "1m", scenario: fn()) {
   scenarios.run(main, settings: ["--listen", "127.0.0.1:8090", "--turn-time", turn], scenario)
@@ -43,20 +44,8 @@ fn reach_the_grills() {
   _ = receive("ann")
 }
 
-// The line that `told` gives for getting a stall back.
-pub fn resume_line(told: Str) -> Text {
-  (told.cut_text("connect again and type: ").1 else panic("no ticket")).cut('\n').0
-}
-
 // All that `look` shows, apart from the clock.
 fn look(client: Str) -> Text { send(client, "look").cut_text("This turn ends").0 }
-
-// The simplest answer to the prompt that `text` has, if it has one.
-pub fn answer(text: Str) -> Text? {
-  prompt = try text.lines().last_where(line => line.starts_with("> "))
-  if prompt.starts_with("> Lay") { return "ready" }
-  (try prompt.cut_text(": ").1).cut(',').0
-}
 
 // Starts a night, answers each prompt, and returns all that the player was told.
 fn play_alone(client: Str, start: Str) -> Text {
@@ -214,20 +203,13 @@ fn begin_to_lay() -> Text {
   send("ann", "flip 1 3")
 }
 
-// Whether `told` has ann's four skewers served with the sides that her forecast showed. A row of
-// that is like "1 prawns  b3  1 1 1 | 1 1 1 1 1  3/5  nobody".
-fn is_served_as(forecast: Str, told: Str) -> Bool {
-  rows = forecast.lines().filter(line => line.contains(" | ")).map(line => line.words().list())
-  rows.size == 4 and rows.all(row => told.contains("ann's {row[1].trim_chars("*")} {row[12]}"))
-}
-
 test "a grill that a cook has begun to lay is cooked as it lies when she leaves" with scenarios {
   with_server(turn: "3m", () => {
     seat(["ann", "bob"])
     _ = send("ann", "start")
     forecast = begin_to_lay()
     _ = send("ann", each("leave", "quit"))
-    expect is_served_as(forecast, receive("bob"))
+    expect is_served_as(forecast, receive("bob"), "ann")
   })
 }
 
@@ -252,15 +234,11 @@ test "moving skewers buys no time, and a late grill is cooked as it lies" with s
     reach_the_grills()
     _ = send("ann", "ready")
     wait(50s)
-
-    // Its row in the forecast is like "1 prawns  a1  1 | 1 1 1 1 1 1 1  1/7  nobody".
-    forecast = send("bo", "flip 1 1").lines()
-    row = (forecast.first_where(line => line.starts_with("  1 ")) else panic("no row")).words()
-      .list()
+    forecast = send("bo", "flip 1 1")
     wait(10s)
     told = receive("bo")
     expect told.starts_with("bo is out of time.")
-    expect told.contains("bo's {row[1].trim_chars("*")} {row[12]}")
+    expect is_served_as(forecast, told, "bo")
   })
 }
 
@@ -336,7 +314,8 @@ test "a cook who is cut off briefly finds her grill as she left it" with scenari
   with_server(turn: "3m", () => {
     (anns, _) = start_night()
     forecast = begin_to_lay()
-    expect forecast.lines().any(line => line.words().list() is ["1", _, "b3", _, _, _, "|", ..])
+    expect forecast_rows(forecast)
+      .any(row => row.number == "1" and row.spot == "b3" and row.flip == 3)
     close("ann")
     wait(5s)
     expect send("ann", anns).contains("{forecast}> Lay your grill")
@@ -351,7 +330,7 @@ test "the grill of a cook who stays away is cooked as it lies after 30 seconds" 
     forecast = begin_to_lay()
     close("ann")
     drop = checkpoint()
-    expect is_served_as(forecast, receive_until("bob", "== Round 2"))
+    expect is_served_as(forecast, receive_until("bob", "== Round 2"), "ann")
     expect 30s <= time_since(drop) - read_lag <= 31s
   })
 }
@@ -558,7 +537,7 @@ test "a put that races the last pick ends up on the real grill either way" with 
     _ = simulate(only: [], () => tasks.map(lines, ((cook, line)) => send(cook, line)))
     told = look("ann")
     expect told.contains("Your grill:") and not told.contains("Practice on")
-    expect told.lines().any(line => line.words().list() is ["1", _, "b3", ..])
+    expect forecast_rows(told).any(row => row.number == "1" and row.spot == "b3")
   })
 }
 
@@ -584,7 +563,7 @@ test "taking back ready doesn't stretch a turn" with scenarios {
     forecast = send("ann", "put 8 b2")
     _ = send("bob", "ready")
     told = receive_until("bob", "== Round 2")
-    expect told.starts_with("ann is out of time.\n") and is_served_as(forecast, told)
+    expect told.starts_with("ann is out of time.\n") and is_served_as(forecast, told, "ann")
     expect 10s <= time_since(start) - read_lag <= 11s
   })
 }

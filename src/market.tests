@@ -2,6 +2,7 @@ import random { Rng }
 import tasks
 import ./crowd
 import ./deal { Deal }
+import ./transcript { forecast_rows, is_served_as, resume_line }
 
 pub fn redeal(edit market: Market, dealt: Deal) {
   if edit market.night is some(night) { game.redeal(edit night, dealt) }
@@ -41,7 +42,7 @@ fn Market.tick(edit self, edit mail: Mail) {
 }
 
 fn Pier.ticket(self, cook: Int) -> Text {
-  @told[cook].filter_map(line => line.cut_text("type: resume pier ").1)[0]
+  resume_line(@told[cook].join("\n")).strip_prefix("resume pier ") else panic("wrong market")
 }
 
 fn has_a_move(night: Game, cook: Int) -> Bool {
@@ -98,20 +99,11 @@ fn audit_round(lines: [Text], name: Str) {
   )
   expect below(lines, "Coals:").has("{name} a: {heats[0]} b: {heats[1]}")
 
-  // The forecast's rows are like "1 prawns a1 1 1 3 3 3 | 3 3 3 11/9 Asha".
-  rows = grill.filter(line => line.contains(" | ")).map(line => line.words().map(word => "{word}"))
+  last_forecast = grill.join("\n")
   portion = below(lines, "Portions:").filter_map(line => line.cut_text("({name}) ").1)[0]
   expect portion.split_text(", ").map(label => "{label}").sorted()
-    == rows.map(row => "{row[0]} {row[1]}").sorted()
-
-  // A sale and a leftover both have the form "cook0's prawns 11/9".
-  words = below(lines, "The skewers come off the coals:").flat_map(line => line.words().list())
-  var served = List<Text>()
-  for at, word in words {
-    if word == "{name}'s" { served.push("{words[at + 1]} {words[at + 2]}") }
-  }
-
-  expect served.sorted() == rows.map(row => "{row[1].trim_chars("*")} {row[12]}").sorted()
+    == forecast_rows(last_forecast).map(row => row.label).sorted()
+  expect is_served_as(last_forecast, lines.join("\n"), name)
 }
 
 test "a cook is shown their own coals and portion, and sells what their last forecast showed" (

@@ -41,13 +41,3 @@ pub fn Night.send(edit self, cook: GuestId, lines: Str) -> Text {
 
   @told(cook)
 }
-
-// Each skewer's spot and sides in a forecast, as in "prawns a1 8/12, naan b1 4/4".
-pub fn layout(told: Str) -> Text {
-  rows = told.lines().filter(line => line.contains(" | ")).map(line => line.words().list())
-  rows.map(row => "{row[1].trim_chars("*")} {row[2]} {row[12]}").join(", ")
-}
-
-pub fn total(told: Str) -> Text? {
-  (try told.cut_text("\nWith no rivals this takes ").1).cut('\n').0
-}

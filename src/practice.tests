@@ -1,7 +1,8 @@
 // Follows practice from the line that's typed to the text that each cook is sent, on a fixed deal.
 import random
 import ./deal { Deal }
-import ./night { Night, ann, bob, dealt, layout, total }
+import ./night { Night, ann, bob, dealt }
+import ./transcript { forecast_rows, is_served_as, layout, takes, total }
 import ./waterfront
 
 test "a cook can try skewers on anyone's coals, and nobody else hears of it" {
@@ -112,8 +113,7 @@ test "a real grill starts as its cook laid it in practice" {
   real = night.send(bob, "pick A")
   expect real.contains(practiced.replace("Practice on bob's coals:", "Your grill:"))
   expect layout(real) == "prawns a1 8/8, lobster b2 8/8"
-  expect layout(night.told(ann)).words().filter(word => grill.spot_names.has(word))
-    == ["a1", "a2", "a3", "b1", "b2", "b3"]
+  expect forecast_rows(night.told(ann)).map(row => row.spot) == ["a1", "a2", "a3", "b1", "b2", "b3"]
 }
 
 test "it keeps its flips, though it wasn't tried last and the clock made the pick" {
@@ -133,7 +133,7 @@ test "the house cooks a grill as it lies if it was touched in practice" {
     expect told.contains("ann's {served}")
   }
 
-  expect told.lines().any(line => line.words().list() is ["ann", "9,000", "+9,000"])
+  expect takes(told, "ann", "9,000")
 }
 
 test "only a put or a flip that was accepted on that very grill keeps the house off it" {
@@ -175,10 +175,7 @@ fn Sketch.rows(self) -> List<Text> {
 }
 
 fn rows_shown(told: Str) -> List<Text> {
-  told.lines().filter(line => line.contains(" | ")).map(line => {
-    words = line.cut('|').0.words().list()
-    "{words[0]} {words[2]} {words.size - 3}"
-  })
+  forecast_rows(told).map(row => "{row.number} {row.spot} {row.flip}")
 }
 
 test "practice agrees with a plain model, and what it last showed comes off the coals" (seed: Int) {
@@ -222,13 +219,9 @@ test "practice agrees with a plain model, and what it last showed comes off the 
   for number in 1..=8 { _ = night.send(bob, "flip {number} 1") }
   _ = night.send(ann, ["ready", "leave"][rng.below(2)])
   sales = night.send(bob, "ready")
-  for skewer in layout(practiced).split_text(", ") {
-    words = skewer.words().list()
-    expect sales.contains("ann's {words[0]} {words[2]}")
-  }
-
+  expect is_served_as(practiced, sales, "ann")
   takings = (total(practiced) else panic("no total")).cut_text(", from").0.replace("nothing.", "0")
-  expect sales.lines().any(line => line.words().list().join(" ") == "ann {takings} +{takings}")
+  expect takes(sales, "ann", takings)
 }
 
 test "a try or a division with several faults is refused for the first" {

@@ -3,7 +3,8 @@
 import net
 import tasks
 import server/scenarios
-import ./main { answer, resume_line, with_server }
+import ./main { with_server }
+import ./transcript { answer, find_resume_line }
 
 type Client { socket: net.Conn, heard: List<u8> = [], is_closed: Bool = false }
 
@@ -93,7 +94,7 @@ type Habit = play_on | change_mind | come_and_go | reconnect
 // Everyone but ann answers each prompt and starts each night as soon as they can, and has a habit.
 fn Scene.act(edit self, at: Int, habit: Habit, edit ticket: Text) {
   told = replace(edit @rivals[at].heard, []).utf8_lossy()
-  if told.contains("and type: ") { ticket = resume_line(told) }
+  if find_resume_line(told) is some(line) { ticket = line }
   if told.contains("Type start") or told.contains("still catching up") {
     @rivals[at].send("start 5")
   }

@@ -1,5 +1,6 @@
 // Nothing keeps time in these tests, as if the clock were busy with other markets.
 import addr { Addr }
+import ./transcript { resume_line }
 
 fn arrive() -> GuestId {
   shared_state.change(Shared, (state, _) => state.arrive(Addr.v4(0)))
@@ -19,7 +20,7 @@ fn begin_night(moves: Int) -> (GuestId, GuestId, Text) {
   }
 
   _ = told(bob)
-  (ann, bob, (told(ann).cut_text("and type: ").1 else panic("no ticket")).cut('\n').0)
+  (ann, bob, resume_line(told(ann)))
 }
 
 test "whatever is typed over a second after a turn has run out comes after the house's move"

@@ -1,5 +1,6 @@
 // Follows `unready` from the line that's typed to the text that each cook is sent, on a fixed deal.
-import ./night { Night, ann, bob, layout, total }
+import ./night { Night, ann, bob }
+import ./transcript { layout, takes, total }
 import ./waterfront
 
 const reopened = "ann isn't ready after all. Waiting for ann, bob.\n"
@@ -11,11 +12,6 @@ fn at_the_grills() -> Night {
   _ = night.send(ann, "divide 1 5 8")
   _ = night.send(bob, "pick B")
   night
-}
-
-// Whether the scoreboard in `told` gives this cook these takings from the first round.
-fn takes(told: Str, name: Str, takings: Str) -> Bool {
-  told.lines().any(line => line.words().list().join(" ") == "{name} {takings} +{takings}")
 }
 
 test "a cook can take back ready, and the crowd waits for her new layout" {

@@ -1,5 +1,6 @@
 import random
 import ./deal { Deal }
+import ./transcript { find_resume_line, resume_line, served, serving }
 
 const home = Addr.v4(0)
 
@@ -7,9 +8,6 @@ fn Waterfront.enter(edit self, guest: GuestId, line: Str) fails Refusal {
   var tx = Tx.for_test()
   @run(edit tx, guest, command.parse(line))
 }
-
-// The line that `told` gives for getting a stall back.
-fn resume_line(told: Str) -> Text? { (try told.cut_text("and type: ").1).cut('\n').0 }
 
 test "a full waterfront closes the market that has been deserted longest, and never a busy one" {
   var state = Waterfront { turn_time: 1m, max_markets: 3 }, tx = Tx.for_test()
@@ -33,9 +31,7 @@ fn Waterfront.open_night(edit self, name: Str, addresses: [Addr]) -> List<(Guest
   guests = addresses.map(address => @arrive(address))
   for at, guest in guests { @enter(guest, "join {name} cook{at}") }
   @enter(guests[0], "start 2")
-  guests.map(
-    guest => (guest, resume_line(@take_outbox(guest, :flowing).text) else panic("no ticket"))
-  )
+  guests.map(guest => (guest, resume_line(@take_outbox(guest, :flowing).text)))
 }
 
 test "a full waterfront refuses a new market if no address has two paused nights" {
@@ -135,7 +131,7 @@ test "a rival who resumes on thousands of connections at once doesn't get a cook
   state.enter(ann, "join pier ann")
   state.enter(eve, "join pier {"e".repeat(16)}")
   state.enter(ann, "start")
-  line = resume_line(state.take_outbox(eve, :flowing).text) else panic("no ticket")
+  line = resume_line(state.take_outbox(eve, :flowing).text)
   _ = state.take_outbox(ann, :flowing)
 
   // Each of those connections can have a turn before ann's does, however fast she reads.
@@ -151,7 +147,7 @@ test "four rivals who keep changing their minds, on ever new connections, don't 
   guests = List.filled_by(5, _ => state.arrive(home))
   for at, guest in guests { state.enter(guest, "join pier {"e".repeat(15)}{at}") }
   state.enter(guests[0], "start")
-  tickets = guests.filter_map(guest => resume_line(state.take_outbox(guest, :flowing).text))
+  tickets = guests.map(guest => resume_line(state.take_outbox(guest, :flowing).text))
   for _ in 0..5 { state.undergo(:time_is_up) }
 
   // Each connection sends its burst of 50 lines before the first cook's has a turn.
@@ -240,7 +236,7 @@ test "whatever guests do, nothing panics and nothing is left behind" (seed: Int)
       expect seats.size <= 1 and seats.first() == state.guests.at(guest).market
 
       told = state.take_outbox(guest, :flowing).text
-      if resume_line(told) is some(line) { tickets = [line] }
+      if find_resume_line(told) is some(line) { tickets = [line] }
     }
   }
 
@@ -277,7 +273,7 @@ fn Prankster.pull(edit self, at: Int, prank: Prank) {
     @state.enter(guest, line) catch _ {}
   }
 
-  if resume_line(@state.take_outbox(guest, :flowing).text) is some(line) { @ticket = line }
+  if find_resume_line(@state.take_outbox(guest, :flowing).text) is some(line) { @ticket = line }
 }
 
 test "whatever a rival repeats, on however many connections, a cook soon hears no more of it" (
@@ -368,19 +364,6 @@ fn laying_line(edit rng: random.Rng, cooks: Int) -> Text {
   "put {skewer} {["a", "b"][rng.below(2)]}{rng.between(1, 3)}"
 }
 
-// Each skewer that was sold or went to the cats, as in "cook0's prawns 11/9".
-fn served_skewers(sales: Str) -> List<Text> {
-  words = sales.words().list()
-  var served = List<Text>()
-  for at, word in words {
-    if word.ends_with("'s") { served.push(words[at..at + 3].join(" ")) }
-  }
-
-  served.sorted()
-}
-
-const serving = "The skewers come off the coals"
-
 // Expects all but the owner to have been sent the same in both worlds, up to the crowd being
 // served. Returns whether it has been.
 fn compare_outboxes(edit worlds: [Waterfront], guests: [GuestId], owner: Int) -> Bool {
@@ -388,18 +371,15 @@ fn compare_outboxes(edit worlds: [Waterfront], guests: [GuestId], owner: Int) ->
   for cook, guest in guests {
     (first, second) =
       (worlds[0].take_outbox(guest, :flowing).text, worlds[1].take_outbox(guest, :flowing).text)
-    ((before, sales), (other_before, other_sales)) =
-      (first.cut_text(serving), second.cut_text(serving))
-    if cook != owner { expect before == other_before }
-    if sales is none { continue }
+    if cook != owner {
+      expect first.cut_text(serving).0 == second.cut_text(serving).0
+    }
+
+    if not first.contains(serving) { continue }
 
     // Only the owner's skewers come out differently, though the house may have laid the rest.
     is_served = true
-    rivals = [sales, other_sales].map(text => {
-      served_skewers((text else "").cut_text("Takings").0)
-        .filter(each => not each.starts_with("cook{owner}'s"))
-    })
-
+    rivals = [first, second].map(told => served(told).filter(each => each.cook != "cook{owner}"))
     expect rivals[0] == rivals[1]
   }
 
@@ -422,8 +402,7 @@ test "nobody else is sent a line, and no house cook makes a move, that depends o
   for _ in 0..players { state.undergo(:time_is_up) }
   told = guests.map(guest => state.take_outbox(guest, :flowing).text)
   expect told[..players].all(text => text.contains("> Lay your grill"))
-  resume_lines =
-    told.map(text => "resume {(text.cut_text("type: resume ").1 else "pier 0").cut('\n').0}")
+  resume_lines = told.map(text => find_resume_line(text) else "resume pier 0")
 
   owner = rng.below(players)
   var worlds = [state, state]
@@ -473,7 +452,7 @@ test "nobody else is sent a line, and no house cook makes a move, that depends o
   guests = List.filled_by(players, _ => state.arrive(home))
   for cook, guest in guests { state.enter(guest, "join pier cook{cook}") }
   state.enter(guests[0], "start {cooks}")
-  tickets = guests.filter_map(guest => resume_line(state.take_outbox(guest, :flowing).text))
+  tickets = guests.map(guest => resume_line(state.take_outbox(guest, :flowing).text))
 
   owner = rng.below(players)
   var worlds = [state, state]
@@ -511,7 +490,7 @@ test "however a night ends, everyone who didn't leave can learn the result that 
   guests = List.filled_by(players, _ => state.arrive(home))
   for cook, guest in guests { state.enter(guest, "join pier cook{cook}") }
   state.enter(guests[0], "start {cooks}")
-  tickets = guests.filter_map(guest => resume_line(state.take_outbox(guest, :flowing).text))
+  tickets = guests.map(guest => resume_line(state.take_outbox(guest, :flowing).text))
 
   var has_left = List.filled(players, false), last_news = ""
   while not last_news.contains(" the night! ==") {
