@@ -1,12 +1,11 @@
 // Follows practice from the line that's typed to the text that each cook is sent, on a fixed deal.
 import random
 import ./deal { Deal }
-import ./night { Night, ann, bob, dealt }
 import ./transcript { forecast_rows, is_served_as, layout, takes, total }
-import ./waterfront
+import ./waterfront { World, ann, bob, dealt }
 
 test "a cook can try skewers on anyone's coals, and nobody else hears of it" {
-  var night = Night.new()
+  var night = World.with_deal()
   own = night.send(ann, "try 1 5 8")
   expect own.starts_with("Practice on ann's coals:\n")
   expect layout(own) == "prawns a1 8/12, mishkaki a2 12/12, naan a3 12/16"
@@ -29,13 +28,13 @@ test "a cook can try skewers on anyone's coals, and nobody else hears of it" {
 }
 
 test "a portion is tried in the order that it was listed" {
-  var night = Night.new()
+  var night = World.with_deal()
   expect layout(night.send(ann, "divide 2 1\ntry A")) == "prawns a2 12/12, lobster a1 4/4"
   expect night.send(ann, "try C") == "! There's no such portion.\n"
 }
 
 test "practice that's refused changes nothing" {
-  var night = Night.new()
+  var night = World.with_deal()
   before = night.send(ann, "try 1 5 8\nlook")
   (line, message) = each(
     ("try 9", "The tray has no skewer 9."),
@@ -56,7 +55,7 @@ test "practice that's refused changes nothing" {
 }
 
 test "at the grills, any try is told that the draft is over" {
-  var night = Night.new()
+  var night = World.with_deal()
   _ = night.send(ann, "try 1\ndivide 8 1 5")
   _ = night.send(bob, "pick B")
   expect night.send(
@@ -67,7 +66,7 @@ test "at the grills, any try is told that the draft is over" {
 }
 
 test "a cook can lay a practice grill out of turn, once they have one" {
-  var night = Night.new()
+  var night = World.with_deal()
   _ = night.send(ann, "try 1 3")
   expect night.send(bob, each("put 3 b2", "flip 3 1")) == "! It isn't time to grill.\n"
   told = night.send(bob, "try 1 3\nput 3 b2")
@@ -77,7 +76,7 @@ test "a cook can lay a practice grill out of turn, once they have one" {
 }
 
 test "a 21st practice grill replaces the one that was last tried longest ago" {
-  var night = Night.new()
+  var night = World.with_deal()
   _ = night.send(ann, "try 1\nput 1 b3\ntry 2\nput 2 b3")
   for n in 0..18 {
     _ = night.send(ann, "try {["1", "2", "1 2"][n / 6]} {3 + n % 6}")
@@ -90,7 +89,7 @@ test "a 21st practice grill replaces the one that was last tried longest ago" {
 }
 
 test "try alone lists a cook's own practice grills, the latest tried first" {
-  var night = Night.new()
+  var night = World.with_deal()
   expect night.send(ann, "try 1 5 8\nput 8 b1\ntry 1 5 8 on bob\ntry 8 5 1\ntry") == """
     Your practice grills, latest first:
       1 prawns, 5 mishkaki**, 8 naan  on ann's coals  9,000
@@ -102,7 +101,7 @@ test "try alone lists a cook's own practice grills, the latest tried first" {
 }
 
 test "a real grill starts as its cook laid it in practice" {
-  var night = Night.new()
+  var night = World.with_deal()
   practiced = night.send(bob, "try 1 2\nput 2 b2")
   expect total(practiced) == "13,000, from Mei, Leila."
   anns = night.send(ann, "try 1 2 on bob")
@@ -117,16 +116,16 @@ test "a real grill starts as its cook laid it in practice" {
 }
 
 test "it keeps its flips, though it wasn't tried last and the clock made the pick" {
-  var night = Night.new()
+  var night = World.with_deal()
   _ = night.send(ann, "divide 1 2 3 4")
   practiced = [night.send(bob, "try A\nflip 1 2"), night.send(bob, "try B\nflip 5 7")].map(layout)
   _ = night.send(bob, "try 1")
-  waterfront.run_out_the_clock(edit night.state)
+  night.undergo(:time_is_up)
   expect practiced.has(layout(night.told(bob)))
 }
 
 test "the house cooks a grill as it lies if it was touched in practice" {
-  var night = Night.new()
+  var night = World.with_deal()
   _ = night.send(ann, "try 1 5 8\nput 8 b1\ndivide 8 1 5\nleave")
   told = night.send(bob, "pick B\nready")
   for served in ["prawns 8/12", "mishkaki 12/12", "naan 4/4"] {
@@ -137,7 +136,7 @@ test "the house cooks a grill as it lies if it was touched in practice" {
 }
 
 test "only a put or a flip that was accepted on that very grill keeps the house off it" {
-  var night = Night.new()
+  var night = World.with_deal()
   (lines, is_touched) = each(
     ("put 1 a1", true),
     ("flip 1 4\ntry 2\ntry 8 5 1", true),
@@ -149,7 +148,7 @@ test "only a put or a flip that was accepted on that very grill keeps the house 
 }
 
 test "practice with other skewers or another cook's coals is forgotten when the draft ends" {
-  var night = Night.new(each(dealt, Deal { ..dealt, coals: List.filled(2, dealt.coals[0]) }))
+  var night = World.with_deal(each(dealt, Deal { ..dealt, coals: List.filled(2, dealt.coals[0]) }))
   _ = night.send(ann, "try 1 5 8 on bob\nput 8 b3\ntry 1 5\nput 5 b3\ntry 1 5 8 2\ndivide 8 1 5")
   _ = night.send(bob, "try A on ann\nput 1 b3\npick B")
   expect layout(night.told(ann)) == "prawns a2 14/20, mishkaki a3 8/8, naan a1 4/4"
@@ -179,7 +178,7 @@ fn rows_shown(told: Str) -> List<Text> {
 }
 
 test "practice agrees with a plain model, and what it last showed comes off the coals" (seed: Int) {
-  var night = Night.new(), rng = random.new(seed), sketches = Map<(List<Int>, Text), Sketch>()
+  var night = World.with_deal(), rng = random.new(seed), sketches = Map<(List<Int>, Text), Sketch>()
   var shown = Map<List<Int>, Text>()
   for step in 0..40 {
     numbers = rng.sample([1, 3, 5, 6, 8], rng.between(2, 5))
@@ -225,7 +224,7 @@ test "practice agrees with a plain model, and what it last showed comes off the 
 }
 
 test "a try or a division with several faults is refused for the first" {
-  var night = Night.new()
+  var night = World.with_deal()
   (line, message) = each(
     ("try 2 2 1 1", "Skewer 1 is listed more than once."),
     ("try 1 2 3 4 5 6 6", "Skewer 6 is listed more than once."),

@@ -1,14 +1,13 @@
 // Follows `unready` from the line that's typed to the text that each cook is sent, on a fixed deal.
-import ./night { Night, ann, bob }
 import ./transcript { layout, takes, total }
-import ./waterfront
+import ./waterfront { World, ann, bob }
 
 const reopened = "ann isn't ready after all. Waiting for ann, bob.\n"
 const prompt = "> Lay your grill with put SKEWER SPOT and flip SKEWER BEAT, then type ready.\n"
 
 // Ann has the prawns, the mishkaki and the naan.
-fn at_the_grills() -> Night {
-  var night = Night.new()
+fn at_the_grills() -> World {
+  var night = World.with_deal()
   _ = night.send(ann, "divide 1 5 8")
   _ = night.send(bob, "pick B")
   night
@@ -74,7 +73,7 @@ test "unready doesn't change whether a cook has begun to lay" {
 }
 
 test "during the draft it isn't time for unready, even with a practice grill" {
-  var night = Night.new()
+  var night = World.with_deal()
   _ = night.send(ann, each("look", "try 1 5 8", "divide 1 5 8", "divide 1 5 8\ntry A"))
   expect night.send(each(ann, bob), "unready") == "! It isn't time to grill.\n"
 }
@@ -83,7 +82,7 @@ test "a reopened grill is cooked as it lies when the turn ends" {
   var night = at_the_grills()
   _ = night.send(ann, "ready\nunready\nput 8 b1")
   _ = night.send(bob, "ready")
-  waterfront.run_out_the_clock(edit night.state)
+  night.undergo(:time_is_up)
   told = night.told(bob)
   expect told.starts_with("ann is out of time.\n") and takes(told, "ann", "9,000")
 }
