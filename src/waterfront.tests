@@ -87,13 +87,21 @@ pub fn World.start_night(edit self) -> (Text, Text) fails Refusal {
   (resume_line(@told(ann)), resume_line(@told(bob)))
 }
 
-// Starts a night with a player at each address. Returns their connections and their resume lines.
-pub fn World.open_night(edit self, name: Str, addresses: [Addr]) -> List<(GuestId, Text)>
-    fails Refusal {
+// The players of a night, in the order of their seats, and the line that resumes each one's stall.
+pub data Players { guests: List<GuestId>, tickets: List<Text> }
+
+// Starts a night with a new player at each address, called cook0, cook1 and so on.
+pub fn World.open_night(
+  edit self,
+  market: Str,
+  addresses: [Addr],
+  cooks: CookCount = 2,
+  called: Str = "cook",
+) -> Players fails Refusal {
   guests = addresses.map(address => @arrive(address))
-  for at, guest in guests { @enter(guest, "join {name} cook{at}") }
-  @enter(guests[0], "start 2")
-  guests.map(guest => (guest, resume_line(@told(guest))))
+  for at, guest in guests { @enter(guest, "join {market} {called}{at}") }
+  @enter(guests[0], "start {cooks}")
+  Players { guests, tickets: guests.map(guest => resume_line(@told(guest))) }
 }
 
 pub const dealt = Deal {
@@ -139,9 +147,9 @@ test "a full waterfront refuses a new market if no address has two paused nights
   var world = World.new(), mail = Mail.new()
   for n in 0..9998 { world.state.join(edit mail, world.arrive(), "m{n}", "eve") }
   lines = [1, 2].map(n => {
-    (guest, line) = world.open_night("pier{n}", [:v4(u32(n))])[0]
-    world.disconnect(guest)
-    line
+    players = world.open_night("pier{n}", [:v4(u32(n))])
+    world.disconnect(players.guests[0])
+    players.tickets[0]
   })
 
   expect world.enter(world.arrive(:v4(each(1, 3))), "join quay di") fails :too_many_markets
@@ -175,18 +183,25 @@ test "whoever comes and goes, and from where, a new market closes just the night
     if players.is_empty() or rng.below(4) == 0 {
       is_full = world.state.sites.size() == room
       closed = if is_full { first_to_go(paused) } else { none }
-      opened = world.open_night("m{step}", addresses) catch :too_many_markets { [] }
+      opened = world.open_night("m{step}", addresses) catch :too_many_markets {
+        Players { guests: [], tickets: [] }
+      }
 
       // Nobody loses the only night that is paused from their address.
       for (name, address) in paused {
         if paused.count(other => other.1 == address) == 1 { expect world.state.sites.has(name) }
       }
 
-      expect opened.is_empty() == (is_full and closed is none)
+      expect opened.guests.is_empty() == (is_full and closed is none)
       players.retain(player => player.market != closed)
       paused.retain(night => night.0 != closed)
-      for at, (guest, resume) in opened {
-        players.push(Player { market: "m{step}", resume, guest, address: addresses[at] })
+      for at, guest in opened.guests {
+        players.push(Player {
+          market: "m{step}",
+          resume: opened.tickets[at],
+          guest,
+          address: addresses[at],
+        })
       }
     } else {
       at = rng.below(players.size)
@@ -245,10 +260,7 @@ test "a rival who resumes on thousands of connections at once doesn't get a cook
 
 test "four rivals who keep changing their minds, on ever new connections, don't get a cook dropped" {
   var world = World.new()
-  guests = List.filled_by(5, _ => world.arrive())
-  for at, guest in guests { world.enter(guest, "join pier {"e".repeat(15)}{at}") }
-  world.enter(guests[0], "start")
-  tickets = guests.map(guest => resume_line(world.told(guest)))
+  Players { guests, tickets } = world.open_night("pier", [home; 5], 5, called: "e".repeat(15))
   for _ in 0..5 { world.undergo(:time_is_up) }
 
   // Each connection sends its burst of 50 lines before the first cook's has a turn.
@@ -278,14 +290,19 @@ test "a move that just beats the clock doesn't cost the next cook their turn" {
   expect world.enter(bob, "pick a") succeeds
 }
 
-const busy_lines: List<Text> = [
+// Lines that take a seat, start a night or give a seat up.
+const seating_lines: List<Text> = [
   "join pier ann",
-  "join pier bo",
+  "join pier bob",
   "join pier cy",
   "join fort ann",
   "start",
   "start 3",
   "leave",
+]
+
+// Lines for a night that's under way, none of which changes who is in it.
+const playing_lines: List<Text> = [
   "divide 1 2 3 4",
   "divide 1 2 3 / 4 5 6 7",
   "pick a",
@@ -293,7 +310,7 @@ const busy_lines: List<Text> = [
   "pick c",
   "try",
   "try 4 3 2 1",
-  "try b on bo",
+  "try b on bob",
   "put 1 b3",
   "put 5 a1",
   "flip 2 1",
@@ -317,7 +334,7 @@ test "whatever guests do, nothing panics and nothing is left behind" (seed: Int)
       }
       1..=4 => world.call_time("pier", Clock.monotonic() + 2m)
       kind => {
-        lines = if kind == 5 { tickets } else { busy_lines }
+        lines = if kind == 5 { tickets } else { seating_lines + playing_lines }
         world.undergo(:types(guests[at], lines[rng.below(lines.size)]))
       }
     }
@@ -398,7 +415,7 @@ test "whatever a rival repeats, on however many connections, a cook soon hears n
     heard.push(eve.world.state.take_outbox(ann, :flowing))
   }
 
-  // There's room for four such rivals before ann would be dropped.
+  // Ann is spared gossip once she's behind, so her outbox stays far short of its limit.
   expect heard[0].text.size < max_outbox_size / 4
   expect heard[1].text == ""
 }
@@ -449,15 +466,14 @@ test "nobody else is sent a line, and no house cook makes a move, that depends o
 ) {
   var world = World.new(), rng = random.new(seed)
   players = rng.between(2, cooks)
-  guests = List.filled_by(players + 1, _ => world.arrive())
-  for cook in 0..players { world.enter(guests[cook], "join pier cook{cook}") }
-  world.enter(guests[0], "start {cooks}")
+  seated = world.open_night("pier", List.filled(players, home), cooks)
+  guests = seated.guests + [world.arrive()]
+  tickets = seated.tickets + ["resume pier 0"]
 
   // The clock divides, and then picks for each player but the divider.
   for _ in 0..players { world.undergo(:time_is_up) }
   told = guests.map(guest => world.told(guest))
   expect told[..players].all(text => text.contains("> Lay your grill"))
-  resume_lines = told.map(text => find_resume_line(text) else "resume pier 0")
 
   owner = rng.below(players)
   var worlds = [world, world]
@@ -474,7 +490,7 @@ test "nobody else is sent a line, and no house cook makes a move, that depends o
       1 => :types(guests[at], "leave")
       2 | 3 => :cut_off(guests[at])
       4..=6 => :types(guests[at], "ready")
-      7..=10 => :types(guests[at], resume_lines[at])
+      7..=10 => :types(guests[at], tickets[at])
       11..=14 => :types(guests[at], ["join pier eve", "start", "pick a", "divide 1"][rng.below(4)])
       15..=24 => :types(guests[at], "look")
       25..=28 => :types(guests[at], "unready")
@@ -504,10 +520,7 @@ test "nobody else is sent a line, and no house cook makes a move, that depends o
 ) {
   var world = World.new(), rng = random.new(seed)
   players = rng.between(2, cooks)
-  guests = List.filled_by(players, _ => world.arrive())
-  for cook, guest in guests { world.enter(guest, "join pier cook{cook}") }
-  world.enter(guests[0], "start {cooks}")
-  tickets = guests.map(guest => resume_line(world.told(guest)))
+  Players { guests, tickets } = world.open_night("pier", List.filled(players, home), cooks)
 
   owner = rng.below(players)
   var worlds = [world, world]
@@ -542,10 +555,7 @@ test "however a night ends, everyone who didn't leave can learn the result that 
 ) {
   var world = World.new(), rng = random.new(seed)
   players = rng.between(1, cooks)
-  guests = List.filled_by(players, _ => world.arrive())
-  for cook, guest in guests { world.enter(guest, "join pier cook{cook}") }
-  world.enter(guests[0], "start {cooks}")
-  tickets = guests.map(guest => resume_line(world.told(guest)))
+  Players { guests, tickets } = world.open_night("pier", List.filled(players, home), cooks)
 
   var has_left = List.filled(players, false), last_news = ""
   while not last_news.contains(" the night! ==") {
@@ -665,7 +675,7 @@ test "a cook who lags is spared all that others make of who came, went or is rea
       0 => :time_is_up
       1 => :cut_off(bob)
       2 | 3 => :types(bob, ticket)
-      kind => :types(if kind < 6 { ann } else { bob }, busy_lines[rng.between(7, 23)])
+      kind => :types(if kind < 6 { ann } else { bob }, rng.sample(playing_lines, 1)[0])
     }
 
     for edit each in worlds { each.undergo(event) }
