@@ -1,61 +1,17 @@
 // These tests run the real main on a simulated network and clock, so a wait takes no time and a
 // race can be repeated.
 import tasks
-import server/scenarios { Checkpoint, checkpoint, close, send_sigterm, wait, write_bytes }
+import server/scenarios { checkpoint, close, send_sigterm, wait, write_bytes }
 import ./help
 import ./narrator
-import ./transcript { answer, forecast_rows, is_served_as, resume_line }
+import ./scene {
+  expect_wrong_ticket, look, play_alone, reach_the_grills, read_lag, receive, receive_until, seat,
+  send, start_night, time_since,
+}
+import ./transcript { forecast_rows, is_served_as, resume_line }
 
 pub fn with_server(turn: Str = "1m", scenario: fn()) {
   scenarios.run(main, settings: ["--listen", "127.0.0.1:8090", "--turn-time", turn], scenario)
-}
-
-// Returns what arrives on the named connection within a second. The first use of a name connects.
-fn receive(client: Str) -> Text { write_bytes(client, "", 1s).bytes().utf8_lossy() }
-
-fn send(client: Str, line: Str) -> Text {
-  write_bytes(client, "{line}\r\n", 1s).bytes().utf8_lossy()
-}
-
-fn time_since(then: Checkpoint) -> Duration { Duration.from_ms(checkpoint().at - then.at) }
-
-// A scene's read returns this long after the last of the reply arrived.
-const read_lag = 100ms
-
-// Listens until `text` arrives, or for a minute. Returns all that arrived.
-fn receive_until(client: Str, text: Str) -> Text {
-  scenarios
-    .write_bytes_until(client, "", 1m, reply => reply.bytes().contains(text))
-    .bytes()
-    .utf8_lossy()
-}
-
-// Connects each cook under their own name, seats them at "pier", and discards what they're told.
-fn seat(cooks: [Str]) {
-  for cook in cooks { _ = send(cook, "join pier {cook}") }
-  for cook in cooks { _ = receive(cook) }
-}
-
-// Seats ann and bo, and plays until both are at their grills. Bo has skewers 1 to 4.
-fn reach_the_grills() {
-  seat(["ann", "bo"])
-  _ = send("ann", "start\ndivide 1 2 3 4")
-  _ = send("bo", "pick a")
-  _ = receive("ann")
-}
-
-// All that `look` shows, apart from the clock.
-fn look(client: Str) -> Text { send(client, "look").cut_text("This turn ends").0 }
-
-// Starts a night, answers each prompt, and returns all that the player was told.
-fn play_alone(client: Str, start: Str) -> Text {
-  var latest = send(client, start), told = copy latest
-  while answer(latest) is some(line) {
-    latest = send(client, line)
-    told.add(latest)
-  }
-
-  told
 }
 
 test "cooks hear who joins and leaves their own market" with scenarios {
@@ -64,10 +20,10 @@ test "cooks hear who joins and leaves their own market" with scenarios {
     expect send("ann", "join pier ann")
       == "ann sets up a stall at pier. Cooks: ann.\n{narrator.how_to_start}\n"
     _ = send("cy", "join fort cy")
-    _ = send("bo", "join pier bo")
-    expect receive("ann") == "bo sets up a stall at pier. Cooks: ann, bo.\n"
-    close("bo")
-    expect receive("ann") == "bo leaves pier.\n"
+    _ = send("bob", "join pier bob")
+    expect receive("ann") == "bob sets up a stall at pier. Cooks: ann, bob.\n"
+    close("bob")
+    expect receive("ann") == "bob leaves pier.\n"
     expect receive("cy") == ""
 
     reply = write_bytes("ann", "quit\nhelp\n", 1s)
@@ -88,9 +44,9 @@ test "a mistake is explained, and only an overlong line ends the connection" wit
     expect send("ann", "") == ""
     expect send("ann", "dance") == "! That isn't a command. Type help to list them.\n"
     expect send("ann", "join fort ann") == "! You're in a market already. Type leave first.\n"
-    expect send("bo", "join pier ann").ends_with("! A cook in that market has that name.\n")
-    expect send("bo", "leave") == "! You aren't in a market. Type join MARKET NAME.\n"
-    expect send("bo", "x".repeat(300)) == "That line is too long. Kwaheri!\n"
+    expect send("bob", "join pier ann").ends_with("! A cook in that market has that name.\n")
+    expect send("bob", "leave") == "! You aren't in a market. Type join MARKET NAME.\n"
+    expect send("bob", "x".repeat(300)) == "That line is too long. Kwaheri!\n"
   })
 }
 
@@ -108,23 +64,23 @@ test "a night needs two cooks, and takes no more once it has begun" with scenari
     seat(["ann"])
     expect send("ann", "ready") == "! The night hasn't begun. Type start.\n"
     expect send("ann", "start").starts_with("! You're the only cook here.")
-    seat(["bo", "cy"])
-    expect send("bo", "start 2") == "! There are 3 cooks here already.\n"
-    expect send("bo", "start").contains("== Round 1 of 6: ann divides ==")
-    expect send("bo", "start") == "! That market's night is under way.\n"
+    seat(["bob", "cy"])
+    expect send("bob", "start 2") == "! There are 3 cooks here already.\n"
+    expect send("bob", "start").contains("== Round 1 of 6: ann divides ==")
+    expect send("bob", "start") == "! That market's night is under way.\n"
     expect send("di", "join pier di").ends_with("! That market's night is under way.\n")
   })
 }
 
 test "the divider is left the last portion" with scenarios {
   with_server(() => {
-    seat(["ann", "bo", "cy"])
+    seat(["ann", "bob", "cy"])
     expect send("ann", "start").contains("> Divide the tray into 3 portions")
-    expect send("bo", "divide 1 2 3 / 4 5 6").ends_with("! It isn't your turn to divide.\n")
+    expect send("bob", "divide 1 2 3 / 4 5 6").ends_with("! It isn't your turn to divide.\n")
     expect send("ann", "divide 1 2 3 / 3 4 5 6") == "! Skewer 3 is listed more than once.\n"
-    expect send("ann", "divide 1 2 3 / 4 5 6").ends_with("Waiting for bo.\n")
+    expect send("ann", "divide 1 2 3 / 4 5 6").ends_with("Waiting for bob.\n")
     expect send("ann", "pick a") == "! It isn't your turn to pick.\n"
-    expect send("bo", "pick c").ends_with("bo picks C. Waiting for cy.\n")
+    expect send("bob", "pick c").ends_with("bob picks C. Waiting for cy.\n")
     expect send("ann", "pick a").ends_with("! It isn't your turn to pick.\n")
     expect receive("cy")
       .ends_with("> Pick a portion: pick A, pick B\nThis turn ends in 60 seconds.\n")
@@ -136,11 +92,11 @@ test "a try needs a night, and can have a portion that's taken on a house cook's
     with scenarios {
   with_server(() => {
     expect send("ann", "try 1").ends_with("! You aren't in a market. Type join MARKET NAME.\n")
-    seat(["ann", "bo", "cy"])
+    seat(["ann", "bob", "cy"])
     expect send("ann", each("try", "try 1")) == "! The night hasn't begun. Type start.\n"
     _ = send("ann", "start 4\ndivide 1 2 3 / 4 5 6 / 7 8 9")
-    _ = send("bo", "pick b")
-    told = send("bo", "try b on mama-zuhura")
+    _ = send("bob", "pick b")
+    told = send("bob", "try b on mama-zuhura")
     expect told.starts_with("Practice on mama-zuhura's coals:\n")
     expect send("cy", "try 4 5 6 on mama-zuhura").ends_with(told)
   })
@@ -150,12 +106,12 @@ test "nobody sees or moves another cook's skewers" with scenarios {
   with_server(() => {
     reach_the_grills()
     before = look("ann")
-    expect send("bo", "put 1 b3\nflip 1 2").contains("[1 ")
+    expect send("bob", "put 1 b3\nflip 1 2").contains("[1 ")
     expect look("ann") == before
     expect not before.contains("[1 ")
     expect send("ann", "put 1 a1") == "! That skewer isn't on your grill.\n"
-    expect send("bo", "ready") == "bo is ready. Waiting for ann.\n"
-    expect send("bo", "put 1 a1")
+    expect send("bob", "ready") == "bob is ready. Waiting for ann.\n"
+    expect send("bob", "put 1 a1")
       == "! You've said ready, so your grill is set. Type unready to change it.\n"
   })
 }
@@ -163,12 +119,12 @@ test "nobody sees or moves another cook's skewers" with scenarios {
 test "when cooks say ready at once, the crowd is served once" with scenarios {
   with_server(() => {
     reach_the_grills()
-    cooks = ["ann", "bo"]
+    cooks = ["ann", "bob"]
     replies = simulate(only: [], () => tasks.map(cooks, cook => send(cook, "ready\nready")))
     for at, cook in cooks {
       told = replies[at] + receive(cook)
       expect told.count("The skewers come off the coals") == 1
-      expect told.count("== Round 2 of 4: bo divides ==") == 1
+      expect told.count("== Round 2 of 4: bob divides ==") == 1
     }
   })
 }
@@ -189,7 +145,7 @@ test "the house takes over from a cook who leaves" with scenarios {
   with_server(() => {
     reach_the_grills()
     _ = send("ann", "ready")
-    _ = send("bo", "quit")
+    _ = send("bob", "quit")
     expect play_alone("ann", "").count("The skewers come off the coals") == 4
   })
 }
@@ -205,8 +161,7 @@ fn begin_to_lay() -> Text {
 
 test "a grill that a cook has begun to lay is cooked as it lies when she leaves" with scenarios {
   with_server(turn: "3m", () => {
-    seat(["ann", "bob"])
-    _ = send("ann", "start")
+    _ = start_night()
     forecast = begin_to_lay()
     _ = send("ann", each("leave", "quit"))
     expect is_served_as(forecast, receive("bob"), "ann")
@@ -215,7 +170,7 @@ test "a grill that a cook has begun to lay is cooked as it lies when she leaves"
 
 test "a night ends by the clock even if nobody moves" with scenarios {
   with_server(() => {
-    seat(["ann", "bo"])
+    seat(["ann", "bob"])
     _ = send("ann", "start")
     wait(58s)
     expect receive("ann") == ""
@@ -223,9 +178,9 @@ test "a night ends by the clock even if nobody moves" with scenarios {
     expect receive("ann").starts_with("ann is out of time.\nann has divided the tray.")
 
     for _ in 0..11 { wait(61s) }
-    expect receive("bo").ends_with("Type start to play another night, or leave.\n")
+    expect receive("bob").ends_with("Type start to play another night, or leave.\n")
     wait(2m)
-    expect receive("bo") == ""
+    expect receive("bob") == ""
   })
 }
 
@@ -234,52 +189,45 @@ test "moving skewers buys no time, and a late grill is cooked as it lies" with s
     reach_the_grills()
     _ = send("ann", "ready")
     wait(50s)
-    forecast = send("bo", "flip 1 1")
+    forecast = send("bob", "flip 1 1")
     wait(10s)
-    told = receive("bo")
-    expect told.starts_with("bo is out of time.")
-    expect is_served_as(forecast, told, "bo")
+    told = receive("bob")
+    expect told.starts_with("bob is out of time.")
+    expect is_served_as(forecast, told, "bob")
   })
 }
 
 test "a pick that races the clock is made once" with scenarios {
   with_server(() => {
-    seat(["ann", "bo"])
+    seat(["ann", "bob"])
     _ = send("ann", "start\ndivide 1 2 3 4")
     wait(59s + 100ms * each(0..20))
-    told = send("bo", "pick a") + receive("bo")
-    expect told.count("bo picks ") == 1
-    expect told.contains("bo is out of time.") == told.contains("! It isn't your turn to pick.")
+    told = send("bob", "pick a") + receive("bob")
+    expect told.count("bob picks ") == 1
+    expect told.contains("bob is out of time.") == told.contains("! It isn't your turn to pick.")
   })
 }
 
 test "the house minds a stall until its cook comes back with the ticket" with scenarios {
   with_server(() => {
-    seat(["ann", "bo"])
+    seat(["ann", "bob"])
     line = resume_line(send("ann", "start"))
-    expect not receive("bo").contains(line)
+    expect not receive("bob").contains(line)
     close("ann")
     wait(31s)
-    expect receive("bo").starts_with("{anns_drop}{anns_house_cook}ann has divided")
+    expect receive("bob").starts_with("{anns_drop}{anns_house_cook}ann has divided")
 
     guess = write_bytes("eve", "resume pier {"0".repeat(32)}\n{line}\n", 1s)
     expect guess.bytes().ends_with("! No stall has that ticket.\n") and guess.is_closed()
 
-    expect send("ann", line).contains("Waiting for bo.")
-    expect send("bo", "pick a").starts_with("ann is back.")
+    expect send("ann", line).contains("Waiting for bob.")
+    expect send("bob", "pick a").starts_with("ann is back.")
     expect receive("ann").contains("> Lay your grill")
   })
 }
 
 const anns_drop = "ann is cut off, and has 30 seconds to come back.\n"
 const anns_house_cook = "A house cook minds ann's stall.\n"
-
-// Seats ann and bob, starts their night, and returns the line that gets each of them back.
-fn start_night() -> (Text, Text) {
-  seat(["ann", "bob"])
-  anns = resume_line(send("ann", "start"))
-  (anns, resume_line(receive("bob")))
-}
 
 test "a divider who is cut off briefly finds the tray still whole" with scenarios {
   with_server(turn: "3m", () => {
@@ -380,8 +328,7 @@ test "a resume that races the house finds the tray whole or divided, and divided
 
 test "when several connections show one ticket, only one of them has the stall" with scenarios {
   with_server(() => {
-    seat(["ann", "bo"])
-    line = resume_line(send("ann", "start"))
+    (line, _) = start_night()
     _ = simulate(only: [], () => tasks.map(["x", "y"], client => send(client, line)))
     replies = ["ann", "x", "y"].map(client => send(client, "look"))
     expect replies.count(reply => reply.contains("> Divide the tray")) == 1
@@ -418,17 +365,17 @@ test "a night that everyone was cut off from waits for ten minutes" with scenari
     wait(10m)
     wait(2s)
     expect send("ann", line).ends_with("! No stall has that ticket.\n")
-    expect send("bo", "join pier bo").contains("Cooks: bo.")
+    expect send("bob", "join pier bob").contains("Cooks: bob.")
   })
 }
 
 test "a ticket is void once its cook has left, and gets no stall once its night is over"
     with scenarios {
   with_server(() => {
-    seat(["ann", "bo"])
+    seat(["ann", "bob"])
     anns = resume_line(send("ann", "start"))
-    bos = resume_line(send("bo", "leave"))
-    expect send("bo", bos) == "! No stall has that ticket.\n"
+    bobs = resume_line(send("bob", "leave"))
+    expect send("bob", bobs) == "! No stall has that ticket.\n"
     _ = play_alone("ann", "look")
     expect send("eve", anns).contains("That night is over.\n")
     expect send("eve", "look") == "! You aren't in a market. Type join MARKET NAME.\n"
@@ -437,7 +384,7 @@ test "a ticket is void once its cook has left, and gets no stall once its night 
 
 test "a ticket is void once its cook has quit" with scenarios {
   with_server(() => {
-    seat(["ann", "bo"])
+    seat(["ann", "bob"])
     line = resume_line(send("ann", "start\nquit"))
     expect send("eve", line).ends_with("! No stall has that ticket.\n")
   })
@@ -445,35 +392,35 @@ test "a ticket is void once its cook has quit" with scenarios {
 
 test "a line that's left unfinished for three minutes ends the connection" with scenarios {
   with_server(() => {
-    seat(["ann", "bo"])
-    _ = write_bytes("bo", "loo", 1s)
+    seat(["ann", "bob"])
+    _ = write_bytes("bob", "loo", 1s)
     wait(170s)
     expect receive("ann") == ""
     wait(15s)
-    expect receive("ann") == "bo leaves pier.\n"
+    expect receive("ann") == "bob leaves pier.\n"
   })
 }
 
 test "a flood of lines is slowed, and none is lost" with scenarios {
   with_server(() => {
-    seat(["ann", "bo"])
-    _ = write_bytes("bo", "leave\njoin pier bo\n".repeat(100), 0s)
+    seat(["ann", "bob"])
+    _ = write_bytes("bob", "leave\njoin pier bob\n".repeat(100), 0s)
     since = checkpoint()
     var told = ""
-    while told.count("bo sets up") < 100 and checkpoint().at - since.at < 60_000 {
+    while told.count("bob sets up") < 100 and checkpoint().at - since.at < 60_000 {
       told.add(receive("ann"))
     }
 
-    expect told.count("bo sets up") == 100
+    expect told.count("bob sets up") == 100
     expect checkpoint().at - since.at >= 14_000
   })
 }
 
 test "a player who never reads doesn't hold up the others" with scenarios {
   with_server(() => {
-    seat(["ann", "bo"])
+    seat(["ann", "bob"])
     _ = send("ann", "start\ndivide 1 2 3 4")
-    _ = write_bytes("bo", "look\n".repeat(500), 0s)
+    _ = write_bytes("bob", "look\n".repeat(500), 0s)
     for _ in 0..12 { wait(61s) }
     expect receive("ann").ends_with("Type start to play another night, or leave.\n")
   })
@@ -482,9 +429,9 @@ test "a player who never reads doesn't hold up the others" with scenarios {
 test "a quiet guest is disconnected, unless they have a stall" with scenarios {
   with_server(() => {
     seat(["ann"])
-    _ = receive("bo")
+    _ = receive("bob")
     wait(2h)
-    expect receive("bo") == "You've been quiet for too long. Kwaheri!\n"
+    expect receive("bob") == "You've been quiet for too long. Kwaheri!\n"
     expect look("ann").starts_with("Cooks at pier: ann.")
   })
 }
@@ -596,7 +543,7 @@ test "an unready that races the last ready either holds the crowd or comes too l
   with_server(() => {
     reach_the_grills()
     _ = send("ann", "ready")
-    lines = [("ann", "unready"), ("bo", "ready")]
+    lines = [("ann", "unready"), ("bob", "ready")]
     replies = simulate(only: [], () => tasks.map(lines, ((cook, line)) => send(cook, line)))
     is_late = replies[0].contains("! It isn't time to grill.")
     for at, (cook, _) in lines {
@@ -611,16 +558,16 @@ test "one connection can change its mind as often and as fast as it likes" with 
   with_server(turn: "3m", () => {
     reach_the_grills()
     wait(10s)
-    _ = write_bytes("bo", "ready\nunready\n".repeat(200), 0s)
+    _ = write_bytes("bob", "ready\nunready\n".repeat(200), 0s)
     var told = ""
     for _ in 0..8 {
       wait(5s)
-      expect not receive("bo").contains("! ")
+      expect not receive("bob").contains("! ")
       told.add(receive("ann"))
     }
 
     expect told
-      == "bo is ready. Waiting for ann.\nbo isn't ready after all. Waiting for ann, bo.\n".repeat(
+      == "bob is ready. Waiting for ann.\nbob isn't ready after all. Waiting for ann, bob.\n".repeat(
         200
       )
   })
@@ -697,11 +644,6 @@ test "a cook who left before the end isn't given the result" with scenarios {
     expect send("bob", "ready").contains(" the night! ==")
     expect_wrong_ticket("ann", anns)
   })
-}
-
-fn expect_wrong_ticket(client: Str, line: Str) {
-  reply = write_bytes(client, "{line}\n", 1s)
-  expect reply.bytes().ends_with("! No stall has that ticket.\n") and reply.is_closed()
 }
 
 test "a mistyped try is told how to type it, except at the grills" with scenarios {
