@@ -1,12 +1,11 @@
 // These tests run the real main on a simulated network and clock, so a wait takes no time and a
 // race can be repeated.
-import tasks
 import server/scenarios { checkpoint, close, send_sigterm, wait, write_bytes }
 import ./help
 import ./narrator
 import ./scene {
-  expect_wrong_ticket, look, play_alone, reach_the_grills, read_lag, receive, receive_until, seat,
-  send, start_night, time_since,
+  anns_house_cook, expect_wrong_ticket, look, play_alone, reach_the_grills, read_lag, receive,
+  receive_until, seat, send, start_night, time_since,
 }
 import ./transcript { forecast_rows, is_served_as, resume_line }
 
@@ -150,24 +149,6 @@ test "the house takes over from a cook who leaves" with scenarios {
   })
 }
 
-// Plays on from the start of a night until bob is ready and ann has begun to lay skewers 1 to 4.
-// Returns her last forecast.
-fn begin_to_lay() -> Text {
-  _ = send("ann", "divide 1 2 3 4")
-  _ = send("bob", "pick B\nready")
-  _ = send("ann", "put 1 b3")
-  send("ann", "flip 1 3")
-}
-
-test "a grill that a cook has begun to lay is cooked as it lies when she leaves" with scenarios {
-  with_server(turn: "3m", () => {
-    _ = start_night()
-    forecast = begin_to_lay()
-    _ = send("ann", each("leave", "quit"))
-    expect is_served_as(forecast, receive("bob"), "ann")
-  })
-}
-
 test "a night ends by the clock even if nobody moves" with scenarios {
   with_server(() => {
     seat(["ann", "bob"])
@@ -205,124 +186,6 @@ test "a pick that races the clock is made once" with scenarios {
     told = send("bob", "pick a") + receive("bob")
     expect told.count("bob picks ") == 1
     expect told.contains("bob is out of time.") == told.contains("! It isn't your turn to pick.")
-  })
-}
-
-test "the house minds a stall until its cook comes back with the ticket" with scenarios {
-  with_server(() => {
-    seat(["ann", "bob"])
-    line = resume_line(send("ann", "start"))
-    expect not receive("bob").contains(line)
-    close("ann")
-    wait(31s)
-    expect receive("bob").starts_with("{anns_drop}{anns_house_cook}ann has divided")
-
-    guess = write_bytes("eve", "resume pier {"0".repeat(32)}\n{line}\n", 1s)
-    expect guess.bytes().ends_with("! No stall has that ticket.\n") and guess.is_closed()
-
-    expect send("ann", line).contains("Waiting for bob.")
-    expect send("bob", "pick a").starts_with("ann is back.")
-    expect receive("ann").contains("> Lay your grill")
-  })
-}
-
-const anns_drop = "ann is cut off, and has 30 seconds to come back.\n"
-const anns_house_cook = "A house cook minds ann's stall.\n"
-
-test "a divider who is cut off briefly finds the tray still whole" with scenarios {
-  with_server(turn: "3m", () => {
-    (anns, _) = start_night()
-    close("ann")
-    expect receive("bob") == anns_drop
-    wait(5s)
-    expect send("ann", anns).contains("> Divide the tray")
-    expect send("ann", "divide 1 2 3 4").starts_with("ann has divided the tray.")
-
-    // Her 30 seconds stopped when she came back.
-    wait(1m)
-    expect not receive("bob").contains("house cook")
-  })
-}
-
-test "after 30 seconds the house minds a stall, and doesn't wait again" with scenarios {
-  with_server(turn: "3m", () => {
-    _ = start_night()
-    wait(250ms * each(0..4))
-    close("ann")
-    drop = checkpoint()
-    wait(29s)
-    expect receive("bob") == anns_drop
-    expect receive_until("bob", "> Pick").starts_with("{anns_house_cook}ann has divided the tray.")
-    expect 30s <= time_since(drop) - read_lag <= 31s
-    expect send("bob", "pick A").contains("ann is ready. Waiting for bob.")
-  })
-}
-
-test "a cook who is cut off briefly finds her grill as she left it" with scenarios {
-  with_server(turn: "3m", () => {
-    (anns, _) = start_night()
-    forecast = begin_to_lay()
-    expect forecast_rows(forecast)
-      .any(row => row.number == "1" and row.spot == "b3" and row.flip == 3)
-    close("ann")
-    wait(5s)
-    expect send("ann", anns).contains("{forecast}> Lay your grill")
-    expect send("ann", "flip 1 5").starts_with("Your grill:")
-    expect not receive("bob").contains("The skewers come off the coals")
-  })
-}
-
-test "the grill of a cook who stays away is cooked as it lies after 30 seconds" with scenarios {
-  with_server(turn: "3m", () => {
-    _ = start_night()
-    forecast = begin_to_lay()
-    close("ann")
-    drop = checkpoint()
-    expect is_served_as(forecast, receive_until("bob", "== Round 2"), "ann")
-    expect 30s <= time_since(drop) - read_lag <= 31s
-  })
-}
-
-test "dropping and resuming doesn't stretch a turn" with scenarios {
-  with_server(turn: "10s", () => {
-    seat(["ann", "bob"])
-    start = checkpoint()
-    anns = resume_line(send("ann", "start"))
-    for drop in [3s, 6s, 9s] {
-      wait(drop - time_since(start))
-      close("ann")
-      wait(1s)
-      _ = write_bytes("ann", "{anns}\n", 0s)
-    }
-
-    expect receive_until("bob", "> Pick").contains("ann is out of time.\nann has divided the tray.")
-    expect 10s <= time_since(start) - read_lag <= 11s
-  })
-}
-
-test "when a paused night is resumed, a cook who is still cut off has 30 seconds" with scenarios {
-  with_server(turn: "3m", () => {
-    (anns, bobs) = start_night()
-    for cook in each(["ann", "bob"], ["bob", "ann"]) { close(cook) }
-    wait(2m)
-    told = send("bob", bobs)
-    expect told.contains("bob is back.\n{anns_drop}") and not told.contains("Portions:")
-    wait(20s)
-    expect send("ann", anns).contains("> Divide the tray")
-  })
-}
-
-test "a resume that races the house finds the tray whole or divided, and divided once"
-    with scenarios {
-  with_server(() => {
-    (anns, _) = start_night()
-    close("ann")
-    wait(29500ms + 100ms * each(0..20))
-    is_whole = send("ann", anns).contains("> Divide the tray")
-    wait(2s)
-    told = receive("bob")
-    expect told.count(anns_house_cook) == Int(not is_whole)
-    expect told.count("ann has divided") == Int(not is_whole)
   })
 }
 

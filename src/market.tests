@@ -1,6 +1,5 @@
 import random { Rng }
 import tasks
-import ./crowd
 import ./deal { Deal }
 import ./transcript { forecast_rows, is_served_as, resume_line }
 
@@ -9,9 +8,9 @@ pub fn redeal(edit market: Market, dealt: Deal) {
 }
 
 // A market whose players are cook0, cook1 and so on. `told` has the lines that each was sent.
-type Pier { market: Market, told: List<List<Text>> }
+pub type Pier { pub market: Market, pub told: List<List<Text>> }
 
-fn Pier.new(players: Int) -> Pier {
+pub fn Pier.new(players: Int) -> Pier {
   var market = Market.new("pier", 1m), mail = Mail.new()
   for cook in 0..players { market.join(edit mail, GuestId(cook), "cook{cook}") }
   Pier { market, told: List.filled(players, List<Text>()) }
@@ -23,34 +22,42 @@ fn Pier.deliver(edit self, mail: Mail) {
   }
 }
 
-fn Pier.start(edit self, cooks: CookCount) {
+pub fn Pier.start(edit self, cooks: CookCount) {
   var mail = Mail.new()
   @market.start(edit mail, cooks, gap: 0s)
   @deliver(mail)
 }
 
-fn Pier.play(edit self, cook: Int, move: Move) {
+pub fn Pier.play(edit self, cook: Int, move: Move) {
   var mail = Mail.new()
   @market.play(edit mail, GuestId(cook), move)
   @deliver(mail)
 }
 
 // What the waterfront's clock does to a market that it isn't going to close.
-fn Market.tick(edit self, edit mail: Mail) {
+pub fn Pier.tick(edit self, edit mail: Mail) {
   now = Clock.monotonic()
-  if not @is_deserted() and @is_overdue(now) { @call_time(edit mail, now) }
+  if not @market.is_deserted() and @market.is_overdue(now) { @market.call_time(edit mail, now) }
 }
 
-fn Pier.ticket(self, cook: Int) -> Text {
+pub fn Pier.game(self) -> read Game { @market.game() }
+
+pub fn Pier.is_over(self) -> Bool { @market.night is none }
+
+pub fn Pier.is_here(self, cook: Int) -> Bool { @market.seats[cook].guest is not none }
+
+pub fn Pier.can_resume(self, cook: Int) -> Bool { @market.seats[cook].ticket is not none }
+
+pub fn Pier.ticket(self, cook: Int) -> Text {
   resume_line(@told[cook].join("\n")).strip_prefix("resume pier ") else panic("wrong market")
 }
 
-fn has_a_move(night: Game, cook: Int) -> Bool {
+pub fn has_a_move(night: Game, cook: Int) -> Bool {
   night.awaits(cook) or night.stall(cook) is not none
 }
 
 // Any move that's allowed. At an open grill, one in six is `ready`.
-fn random_move(edit rng: Rng, night: Game, cook: Int) -> Move {
+pub fn random_move(edit rng: Rng, night: Game, cook: Int) -> Move {
   match night.stage {
     :dividing => {
       var tray = copy night.deal.tray, portions = List.filled(night.cooks, List<Int>())
@@ -132,7 +139,7 @@ test "each player alone is told a ticket of their own, which gets just their sta
 
     var mail = Mail.new()
     expect pier.market.resume(edit mail, GuestId(10 + cook), ticket) == GuestId(cook)
-    expect pier.market.seat_of(GuestId(10 + cook)) == cook
+    expect pier.market.guests()[cook] == GuestId(10 + cook)
     expect not mail.letters.any(letter => tickets.any(secret => letter.text.contains(secret)))
   }
 }
@@ -184,155 +191,7 @@ test "a stall can be reopened 40 times at once and then 5 a second, whatever a r
 
   pier.play(0, :ready)
   expect pier.play(0, :unready) fails :too_many_reopenings
-  expect pier.market.awaited() == [1]
-}
-
-// Changes with each turn: the round, the number of picks so far, and whether the tray is divided.
-fn turn_of(night: Game) -> (Int, Int?) { (night.history.size, night.draft()?.picks.size) }
-
-type Presence = here | cut_off(until: MonotonicTime) | minded | gone
-
-// Who moves when, as NOTES.md puts it. It shares the game and the house's choice of moves with a
-// market, but none of its timing.
-type Model { night: Game, cooks: List<Presence>, turn_ends: MonotonicTime }
-
-fn Model.is_paused(self) -> Bool { not @cooks.has(:here) }
-
-fn Model.play(edit self, cook: Int, moves: [Move]) {
-  turn = turn_of(@night)
-  for move in moves { _ = @night.play(cook, move) }
-  if turn_of(@night) != turn { @turn_ends = Clock.monotonic() + 1m }
-}
-
-fn Model.let_house_play(edit self) {
-  if @is_paused() { return }
-  while @night.awaited().first_where(each => @cooks[each] is :minded | :gone) is some(cook) {
-    @play(cook, house.moves(@night, cook))
-  }
-}
-
-fn Model.resume(edit self, cook: Int) {
-  if @is_paused() {
-    @turn_ends = Clock.monotonic() + 1m
-    for edit other in @cooks {
-      if other != :gone { other = :cut_off(Clock.monotonic() + 30s) }
-    }
-  }
-
-  @cooks[cook] = :here
-}
-
-// Lets one second pass, so that whatever falls due first happens first.
-fn Model.reach(edit self, time: MonotonicTime) {
-  if @is_paused() { return }
-  for edit cook in @cooks {
-    if cook == :cut_off(time) { cook = :minded }
-  }
-
-  @let_house_play()
-  if @turn_ends != time { return }
-  for cook in @night.awaited() {
-    @play(cook, if @night.stage is :grilling(_, _) { [:ready] } else { house.moves(@night, cook) })
-  }
-
-  @let_house_play()
-}
-
-test "however cooks come and go, a stall is played just when a plain model says" (
-  seed: Int,
-  cooks: CookCount,
-) {
-  var pier = Pier.new(cooks), rng = random.new(seed)
-  pier.start(cooks)
-  var model = Model {
-    night: pier.market.game(),
-    cooks: List.filled(cooks, Presence.here),
-    turn_ends: Clock.monotonic() + 1m,
-  }
-
-  for _ in 0..100 {
-    var mail = Mail.new()
-    (cook, before, now) = (rng.below(cooks), model.cooks, Clock.monotonic())
-    match rng.below(30) {
-      0 => if before[cook] == :here {
-        pier.market.leave(edit mail, GuestId(cook), :left)
-        model.cooks[cook] = :gone
-      }
-      1..=7 => if before[cook] == :here {
-        pier.market.leave(edit mail, GuestId(cook), :cut_off)
-        model.cooks[cook] = :cut_off(now + 30s)
-      }
-      8..=14 => if before[cook] != :gone {
-        _ = pier.market.resume(edit mail, GuestId(cook), pier.ticket(cook))
-        model.resume(cook)
-      }
-      15..=22 => {
-        // The market's clock ticks only at the end of this, when several things may be due.
-        seconds = [1, 9, 10, 20, 29, 30][rng.below(6)]
-        _ = tasks.sleep(1s * seconds)
-        pier.market.tick(edit mail)
-        for second in 1..=seconds { model.reach(now + 1s * second) }
-      }
-      else => if before[cook] == :here and has_a_move(model.night, cook) {
-        move = random_move(edit rng, model.night, cook)
-        pier.play(cook, move)
-        model.play(cook, [move])
-      }
-    }
-
-    model.let_house_play()
-    expect (pier.market.night is none) == (model.night.stage is :over)
-    night = pier.market.night else return
-    expect night.stage == model.night.stage and night.history == model.night.history
-
-    // Everyone who is here is told once when the house takes over.
-    for each, presence in model.cooks {
-      told = mail.letters.count(letter => letter.text == "A house cook minds cook{each}'s stall.")
-      is_news = presence == :minded and before[each] != :minded
-      expect told == if is_news { model.cooks.count(other => other == :here) } else { 0 }
-    }
-  }
-}
-
-test "whoever comes and goes, a grill that its cook has touched is served as she last laid it" (
-  seed: Int,
-  cooks: CookCount,
-) {
-  var pier = Pier.new(cooks), rng = random.new(seed), mail = Mail.new()
-  pier.start(cooks)
-  var laid = Map<Int, List<crowd.Offer>>()
-  for _ in 0..100 {
-    round = pier.market.game().history.size
-    cook = rng.below(cooks)
-    is_here = pier.market.seats[cook].guest is not none
-    match rng.below(20) {
-      0 => if is_here { pier.market.leave(edit mail, GuestId(cook), :left) }
-      1 | 2 => if is_here { pier.market.leave(edit mail, GuestId(cook), :cut_off) }
-      3..=5 => if pier.market.seats[cook].ticket is not none {
-        _ = pier.market.resume(edit mail, GuestId(cook), pier.ticket(cook))
-      }
-      6..=8 => {
-        _ = tasks.sleep(20s)
-        pier.market.tick(edit mail)
-      }
-      else => if is_here and has_a_move(pier.market.game(), cook) {
-        move = random_move(edit rng, pier.market.game(), cook)
-        pier.play(cook, move)
-        if move is :put(_, _) | :flip(_, _) {
-          stall = pier.market.game().stall(cook) else panic("she's still at her grill")
-          laid[cook] = game.offers_from(cook, stall.grill)
-        }
-      }
-    }
-
-    if pier.market.night is none { return }
-    sales = pier.market.game().history.get(round) else continue
-    for owner, offers in laid {
-      expect sales.offers.filter(offer => offer.cook == owner) == offers
-    }
-
-    laid = Map()
-  }
+  expect pier.game().awaited() == [1]
 }
 
 test "whoever comes and goes, the crowd waits for a cook who is there and has reopened her grill" (
@@ -341,36 +200,34 @@ test "whoever comes and goes, the crowd waits for a cook who is there and has re
 ) {
   var pier = Pier.new(cooks), rng = random.new(seed), mail = Mail.new()
   pier.start(cooks)
-  while pier.market.game().stall(0) is none {
-    cook = pier.market.awaited()[0]
-    pier.play(cook, random_move(edit rng, pier.market.game(), cook))
+  while pier.game().stall(0) is none {
+    cook = pier.game().awaited()[0]
+    pier.play(cook, random_move(edit rng, pier.game(), cook))
   }
 
   turn_ends = Clock.monotonic() + 1m
   for move in [Move.ready, :unready] { pier.play(0, move) }
-  reopened = copy pier.market.game().stall(0)?.grill
+  reopened = copy pier.game().stall(0)?.grill
   while Clock.monotonic() < turn_ends {
-    expect pier.market.game().history.is_empty()
-    expect pier.market.game().stall(0)?.grill == reopened
+    expect pier.game().history.is_empty()
+    expect pier.game().stall(0)?.grill == reopened
     rival = rng.between(1, cooks - 1)
-    is_here = pier.market.seats[rival].guest is not none
+    is_here = pier.is_here(rival)
     match rng.below(20) {
       0 => if is_here { pier.market.leave(edit mail, GuestId(rival), :left) }
       1 | 2 => if is_here { pier.market.leave(edit mail, GuestId(rival), :cut_off) }
-      3 => if pier.market.seats[rival].ticket is not none {
+      3 => if pier.can_resume(rival) {
         _ = pier.market.resume(edit mail, GuestId(rival), pier.ticket(rival))
       }
       4..=8 => {
         _ = tasks.sleep(5s)
-        pier.market.tick(edit mail)
+        pier.tick(edit mail)
       }
-      else => if is_here {
-        pier.play(rival, random_move(edit rng, pier.market.game(), rival))
-      }
+      else => if is_here { pier.play(rival, random_move(edit rng, pier.game(), rival)) }
     }
   }
 
-  expect pier.market.game().history.size == 1
+  expect pier.game().history.size == 1
 }
 
 test "each night has a deal of its own" {
@@ -385,14 +242,14 @@ test "the news names the portion that was picked, and everyone who is awaited" (
 ) {
   var pier = Pier.new(cooks), rng = random.new(seed)
   pier.start(cooks)
-  while pier.market.game().history.is_empty() {
-    cook = rng.sample(pier.market.awaited(), 1)[0]
-    move = random_move(edit rng, pier.market.game(), cook)
+  while pier.game().history.is_empty() {
+    cook = rng.sample(pier.game().awaited(), 1)[0]
+    move = random_move(edit rng, pier.game(), cook)
     pier.told = List.filled(cooks, List<Text>())
     pier.play(cook, move)
-    if move is :put(_, _) | :flip(_, _) or not pier.market.game().history.is_empty() { continue }
+    if move is :put(_, _) | :flip(_, _) or not pier.game().history.is_empty() { continue }
 
-    waiting = "Waiting for {pier.market.awaited().map(each => "cook{each}").join(", ")}."
+    waiting = "Waiting for {pier.game().awaited().map(each => "cook{each}").join(", ")}."
     for lines in pier.told {
       expect lines.any(line => line.ends_with(waiting))
       if move is :pick(portion) {

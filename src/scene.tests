@@ -61,3 +61,6 @@ pub fn expect_wrong_ticket(client: Str, line: Str) {
   reply = write_bytes(client, "{line}\n", 1s)
   expect reply.bytes().ends_with("! No stall has that ticket.\n") and reply.is_closed()
 }
+
+pub const anns_drop = "ann is cut off, and has 30 seconds to come back.\n"
+pub const anns_house_cook = "A house cook minds ann's stall.\n"

@@ -12,7 +12,7 @@ fn make_moves(edit world: World, moves: Int) -> Text {
 }
 
 // Has the server's own `run_line` take a line once `delay` has passed. Outboxes start out empty.
-fn run_after(edit world: World, delay: Duration, guest: GuestId, line: Str) {
+pub fn run_after(edit world: World, delay: Duration, guest: GuestId, line: Str) {
   for cook in [guest, bob] { _ = world.told(cook) }
   _ = tasks.sleep(delay)
   with Shared = shared_state.new(world.state) {
@@ -33,15 +33,6 @@ test "whatever is typed over a second after a turn has run out comes after the h
   }
 
   expect world.told(bob).cut('\n').0.ends_with(" is out of time.")
-}
-
-test "a resume that's over a second late comes after the house has minded the stall" {
-  var world = World.new()
-  (anns, _) = world.start_night()
-  world.disconnect(ann)
-  returning = world.arrive()
-  run_after(edit world, 31_001ms, returning, anns)
-  expect world.told(bob).starts_with("A house cook minds ann's stall.\nann has divided the tray.")
 }
 
 test "a mistyped try that's over a second late finds that the house has ended the draft" {
