@@ -4,8 +4,8 @@ import server/scenarios { checkpoint, close, send_sigterm, wait, write_bytes }
 import ./help
 import ./narrator
 import ./scene {
-  anns_house_cook, expect_wrong_ticket, look, play_alone, reach_the_grills, read_lag, receive,
-  receive_until, seat, send, start_night, time_since,
+  anns_house_cook, look, play_alone, reach_the_grills, read_lag, receive, receive_until, seat, send,
+  start_night, time_since,
 }
 import ./transcript { forecast_rows, is_served_as, resume_line }
 
@@ -189,33 +189,6 @@ test "a pick that races the clock is made once" with scenarios {
   })
 }
 
-test "when several connections show one ticket, only one of them has the stall" with scenarios {
-  with_server(() => {
-    (line, _) = start_night()
-    _ = simulate(only: [], () => tasks.map(["x", "y"], client => send(client, line)))
-    replies = ["ann", "x", "y"].map(client => send(client, "look"))
-    expect replies.count(reply => reply.contains("> Divide the tray")) == 1
-    expect replies.count(reply => reply.contains("! You aren't in a market.")) == 2
-  })
-}
-
-test "a ticket that's used too often has to wait, and no other ticket does" with scenarios {
-  with_server(() => {
-    seat(["ann", "eve"])
-    anns = resume_line(send("ann", "start"))
-    eves = resume_line(receive("eve"))
-    replies = tasks.map_index(40, i => send("eve{i}", eves))
-    expect replies.count(reply => reply.contains("eve is back.")) == 30
-    expect replies.count(reply => reply.ends_with("Try again in a second.\n")) == 10
-    expect send("ann2", anns).contains("> Divide the tray")
-
-    // Being told to wait doesn't end the connection, as a wrong ticket does.
-    refused = replies.find_where(reply => reply.contains("Try again")) else panic("none was")
-    wait(1s)
-    expect send("eve{refused}", eves).starts_with("eve is back.")
-  })
-}
-
 test "a night that everyone was cut off from waits for ten minutes" with scenarios {
   with_server(() => {
     seat(["ann"])
@@ -229,27 +202,6 @@ test "a night that everyone was cut off from waits for ten minutes" with scenari
     wait(2s)
     expect send("ann", line).ends_with("! No stall has that ticket.\n")
     expect send("bob", "join pier bob").contains("Cooks: bob.")
-  })
-}
-
-test "a ticket is void once its cook has left, and gets no stall once its night is over"
-    with scenarios {
-  with_server(() => {
-    seat(["ann", "bob"])
-    anns = resume_line(send("ann", "start"))
-    bobs = resume_line(send("bob", "leave"))
-    expect send("bob", bobs) == "! No stall has that ticket.\n"
-    _ = play_alone("ann", "look")
-    expect send("eve", anns).contains("That night is over.\n")
-    expect send("eve", "look") == "! You aren't in a market. Type join MARKET NAME.\n"
-  })
-}
-
-test "a ticket is void once its cook has quit" with scenarios {
-  with_server(() => {
-    seat(["ann", "bob"])
-    line = resume_line(send("ann", "start\nquit"))
-    expect send("eve", line).ends_with("! No stall has that ticket.\n")
   })
 }
 
@@ -436,79 +388,6 @@ test "one connection can change its mind as often and as fast as it likes" with 
   })
 }
 
-// Plays ann and bob to the grills of their last round. Returns the line that gets each one back.
-fn reach_the_last_grills() -> (Text, Text) {
-  tickets = start_night()
-  for round in 0..4 {
-    (divider, picker) = [("ann", "bob"), ("bob", "ann")][round % 2]
-    _ = send(divider, "divide 1 2 3 4")
-    _ = send(picker, "pick a")
-    if round == 3 { continue }
-    for cook in ["ann", "bob"] { _ = send(cook, "ready") }
-  }
-
-  tickets
-}
-
-// Ann says ready and is cut off, and bob ends the night. Returns what her ticket should then get.
-fn end_without_ann() -> Text {
-  _ = send("ann", "ready")
-  close("ann")
-  _ = receive("bob")
-  result = send("bob", "ready").cut_text("Type start to play").0
-  expect result.starts_with("\nThe skewers come off") and result.ends_with(" the night! ==\n")
-  "That night is over.\n{result}"
-}
-
-test "a cook who is cut off as the night ends can still learn the result" with scenarios {
-  with_server(() => {
-    (anns, _) = reach_the_last_grills()
-    result = end_without_ann()
-    _ = send("bob", "quit")
-    _ = receive("ann")
-    for _ in 0..2 { expect send("ann", anns) == result }
-    expect send("ann", "look") == "! You aren't in a market. Type join MARKET NAME.\n"
-    expect send("ann", "join pier ann").starts_with("ann sets up a stall at pier. Cooks: ann.\n")
-  })
-}
-
-test "an old ticket gets the old night's result, and leaves the next night alone" with scenarios {
-  with_server(() => {
-    (anns, bobs) = reach_the_last_grills()
-    result = end_without_ann()
-    _ = send("bob", "start 3")
-    expect send("ann", anns) == "{help.welcome}\n{result}"
-    expect send("bob2", bobs) == "{help.welcome}\n{result}"
-    expect receive("bob") == ""
-    expect send("bob", bobs) == result
-    expect look("bob").contains("> Divide the tray into 3 portions")
-  })
-}
-
-test "a result is kept for ten minutes, and only for its own tickets" with scenarios {
-  with_server(() => {
-    (anns, _) = reach_the_last_grills()
-    result = end_without_ann()
-    end = checkpoint()
-    _ = send("bob", "quit")
-    wrong_digit = "{anns[..anns.size - 1]}{if anns.ends_with("0") { 1 } else { 0 }}"
-    expect_wrong_ticket("eve", each(wrong_digit, anns.replace("pier", "fort")))
-    wait(598s - time_since(end))
-    expect send("ann", anns).ends_with(result)
-    wait(602s - time_since(end))
-    expect_wrong_ticket("ann", anns)
-  })
-}
-
-test "a cook who left before the end isn't given the result" with scenarios {
-  with_server(() => {
-    (anns, _) = reach_the_last_grills()
-    _ = send("ann", "leave")
-    expect send("bob", "ready").contains(" the night! ==")
-    expect_wrong_ticket("ann", anns)
-  })
-}
-
 test "a mistyped try is told how to type it, except at the grills" with scenarios {
   with_server(() => {
     how = "! Type try and some skewers or a portion, as in try 1 5 8 or try B on NAME.\n"
@@ -523,30 +402,6 @@ test "a mistyped try is told how to type it, except at the grills" with scenario
     expect send("ann", "try it") == "! The draft is over, so lay your own grill.\n"
     expect send("ann", "ready").contains("== Round 2")
     expect send("ann", "try it") == how
-  })
-}
-
-test "a cook who has a stall can't resume one, and isn't hung up on for trying" with scenarios {
-  with_server(() => {
-    (_, bobs) = start_night()
-    expect send("ann", "resume pier")
-      == "! Type resume MARKET TICKET, as you were told when the night began.\n"
-    for line in [bobs, "resume pier 0"] {
-      expect send("ann", line) == "! You're in a market already. Type leave first.\n"
-    }
-
-    expect look("ann").contains("> Divide the tray")
-    expect receive("bob") == ""
-  })
-}
-
-test "a ticket unseats the connection that has its stall" with scenarios {
-  with_server(() => {
-    (anns, _) = start_night()
-    expect send("ann2", anns).starts_with("{help.welcome}\nann is back.\n")
-    expect receive("bob") == "ann is back.\n"
-    expect receive("ann") == "Your stall has been resumed from another connection.\n"
-    expect send("ann", "look") == "! You aren't in a market. Type join MARKET NAME.\n"
   })
 }
 

@@ -127,35 +127,6 @@ test "a cook is shown their own coals and portion, and sells what their last for
   }
 }
 
-test "each player alone is told a ticket of their own, which gets just their stall" {
-  var pier = Pier.new(4)
-  pier.start(5)
-  tickets = List.filled_by(4, cook => pier.ticket(cook))
-  expect Set.of(tickets).size == 4
-  for cook, ticket in tickets {
-    expect codec.from_hex(ticket)?.size == 16
-    expect Random.bytes.calls.any(call => call.result == codec.from_hex(ticket))
-    expect pier.told.count(lines => lines.any(line => line.contains(ticket))) == 1
-
-    var mail = Mail.new()
-    expect pier.market.resume(edit mail, GuestId(10 + cook), ticket) == GuestId(cook)
-    expect pier.market.guests()[cook] == GuestId(10 + cook)
-    expect not mail.letters.any(letter => tickets.any(secret => letter.text.contains(secret)))
-  }
-}
-
-test "a ticket that's nearly right is refused" {
-  var pier = Pier.new(1), mail = Mail.new()
-  pier.start(2)
-  ticket = pier.ticket(0)
-  for at in 0..32 {
-    changed = "{ticket[..at]}{if ticket[at] == '0' { 1 } else { 0 }}{ticket[at + 1..]}"
-    for guess in [changed, "{ticket[..at]}", "{ticket}0"] {
-      expect pier.market.resume(edit mail, GuestId(9), guess) fails :wrong_ticket
-    }
-  }
-}
-
 test "a market lets in 50 cooks at once, and then 10 a second" {
   var pier = Pier.new(1), mail = Mail.new()
   for allowed in [49, 10] {

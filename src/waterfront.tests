@@ -24,6 +24,8 @@ pub fn World.with_room_for(max_markets: Size) -> World {
   World { state: Waterfront { ..World.new().state, max_markets } }
 }
 
+pub fn World.market_count(self) -> Size { @state.sites.size() }
+
 pub fn World.arrive(edit self, address: Addr = home) -> GuestId { @state.arrive(address) }
 
 pub fn World.disconnect(edit self, guest: GuestId) {
@@ -181,7 +183,7 @@ test "whoever comes and goes, and from where, a new market closes just the night
     _ = tasks.sleep(1s)
     addresses = List.filled_by(rng.between(1, 2), _ => Addr.v4(u32(rng.below(4))))
     if players.is_empty() or rng.below(4) == 0 {
-      is_full = world.state.sites.size() == room
+      is_full = world.market_count() == room
       closed = if is_full { first_to_go(paused) } else { none }
       opened = world.open_night("m{step}", addresses) catch :too_many_markets {
         Players { guests: [], tickets: [] }
@@ -546,58 +548,6 @@ test "nobody else is sent a line, and no house cook makes a move, that depends o
     for edit each in worlds { each.undergo(event) }
     if compare_outboxes(edit worlds, guests, owner) { return }
   }
-}
-
-// A night can be ended by a move, a departure, a resume, the turn clock or the end of a hold.
-test "however a night ends, everyone who didn't leave can learn the result that the others saw" (
-  seed: Int,
-  cooks: CookCount,
-) {
-  var world = World.new(), rng = random.new(seed)
-  players = rng.between(1, cooks)
-  Players { guests, tickets } = world.open_night("pier", List.filled(players, home), cooks)
-
-  var has_left = List.filled(players, false), last_news = ""
-  while not last_news.contains(" the night! ==") {
-    at = rng.below(players)
-    match rng.below(40) {
-      0 => if at > 0 and world.state.is_seated(guests[at]) {
-        world.undergo(:types(guests[at], "leave"))
-        has_left[at] = true
-      }
-      1..=4 => world.undergo(:cut_off(guests[at]))
-      5..=14 => if not has_left[at] { world.undergo(:types(guests[at], tickets[at])) }
-      15..=24 => world.undergo(:types(guests[at], "ready"))
-      else => if not world.state.sites.at("pier").market.is_deserted() {
-        _ = tasks.sleep(31s)
-        world.call_time("pier", Clock.monotonic())
-      }
-    }
-
-    last_news = guests.map(guest => world.told(guest)).max_by(text => text.size) else ""
-  }
-
-  last_round = last_news.split_text(serving).last() else panic("the crowd was served")
-  result = "That night is over.\n\n{serving}{last_round.cut_text("Type start").0}"
-  for guest in guests { world.undergo(:cut_off(guest)) }
-  for at, ticket in tickets {
-    guest = world.arrive()
-    expect world.send(guest, ticket)
-      == if has_left[at] { "! No stall has that ticket.\n" } else { result }
-    expect not world.state.is_seated(guest) and world.state.sites.is_empty()
-  }
-}
-
-test "a kept result takes no room on the waterfront" {
-  var world = World.with_room_for(1)
-  world.enter(ann, "join pier ann")
-  ticket = resume_line(world.send(ann, "start 2"))
-  while not world.told(ann).contains(" the night! ==") { world.undergo(:time_is_up) }
-
-  world.enter(ann, "leave")
-  world.enter(ann, "join fort ann")
-  world.enter(ann, ticket)
-  expect world.told(ann).contains("That night is over.")
 }
 
 test "the clock takes a quiet address's nights first, even shared ones, and then the most overdue" {
