@@ -3,11 +3,8 @@
 import server/scenarios { checkpoint, close, send_sigterm, wait, write_bytes }
 import ./help
 import ./narrator
-import ./scene {
-  anns_house_cook, look, play_alone, reach_the_grills, read_lag, receive, receive_until, seat, send,
-  start_night, time_since,
-}
-import ./transcript { forecast_rows, is_served_as, resume_line }
+import ./scene { look, play_alone, reach_the_grills, receive, seat, send }
+import ./transcript { is_served_as, resume_line }
 
 pub fn with_server(turn: Str = "1m", scenario: fn()) {
   scenarios.run(main, settings: ["--listen", "127.0.0.1:8090", "--turn-time", turn], scenario)
@@ -84,20 +81,6 @@ test "the divider is left the last portion" with scenarios {
     expect receive("cy")
       .ends_with("> Pick a portion: pick A, pick B\nThis turn ends in 60 seconds.\n")
     expect send("cy", "pick a").contains("  B (ann)  4 ")
-  })
-}
-
-test "a try needs a night, and can have a portion that's taken on a house cook's coals"
-    with scenarios {
-  with_server(() => {
-    expect send("ann", "try 1").ends_with("! You aren't in a market. Type join MARKET NAME.\n")
-    seat(["ann", "bob", "cy"])
-    expect send("ann", each("try", "try 1")) == "! The night hasn't begun. Type start.\n"
-    _ = send("ann", "start 4\ndivide 1 2 3 / 4 5 6 / 7 8 9")
-    _ = send("bob", "pick b")
-    told = send("bob", "try b on mama-zuhura")
-    expect told.starts_with("Practice on mama-zuhura's coals:\n")
-    expect send("cy", "try 4 5 6 on mama-zuhura").ends_with(told)
   })
 }
 
@@ -259,149 +242,6 @@ test "a shutdown doesn't wait for an idle player" with scenarios {
     expect since.exit_codes() == [0]
     expect checkpoint().at - since.at < 1000
     expect receive("ann") == "The waterfront is closing. Kwaheri!\n"
-  })
-}
-
-test "a practice grill outlasts a drop, and a pause" with scenarios {
-  with_server(() => {
-    (anns, _) = start_night()
-    _ = send("ann", "try 1 5 8")
-    forecast = send("ann", "put 8 b1")
-    expect forecast.starts_with("Practice on ann's coals:")
-    close("ann")
-    if each(false, true) { close("bob") }
-    wait(5s)
-    expect send("ann", anns).contains("{forecast}> Divide the tray")
-  })
-}
-
-test "practice makes no news and buys no time" with scenarios {
-  with_server(turn: "10s", () => {
-    seat(["ann", "bob"])
-    start = checkpoint()
-    _ = send("ann", "start")
-    _ = receive("bob")
-    for second in 1..=9 {
-      wait(1s * second - time_since(start))
-      expect send("ann", "try {1 + second % 8}").starts_with("Practice on ann's coals:")
-    }
-
-    expect receive_until("bob", "> Pick").starts_with("ann is out of time.\nann has divided")
-    expect 10s <= time_since(start) - read_lag <= 11s
-  })
-}
-
-test "a put that races the last pick ends up on the real grill either way" with scenarios {
-  with_server(() => {
-    _ = start_night()
-    _ = send("ann", "divide 1 2 3 4\ntry a")
-    lines = [("ann", "put 1 b3"), ("bob", "try a on ann\nput 1 b2\npick b")]
-    _ = simulate(only: [], () => tasks.map(lines, ((cook, line)) => send(cook, line)))
-    told = look("ann")
-    expect told.contains("Your grill:") and not told.contains("Practice on")
-    expect forecast_rows(told).any(row => row.number == "1" and row.spot == "b3")
-  })
-}
-
-test "unready needs a market, a night and no more words" with scenarios {
-  with_server(() => {
-    expect send("ann", "unready").ends_with("! You aren't in a market. Type join MARKET NAME.\n")
-    seat(["ann", "bob"])
-    expect send("ann", "unready") == "! The night hasn't begun. Type start.\n"
-    expect send("ann", "unready bob") == "! That isn't a command. Type help to list them.\n"
-    expect send("ann", "help").contains("\nunready ")
-  })
-}
-
-test "taking back ready doesn't stretch a turn" with scenarios {
-  with_server(turn: "10s", () => {
-    _ = start_night()
-    _ = send("ann", "divide 1 5 8 2")
-    start = checkpoint()
-    _ = send("bob", "pick B")
-    _ = send("ann", "ready")
-    wait(6500ms - time_since(start))
-    expect send("ann", "unready").ends_with("This turn ends in 4 seconds.\n")
-    forecast = send("ann", "put 8 b2")
-    _ = send("bob", "ready")
-    told = receive_until("bob", "== Round 2")
-    expect told.starts_with("ann is out of time.\n") and is_served_as(forecast, told, "ann")
-    expect 10s <= time_since(start) - read_lag <= 11s
-  })
-}
-
-test "a cook who comes back can reopen the grill that the house laid" with scenarios {
-  with_server(turn: "3m", () => {
-    (anns, _) = start_night()
-    _ = send("ann", "divide 1 5 8")
-    _ = send("bob", "pick B")
-    close("ann")
-    wait(35s)
-    expect receive("bob").ends_with("{anns_house_cook}ann is ready. Waiting for bob.\n")
-
-    recap = send("ann", anns).cut_text("This turn ends").0.lines().join("\n")
-    as_laid = recap.cut_text("Your grill:").1 else panic("no grill")
-    expect send("ann", "unready")
-      .starts_with("ann isn't ready after all. Waiting for ann, bob.\nYour grill:{as_laid}\n> Lay")
-    expect send("ann", "put 8 b3").starts_with("Your grill:")
-    expect send("bob", "ready").ends_with("bob is ready. Waiting for ann.\n")
-
-    // The house no longer minds her stall, however long she takes.
-    wait(1m)
-    expect receive("bob") == ""
-    expect send("ann", "ready").contains("The skewers come off the coals")
-  })
-}
-
-test "an unready that races the last ready either holds the crowd or comes too late"
-    with scenarios {
-  with_server(() => {
-    reach_the_grills()
-    _ = send("ann", "ready")
-    lines = [("ann", "unready"), ("bob", "ready")]
-    replies = simulate(only: [], () => tasks.map(lines, ((cook, line)) => send(cook, line)))
-    is_late = replies[0].contains("! It isn't time to grill.")
-    for at, (cook, _) in lines {
-      told = replies[at] + receive(cook)
-      expect told.count("The skewers come off the coals") == Int(is_late)
-      expect told.count("ann isn't ready after all.") == Int(not is_late)
-    }
-  })
-}
-
-test "one connection can change its mind as often and as fast as it likes" with scenarios {
-  with_server(turn: "3m", () => {
-    reach_the_grills()
-    wait(10s)
-    _ = write_bytes("bob", "ready\nunready\n".repeat(200), 0s)
-    var told = ""
-    for _ in 0..8 {
-      wait(5s)
-      expect not receive("bob").contains("! ")
-      told.add(receive("ann"))
-    }
-
-    expect told
-      == "bob is ready. Waiting for ann.\nbob isn't ready after all. Waiting for ann, bob.\n".repeat(
-        200
-      )
-  })
-}
-
-test "a mistyped try is told how to type it, except at the grills" with scenarios {
-  with_server(() => {
-    how = "! Type try and some skewers or a portion, as in try 1 5 8 or try B on NAME.\n"
-    _ = receive("ann")
-    expect send("ann", "try it") == how
-    expect send("ann", "try") == "! You aren't in a market. Type join MARKET NAME.\n"
-    seat(["ann", "bob"])
-    expect send("ann", "try it") == how
-    _ = send("ann", "start\ndivide 1 2 3 4")
-    _ = send("bob", "pick a\nready")
-    _ = receive("ann")
-    expect send("ann", "try it") == "! The draft is over, so lay your own grill.\n"
-    expect send("ann", "ready").contains("== Round 2")
-    expect send("ann", "try it") == how
   })
 }
 

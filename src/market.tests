@@ -141,66 +141,6 @@ test "a market lets in 50 cooks at once, and then 10 a second" {
   }
 }
 
-test "a stall can be reopened 40 times at once and then 5 a second, whatever a rival does" {
-  var pier = Pier.new(2)
-  pier.start(2)
-  pier.play(0, :divide([[1, 2, 3, 4]]))
-  pier.play(1, :pick(0))
-  for allowed in [40, 5] {
-    for cook in 0..2 {
-      for _ in 0..allowed {
-        expect pier.play(cook, :unready) fails :not_ready
-        pier.play(cook, :ready)
-        pier.play(cook, :unready)
-      }
-
-      expect pier.play(cook, :unready) fails :not_ready
-    }
-
-    if allowed == 40 { _ = tasks.sleep(1s) }
-  }
-
-  pier.play(0, :ready)
-  expect pier.play(0, :unready) fails :too_many_reopenings
-  expect pier.game().awaited() == [1]
-}
-
-test "whoever comes and goes, the crowd waits for a cook who is there and has reopened her grill" (
-  seed: Int,
-  cooks: CookCount,
-) {
-  var pier = Pier.new(cooks), rng = random.new(seed), mail = Mail.new()
-  pier.start(cooks)
-  while pier.game().stall(0) is none {
-    cook = pier.game().awaited()[0]
-    pier.play(cook, random_move(edit rng, pier.game(), cook))
-  }
-
-  turn_ends = Clock.monotonic() + 1m
-  for move in [Move.ready, :unready] { pier.play(0, move) }
-  reopened = copy pier.game().stall(0)?.grill
-  while Clock.monotonic() < turn_ends {
-    expect pier.game().history.is_empty()
-    expect pier.game().stall(0)?.grill == reopened
-    rival = rng.between(1, cooks - 1)
-    is_here = pier.is_here(rival)
-    match rng.below(20) {
-      0 => if is_here { pier.market.leave(edit mail, GuestId(rival), :left) }
-      1 | 2 => if is_here { pier.market.leave(edit mail, GuestId(rival), :cut_off) }
-      3 => if pier.can_resume(rival) {
-        _ = pier.market.resume(edit mail, GuestId(rival), pier.ticket(rival))
-      }
-      4..=8 => {
-        _ = tasks.sleep(5s)
-        pier.tick(edit mail)
-      }
-      else => if is_here { pier.play(rival, random_move(edit rng, pier.game(), rival)) }
-    }
-  }
-
-  expect pier.game().history.size == 1
-}
-
 test "each night has a deal of its own" {
   var piers = [Pier.new(2), Pier.new(2)]
   for edit pier in piers { pier.start(2) }

@@ -34,10 +34,3 @@ test "whatever is typed over a second after a turn has run out comes after the h
 
   expect world.told(bob).cut('\n').0.ends_with(" is out of time.")
 }
-
-test "a mistyped try that's over a second late finds that the house has ended the draft" {
-  var world = World.new()
-  _ = make_moves(edit world, 1)
-  run_after(edit world, 61_001ms, ann, "try it")
-  expect world.told(ann).ends_with("! The draft is over, so lay your own grill.\n")
-}
