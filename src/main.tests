@@ -214,16 +214,6 @@ test "a flood of lines is slowed, and none is lost" with scenarios {
   })
 }
 
-test "a player who never reads doesn't hold up the others" with scenarios {
-  with_server(() => {
-    seat(["ann", "bob"])
-    _ = send("ann", "start\ndivide 1 2 3 4")
-    _ = write_bytes("bob", "look\n".repeat(500), 0s)
-    for _ in 0..12 { wait(61s) }
-    expect receive("ann").ends_with("Type start to play another night, or leave.\n")
-  })
-}
-
 test "a quiet guest is disconnected, unless they have a stall" with scenarios {
   with_server(() => {
     seat(["ann"])

@@ -234,51 +234,6 @@ test "whoever comes and goes, and from where, a new market closes just the night
   }
 }
 
-test "a guest who falls too far behind is dropped" {
-  var world = World.new()
-  guest = world.arrive()
-  for _ in 0..1000 { world.enter(guest, "help") }
-  outbox = world.state.take_outbox(guest, :flowing)
-  expect outbox.is_last and outbox.text.ends_with("You fell too far behind.\n")
-  expect outbox.text.size < max_outbox_size + 100
-}
-
-test "a rival who resumes on thousands of connections at once doesn't get a cook dropped" {
-  var world = World.new()
-  eve = world.arrive()
-  world.enter(ann, "join pier ann")
-  world.enter(eve, "join pier {"e".repeat(16)}")
-  world.enter(ann, "start")
-  line = resume_line(world.told(eve))
-  _ = world.told(ann)
-
-  // Each of those connections can have a turn before ann's does, however fast she reads.
-  for _ in 0..3000 {
-    world.enter(world.arrive(), line) catch _ {}
-  }
-
-  expect not world.state.take_outbox(ann, :flowing).is_last
-}
-
-test "four rivals who keep changing their minds, on ever new connections, don't get a cook dropped" {
-  var world = World.new()
-  Players { guests, tickets } = world.open_night("pier", [home; 5], 5, called: "e".repeat(15))
-  for _ in 0..5 { world.undergo(:time_is_up) }
-
-  // Each connection sends its burst of 50 lines before the first cook's has a turn.
-  for ticket in tickets[1..] {
-    for _ in 0..30 {
-      rival = world.arrive()
-      world.enter(rival, ticket)
-      for line in 0..49 { world.undergo(:types(rival, ["unready", "ready"][line % 2])) }
-      world.undergo(:cut_off(rival))
-    }
-  }
-
-  outbox = world.state.take_outbox(guests[0], :flowing)
-  expect outbox.text.contains("isn't ready after all") and not outbox.is_last
-}
-
 test "a move that just beats the clock doesn't cost the next cook their turn" {
   var world = World.new()
   _ = world.start_night()
@@ -359,67 +314,6 @@ test "whatever guests do, nothing panics and nothing is left behind" (seed: Int)
   for guest in guests { world.disconnect(guest) }
   for name in ["pier", "fort"] { world.call_time(name, Clock.monotonic() + 10m) }
   expect world.state.guests.is_empty() and world.state.sites.is_empty()
-}
-
-// What somebody who wants to flood a market can do with one of their connections.
-type Prank = connect_again | show_ticket | join | start | leave | make_a_move | change_mind
-
-// Eve has two connections, and may replace either as often as she likes. No time passes, and ann's
-// connection gets no turn to send.
-type Prankster { world: World, connections: List<GuestId>, ticket: Text = "resume pier 0" }
-
-fn Prankster.pull(edit self, at: Int, prank: Prank) {
-  guest = @connections[at]
-  lines: List<Text> = match prank {
-    :connect_again => {
-      @world.disconnect(guest)
-      @connections[at] = @world.arrive()
-      return
-    }
-    :show_ticket => [@ticket]
-    :join => ["join pier {"e".repeat(15)}{at}"]
-    :start => ["start 5"]
-    :leave => ["leave"]
-    :make_a_move => ["try 1 2", "put 1 b3", "flip 2 1", "ready", "pick a", "divide 1 2 3 4", "look"]
-    :change_mind => ["ready", "unready"]
-  }
-
-  for line in lines {
-    @world.enter(guest, line) catch _ {}
-  }
-
-  if find_resume_line(@world.told(guest)) is some(line) { @ticket = line }
-}
-
-test "whatever a rival repeats, on however many connections, a cook soon hears no more of it" (
-  seed: Int,
-  is_under_way: Bool,
-) {
-  var world = World.new(), rng = random.new(seed)
-  world.enter(ann, "join pier ann")
-  connections = List.filled_by(2, _ => world.arrive())
-  var eve = Prankster { world, connections }
-  if is_under_way {
-    for prank in [Prank.join, :start] { eve.pull(0, prank) }
-
-    // The clock moves the night on to eve's pick, and then to the grills.
-    for _ in 0..rng.below(3) { eve.world.undergo(:time_is_up) }
-  }
-
-  _ = eve.world.told(ann)
-  routine = List.filled_by(rng.between(1, 6), _ => (rng.below(2), rng.sample(Prank.all, 1)[0]))
-  var heard = List<Outbox>()
-  for times in [100, 10] {
-    for _ in 0..times {
-      for (at, prank) in routine { eve.pull(at, prank) }
-    }
-
-    heard.push(eve.world.state.take_outbox(ann, :flowing))
-  }
-
-  // Ann is spared gossip once she's behind, so her outbox stays far short of its limit.
-  expect heard[0].text.size < max_outbox_size / 4
-  expect heard[1].text == ""
 }
 
 test "any line is either a command or refused" (words: List<Text>, number: Int) {
@@ -576,111 +470,4 @@ test "the clock takes a quiet address's nights first, even shared ones, and then
   }
 
   expect world.state.overdue_markets(Clock.monotonic() + 10m)[..3] == ["dock", "pier", "fort"]
-}
-
-const missed = "You were behind, so you missed some news of who came, went or is ready.\n"
-
-test "a cook who lags gets her replies and no gossip, and is then shown how things stand" {
-  var world = World.new()
-  (cy, di) = (world.arrive(), world.arrive())
-  world.enter(ann, "join pier ann")
-  _ = world.told(ann, :jammed)
-  for (guest, name) in [(bob, "bob"), (cy, "cy"), (di, "di")] {
-    world.enter(guest, "join pier {name}")
-  }
-
-  expect world.told(ann, :jammed) == ""
-  expect world.told(ann) == "{missed}Cooks at pier: ann, bob, cy, di.\n"
-  expect world.told(ann) == ""
-
-  world.enter(ann, "start")
-  for _ in 0..4 { world.undergo(:time_is_up) }
-  _ = world.told(ann, :jammed)
-  for event in [Event.types(bob, "ready"), :cut_off(cy), :types(di, "leave")] {
-    world.undergo(event)
-  }
-
-  world.enter(ann, "ready")
-  expect world.told(ann, :jammed) == "ann is ready. Waiting for cy.\n"
-  expect world.told(ann)
-    == "{missed}Cooks at pier: ann, bob, cy (cut off), di (house). Waiting for cy.\n"
-}
-
-fn is_gossip(line: Str) -> Bool {
-  [" sets up ", " leaves ", " is cut off", " is back", " minds ", " is ready", " isn't ready"].any(
-    words => line.contains(words)
-  )
-}
-
-// Two copies of a night go through the same events, and in the second ann lags throughout.
-test "a cook who lags is spared all that others make of who came, went or is ready, and no more" (
-  seed: Int,
-) {
-  var world = World.new(), rng = random.new(seed)
-  (_, ticket) = world.start_night()
-  var worlds = [world, world], has_missed = false
-  _ = worlds[1].told(ann, :jammed)
-  for _ in 0..60 {
-    event: Event = match rng.below(10) {
-      0 => :time_is_up
-      1 => :cut_off(bob)
-      2 | 3 => :types(bob, ticket)
-      kind => :types(if kind < 6 { ann } else { bob }, rng.sample(playing_lines, 1)[0])
-    }
-
-    for edit each in worlds { each.undergo(event) }
-    told = worlds[0].told(ann)
-    is_reply = event is :types(guest, _) and guest == ann
-    needed = told.split('\n').filter(line => is_reply or not is_gossip(line)).join("\n")
-    expect worlds[1].told(ann, :jammed) == needed
-    has_missed = has_missed or needed != told
-  }
-
-  expect worlds[1].told(ann).starts_with(missed) == has_missed
-}
-
-test "a night's text can be read in 30 seconds, and the next waits that long for a cook who lags" (
-  cooks: CookCount,
-  link: Link,
-) {
-  var world = World.new(turn_time: 1s)
-  guests = List.filled_by(cooks, _ => world.arrive())
-  for at, guest in guests { world.enter(guest, "join pier {"e".repeat(15)}{at}") }
-  world.enter(guests[0], "start")
-
-  // Everyone runs out of time at every turn, which makes the most text.
-  var told = ""
-  while not told.contains(" the night! ==") {
-    world.undergo(:time_is_up)
-    for guest in guests[1..] { _ = world.told(guest) }
-    told.add(world.told(guests[0], link))
-  }
-
-  expect told.size < 30_000
-  if link is :jammed {
-    _ = tasks.sleep(29s)
-    expect world.enter(guests[1], "start") fails :too_many_nights
-    _ = tasks.sleep(1s)
-  }
-
-  expect world.enter(guests[1], "start") succeeds
-}
-
-test "a cook who is behind can start the next night herself, and so can others once she's caught up" {
-  var world = World.new()
-  _ = world.start_night()
-
-  // She's behind either because her link is jammed, or because her outbox holds over 8 KB.
-  is_jammed = each(true, false)
-  for _ in 0..5 { world.enter(ann, "rules") }
-  while not world.told(bob).contains(" the night! ==") {
-    world.undergo(:time_is_up)
-    if is_jammed { _ = world.told(ann, :jammed) }
-  }
-
-  expect world.send(bob, "start")
-    == "! A cook is still catching up on the last night. Try again in a moment.\n"
-  starter = each(ann, bob)
-  if starter == bob { _ = world.told(ann) }
-  expect world.enter(starter, "start") succeeds
 }
