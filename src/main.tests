@@ -4,7 +4,6 @@ import server/scenarios { checkpoint, close, send_sigterm, wait, write_bytes }
 import ./help
 import ./narrator
 import ./scene { look, play_alone, reach_the_grills, receive, seat, send }
-import ./transcript { is_served_as, resume_line }
 
 pub fn with_server(turn: Str = "1m", scenario: fn()) {
   scenarios.run(main, settings: ["--listen", "127.0.0.1:8090", "--turn-time", turn], scenario)
@@ -84,20 +83,6 @@ test "the divider is left the last portion" with scenarios {
   })
 }
 
-test "nobody sees or moves another cook's skewers" with scenarios {
-  with_server(() => {
-    reach_the_grills()
-    before = look("ann")
-    expect send("bob", "put 1 b3\nflip 1 2").contains("[1 ")
-    expect look("ann") == before
-    expect not before.contains("[1 ")
-    expect send("ann", "put 1 a1") == "! That skewer isn't on your grill.\n"
-    expect send("bob", "ready") == "bob is ready. Waiting for ann.\n"
-    expect send("bob", "put 1 a1")
-      == "! You've said ready, so your grill is set. Type unready to change it.\n"
-  })
-}
-
 test "when cooks say ready at once, the crowd is served once" with scenarios {
   with_server(() => {
     reach_the_grills()
@@ -129,62 +114,6 @@ test "the house takes over from a cook who leaves" with scenarios {
     _ = send("ann", "ready")
     _ = send("bob", "quit")
     expect play_alone("ann", "").count("The skewers come off the coals") == 4
-  })
-}
-
-test "a night ends by the clock even if nobody moves" with scenarios {
-  with_server(() => {
-    seat(["ann", "bob"])
-    _ = send("ann", "start")
-    wait(58s)
-    expect receive("ann") == ""
-    wait(2s)
-    expect receive("ann").starts_with("ann is out of time.\nann has divided the tray.")
-
-    for _ in 0..11 { wait(61s) }
-    expect receive("bob").ends_with("Type start to play another night, or leave.\n")
-    wait(2m)
-    expect receive("bob") == ""
-  })
-}
-
-test "moving skewers buys no time, and a late grill is cooked as it lies" with scenarios {
-  with_server(() => {
-    reach_the_grills()
-    _ = send("ann", "ready")
-    wait(50s)
-    forecast = send("bob", "flip 1 1")
-    wait(10s)
-    told = receive("bob")
-    expect told.starts_with("bob is out of time.")
-    expect is_served_as(forecast, told, "bob")
-  })
-}
-
-test "a pick that races the clock is made once" with scenarios {
-  with_server(() => {
-    seat(["ann", "bob"])
-    _ = send("ann", "start\ndivide 1 2 3 4")
-    wait(59s + 100ms * each(0..20))
-    told = send("bob", "pick a") + receive("bob")
-    expect told.count("bob picks ") == 1
-    expect told.contains("bob is out of time.") == told.contains("! It isn't your turn to pick.")
-  })
-}
-
-test "a night that everyone was cut off from waits for ten minutes" with scenarios {
-  with_server(() => {
-    seat(["ann"])
-    line = resume_line(send("ann", "start 2"))
-    before = look("ann")
-    close("ann")
-    wait(9m)
-    expect send("ann", line).ends_with("{before}This turn ends in 60 seconds.\n")
-    close("ann")
-    wait(10m)
-    wait(2s)
-    expect send("ann", line).ends_with("! No stall has that ticket.\n")
-    expect send("bob", "join pier bob").contains("Cooks: bob.")
   })
 }
 

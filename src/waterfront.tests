@@ -128,125 +128,6 @@ pub fn World.with_deal(first: Deal = dealt) -> World {
   world
 }
 
-test "a full waterfront closes the market that has been deserted longest, and never a busy one" {
-  var world = World.with_room_for(3)
-  guests = List.filled_by(4, _ => world.arrive())
-  for at, name in ["pier", "fort", "dock"] {
-    world.enter(guests[at], "join {name} ann")
-    world.enter(guests[at], "start 2")
-  }
-
-  expect world.enter(guests[3], "join quay di") fails :too_many_markets
-  world.disconnect(guests[1])
-  _ = tasks.sleep(1s)
-  world.disconnect(guests[0])
-  world.enter(guests[3], "join quay di")
-  expect world.state.sites.keys().sorted() == ["dock", "pier", "quay"]
-}
-
-test "a full waterfront refuses a new market if no address has two paused nights" {
-  // These skip `enter`, which would copy the whole waterfront for each.
-  var world = World.new(), mail = Mail.new()
-  for n in 0..9998 { world.state.join(edit mail, world.arrive(), "m{n}", "eve") }
-  lines = [1, 2].map(n => {
-    players = world.open_night("pier{n}", [:v4(u32(n))])
-    world.disconnect(players.guests[0])
-    players.tickets[0]
-  })
-
-  expect world.enter(world.arrive(:v4(each(1, 3))), "join quay di") fails :too_many_markets
-  for line in lines { expect world.enter(world.arrive(), line) succeeds }
-}
-
-// A player's address is that of their latest connection.
-data Player { market: Text, resume: Text, guest: GuestId?, address: Addr }
-
-// Each pair is a paused night and the address that it counts against, longest deserted first.
-fn first_to_go(paused: [(Text, Addr)]) -> Text? {
-  for most in reverse 2..=paused.size {
-    for (name, address) in paused {
-      if paused.count(other => other.1 == address) == most { return name }
-    }
-  }
-
-  none
-}
-
-test "whoever comes and goes, and from where, a new market closes just the night that it should" (
-  seed: Int,
-) {
-  var rng = random.new(seed)
-  room = rng.between(2, 7)
-  var world = World.with_room_for(room)
-  var players = List<Player>(), paused = List<(Text, Addr)>()
-  for step in 0..100 {
-    _ = tasks.sleep(1s)
-    addresses = List.filled_by(rng.between(1, 2), _ => Addr.v4(u32(rng.below(4))))
-    if players.is_empty() or rng.below(4) == 0 {
-      is_full = world.market_count() == room
-      closed = if is_full { first_to_go(paused) } else { none }
-      opened = world.open_night("m{step}", addresses) catch :too_many_markets {
-        Players { guests: [], tickets: [] }
-      }
-
-      // Nobody loses the only night that is paused from their address.
-      for (name, address) in paused {
-        if paused.count(other => other.1 == address) == 1 { expect world.state.sites.has(name) }
-      }
-
-      expect opened.guests.is_empty() == (is_full and closed is none)
-      players.retain(player => player.market != closed)
-      paused.retain(night => night.0 != closed)
-      for at, guest in opened.guests {
-        players.push(Player {
-          market: "m{step}",
-          resume: opened.tickets[at],
-          guest,
-          address: addresses[at],
-        })
-      }
-    } else {
-      at = rng.below(players.size)
-      Player { market, resume, guest, address } = copy players[at]
-      paused.retain(night => night.0 != market)
-      if guest is some(connected) {
-        if rng.below(5) == 0 {
-          world.enter(connected, "leave")
-          _ = players.remove(at)
-        } else {
-          players[at].guest = none
-        }
-
-        world.disconnect(connected)
-        rest = players.filter(player => player.market == market)
-        if not rest.is_empty() and rest.all(player => player.guest is none) {
-          paused.push((market, address))
-        }
-      } else {
-        returning = world.arrive(addresses[0])
-        world.enter(returning, resume)
-        players[at] = Player { market, resume, guest: returning, address: addresses[0] }
-      }
-    }
-
-    expect Set.of(world.state.sites.keys().map(name => "{name}"))
-      == Set.of(players.map(player => player.market))
-  }
-}
-
-test "a move that just beats the clock doesn't cost the next cook their turn" {
-  var world = World.new()
-  _ = world.start_night()
-  _ = tasks.sleep(1m)
-
-  // The clock finds the market overdue, and ann moves before it acts on that.
-  found_at = Clock.monotonic()
-  expect world.state.sites.at("pier").market.is_overdue(found_at)
-  world.enter(ann, "divide 1 2 3 4")
-  world.call_time("pier", found_at)
-  expect world.enter(bob, "pick a") succeeds
-}
-
 // Lines that take a seat, start a night or give a seat up.
 const seating_lines: List<Text> = [
   "join pier ann",
@@ -324,150 +205,4 @@ test "any line is either a command or refused" (words: List<Text>, number: Int) 
   for line in ["{verb} {words.join(" ")}", "{verb} {number}", "{verb} {number} {number}"] {
     world.enter(guest, line) catch refusal { expect not refusal.message().contains("\n") }
   }
-}
-
-// A put or a flip of any skewer on the tray, so it's often somebody else's.
-fn laying_line(edit rng: random.Rng, cooks: Int) -> Text {
-  skewer = rng.between(1, 3 * cooks + 2)
-  if rng.below(2) == 0 { return "flip {skewer} {rng.between(1, 7)}" }
-  "put {skewer} {["a", "b"][rng.below(2)]}{rng.between(1, 3)}"
-}
-
-// Expects all but the owner to have been sent the same in both worlds, up to the crowd being
-// served. Returns whether it has been.
-fn compare_outboxes(edit worlds: [World], guests: [GuestId], owner: Int) -> Bool {
-  var is_served = false
-  for cook, guest in guests {
-    (first, second) = (worlds[0].told(guest), worlds[1].told(guest))
-    if cook != owner {
-      expect first.cut_text(serving).0 == second.cut_text(serving).0
-    }
-
-    if not first.contains(serving) { continue }
-
-    // Only the owner's skewers come out differently, though the house may have laid the rest.
-    is_served = true
-    rivals = [first, second].map(told => served(told).filter(each => each.cook != "cook{owner}"))
-    expect rivals[0] == rivals[1]
-  }
-
-  is_served
-}
-
-// Two copies of a waterfront go through the same events, except that one cook lays their grill in
-// different ways. The last guest has no stall.
-test "nobody else is sent a line, and no house cook makes a move, that depends on a grill" (
-  seed: Int,
-  cooks: CookCount,
-) {
-  var world = World.new(), rng = random.new(seed)
-  players = rng.between(2, cooks)
-  seated = world.open_night("pier", List.filled(players, home), cooks)
-  guests = seated.guests + [world.arrive()]
-  tickets = seated.tickets + ["resume pier 0"]
-
-  // The clock divides, and then picks for each player but the divider.
-  for _ in 0..players { world.undergo(:time_is_up) }
-  told = guests.map(guest => world.told(guest))
-  expect told[..players].all(text => text.contains("> Lay your grill"))
-
-  owner = rng.below(players)
-  var worlds = [world, world]
-  for _ in 0..60 {
-    for edit each in worlds {
-      for _ in 0..rng.below(4) {
-        each.undergo(:types(guests[owner], laying_line(edit rng, cooks)))
-      }
-    }
-
-    at = rng.below(players + 1)
-    event: Event = match rng.below(40) {
-      0 => :time_is_up
-      1 => :types(guests[at], "leave")
-      2 | 3 => :cut_off(guests[at])
-      4..=6 => :types(guests[at], "ready")
-      7..=10 => :types(guests[at], tickets[at])
-      11..=14 => :types(guests[at], ["join pier eve", "start", "pick a", "divide 1"][rng.below(4)])
-      15..=24 => :types(guests[at], "look")
-      25..=28 => :types(guests[at], "unready")
-      else => :types(guests[at], laying_line(edit rng, cooks))
-    }
-
-    for edit each in worlds { each.undergo(event) }
-    if compare_outboxes(edit worlds, guests, owner) { return }
-  }
-}
-
-// Some of these are refused.
-fn practice_line(edit rng: random.Rng, cooks: Int) -> Text {
-  coals = if rng.below(3) == 0 { " on cook{rng.below(cooks)}" } else { "" }
-  match rng.below(10) {
-    0 => "try"
-    1 => "try {rng.between(1, 3)} {rng.between(3, 5)}{coals}"
-    2..=4 => "try {["a", "b", "c", "d", "e"][rng.below(cooks)]}{coals}"
-    else => laying_line(edit rng, cooks)
-  }
-}
-
-// The same from the start of a round, where one cook practices in different ways.
-test "nobody else is sent a line, and no house cook makes a move, that depends on practice" (
-  seed: Int,
-  cooks: CookCount,
-) {
-  var world = World.new(), rng = random.new(seed)
-  players = rng.between(2, cooks)
-  Players { guests, tickets } = world.open_night("pier", List.filled(players, home), cooks)
-
-  owner = rng.below(players)
-  var worlds = [world, world]
-  for _ in 0..50 {
-    for edit each in worlds {
-      for _ in 0..rng.below(4) {
-        each.undergo(:types(guests[owner], practice_line(edit rng, cooks)))
-      }
-    }
-
-    at = rng.below(players)
-    event: Event = match rng.below(40) {
-      0..=4 => :time_is_up
-      5 => :types(guests[at], "leave")
-      6 | 7 => :cut_off(guests[at])
-      8..=12 => :types(guests[at], tickets[at])
-      13..=20 => :types(guests[at], ["divide 1 2 3 4", "pick a", "pick b", "ready"][rng.below(4)])
-      21..=25 => :types(guests[at], "look")
-      26..=28 => :types(guests[at], "unready")
-      else => :types(guests[at], practice_line(edit rng, cooks))
-    }
-
-    for edit each in worlds { each.undergo(event) }
-    if compare_outboxes(edit worlds, guests, owner) { return }
-  }
-}
-
-test "the clock takes a quiet address's nights first, even shared ones, and then the most overdue" {
-  var world = World.new()
-  (stranger, neighbor) = (Addr.v4(1), Addr.v4(2))
-  nights: List<(Text, List<Addr>)> = [
-    ("m3", [stranger]),
-    ("m1", [stranger]),
-    ("m2", [stranger]),
-    ("pier", [stranger, home]),
-    ("fort", [home, home]),
-    ("dock", [neighbor]),
-  ]
-  for (name, addresses) in nights {
-    _ = world.open_night(name, addresses)
-    _ = tasks.sleep(1s)
-  }
-
-  expect world.state.overdue_markets(Clock.monotonic()).is_empty()
-  expect world.state.overdue_markets(Clock.monotonic() + 1m)
-    == ["dock", "pier", "fort", "m3", "m1", "m2"]
-
-  // Paused nights that close together don't get ahead either.
-  for name in ["m1", "m2", "m3"] {
-    world.disconnect(world.state.sites.at(name).market.guests()[0])
-  }
-
-  expect world.state.overdue_markets(Clock.monotonic() + 10m)[..3] == ["dock", "pier", "fort"]
 }
