@@ -228,21 +228,6 @@ test "practice agrees with a plain model, and what it last showed comes off the 
   expect takes(sales, "ann", takings)
 }
 
-test "a try or a division with several faults is refused for the first" {
-  var night = World.with_deal()
-  (line, message) = each(
-    ("try 2 2 1 1", "Skewer 1 is listed more than once."),
-    ("try 1 2 3 4 5 6 6", "Skewer 6 is listed more than once."),
-    ("try 10 9 on cat", "The tray has no skewer 10."),
-    ("try A on cat", "There's no such portion."),
-    ("divide 2 2 3 / 4 5 6 7 8", "Skewer 1 isn't in any portion."),
-    ("divide 1 1 3 / 4 5 6 7 8", "Skewer 1 is listed more than once."),
-    ("divide 1 1 / 9", "The tray has no skewer 9."),
-    ("divide 9 / 1 / 2", "Make 2 portions, with a / between them."),
-  )
-  expect night.send(ann, line) == "! {message}\n"
-}
-
 test "a try needs a night, and can have a portion that's taken on a house cook's coals"
     with scenarios {
   with_server(() => {
@@ -321,4 +306,19 @@ test "a put that races the last pick ends up on the real grill either way" with 
     expect told.contains("Your grill:") and not told.contains("Practice on")
     expect forecast_rows(told).any(row => row.number == "1" and row.spot == "b3")
   })
+}
+
+test "a try or a division with several faults is refused for the first" {
+  var night = World.with_deal()
+  (line, message) = each(
+    ("try 2 2 1 1", "Skewer 1 is listed more than once."),
+    ("try 1 2 3 4 5 6 6", "Skewer 6 is listed more than once."),
+    ("try 10 9 on cat", "The tray has no skewer 10."),
+    ("try A on cat", "There's no such portion."),
+    ("divide 2 2 3 / 4 5 6 7 8", "Skewer 1 isn't in any portion."),
+    ("divide 1 1 3 / 4 5 6 7 8", "Skewer 1 is listed more than once."),
+    ("divide 1 1 / 9", "The tray has no skewer 9."),
+    ("divide 9 / 1 / 2", "Make 2 portions, with a / between them."),
+  )
+  expect night.send(ann, line) == "! {message}\n"
 }

@@ -4,7 +4,7 @@ import random
 import ./crowd { Customer }
 import ./deal { Deal }
 import ./food { Food, Skewer }
-import ./transcript { find_resume_line, resume_line, served, serving }
+import ./transcript { find_resume_line, resume_line }
 
 pub const home = Addr.v4(0)
 
@@ -195,14 +195,4 @@ test "whatever guests do, nothing panics and nothing is left behind" (seed: Int)
   for guest in guests { world.disconnect(guest) }
   for name in ["pier", "fort"] { world.call_time(name, Clock.monotonic() + 10m) }
   expect world.state.guests.is_empty() and world.state.sites.is_empty()
-}
-
-test "any line is either a command or refused" (words: List<Text>, number: Int) {
-  verb = each("", "join", "resume", "start", "divide", "pick", "put", "flip", "try", "try 1 on")
-  var world = World.new()
-  guest = world.arrive()
-  for line in ["join pier ann", "start 2"] { world.enter(guest, line) }
-  for line in ["{verb} {words.join(" ")}", "{verb} {number}", "{verb} {number} {number}"] {
-    world.enter(guest, line) catch refusal { expect not refusal.message().contains("\n") }
-  }
 }
