@@ -59,6 +59,60 @@ test "practice that's refused changes nothing" {
   expect night.told(bob) == ""
 }
 
+test "a try or a division with several faults is refused for the first" {
+  var night = World.with_deal()
+  (line, message) = each(
+    ("try 2 2 1 1", "Skewer 1 is listed more than once."),
+    ("try 1 2 3 4 5 6 6", "Skewer 6 is listed more than once."),
+    ("try 10 9 on cat", "The tray has no skewer 10."),
+    ("try A on cat", "There's no such portion."),
+    ("divide 2 2 3 / 4 5 6 7 8", "Skewer 1 isn't in any portion."),
+    ("divide 1 1 3 / 4 5 6 7 8", "Skewer 1 is listed more than once."),
+    ("divide 1 1 / 9", "The tray has no skewer 9."),
+    ("divide 9 / 1 / 2", "Make 2 portions, with a / between them."),
+  )
+  expect night.send(ann, line) == "! {message}\n"
+}
+
+test "a try needs a night, and can have a portion that's taken on a house cook's coals"
+    with scenarios {
+  with_server(() => {
+    expect send("ann", "try 1").ends_with("! You aren't in a market. Type join MARKET NAME.\n")
+    seat(["ann", "bob", "cy"])
+    expect send("ann", each("try", "try 1")) == "! The night hasn't begun. Type start.\n"
+    _ = send("ann", "start 4\ndivide 1 2 3 / 4 5 6 / 7 8 9")
+    _ = send("bob", "pick b")
+    told = send("bob", "try b on mama-zuhura")
+    expect told.starts_with("Practice on mama-zuhura's coals:\n")
+    expect send("cy", "try 4 5 6 on mama-zuhura").ends_with(told)
+  })
+}
+
+test "a mistyped try is told how to type it, except at the grills" with scenarios {
+  with_server(() => {
+    how = "! Type try and some skewers or a portion, as in try 1 5 8 or try B on NAME.\n"
+    _ = receive("ann")
+    expect send("ann", "try it") == how
+    expect send("ann", "try") == "! You aren't in a market. Type join MARKET NAME.\n"
+    seat(["ann", "bob"])
+    expect send("ann", "try it") == how
+    _ = send("ann", "start\ndivide 1 2 3 4")
+    _ = send("bob", "pick a\nready")
+    _ = receive("ann")
+    expect send("ann", "try it") == "! The draft is over, so lay your own grill.\n"
+    expect send("ann", "ready").contains("== Round 2")
+    expect send("ann", "try it") == how
+  })
+}
+
+test "a mistyped try that's over a second late finds that the house has ended the draft" {
+  var world = World.new()
+  _ = world.start_night()
+  world.enter(ann, "divide 1 2 3 4")
+  run_after(edit world, 61_001ms, ann, "try it")
+  expect world.told(ann).ends_with("! The draft is over, so lay your own grill.\n")
+}
+
 test "at the grills, any try is told that the draft is over" {
   var night = World.with_deal()
   _ = night.send(ann, "try 1\ndivide 8 1 5")
@@ -163,6 +217,47 @@ test "practice with other skewers or another cook's coals is forgotten when the 
   expect night.send(ann, "put 1 a2") == "! It isn't time to grill.\n"
 }
 
+test "a practice grill outlasts a drop, and a pause" with scenarios {
+  with_server(() => {
+    (anns, _) = start_night()
+    _ = send("ann", "try 1 5 8")
+    forecast = send("ann", "put 8 b1")
+    expect forecast.starts_with("Practice on ann's coals:")
+    close("ann")
+    if each(false, true) { close("bob") }
+    wait(5s)
+    expect send("ann", anns).contains("{forecast}> Divide the tray")
+  })
+}
+
+test "practice makes no news and buys no time" with scenarios {
+  with_server(turn: "10s", () => {
+    seat(["ann", "bob"])
+    start = checkpoint()
+    _ = send("ann", "start")
+    _ = receive("bob")
+    for second in 1..=9 {
+      wait(1s * second - time_since(start))
+      expect send("ann", "try {1 + second % 8}").starts_with("Practice on ann's coals:")
+    }
+
+    expect receive_until("bob", "> Pick").starts_with("ann is out of time.\nann has divided")
+    expect 10s <= time_since(start) - read_lag <= 11s
+  })
+}
+
+test "a put that races the last pick ends up on the real grill either way" with scenarios {
+  with_server(() => {
+    _ = start_night()
+    _ = send("ann", "divide 1 2 3 4\ntry a")
+    lines = [("ann", "put 1 b3"), ("bob", "try a on ann\nput 1 b2\npick b")]
+    _ = simulate(only: [], () => tasks.map(lines, ((cook, line)) => send(cook, line)))
+    told = look("ann")
+    expect told.contains("Your grill:") and not told.contains("Practice on")
+    expect forecast_rows(told).any(row => row.number == "1" and row.spot == "b3")
+  })
+}
+
 // A plain model of a practice grill, from the ticket's words. An empty spot has skewer 0.
 data Sketch { numbers: List<Int>, flips: Map<Int, Int> = Map(), tried_at: Int = 0 }
 
@@ -226,99 +321,4 @@ test "practice agrees with a plain model, and what it last showed comes off the 
   expect is_served_as(practiced, sales, "ann")
   takings = (total(practiced) else panic("no total")).cut_text(", from").0.replace("nothing.", "0")
   expect takes(sales, "ann", takings)
-}
-
-test "a try needs a night, and can have a portion that's taken on a house cook's coals"
-    with scenarios {
-  with_server(() => {
-    expect send("ann", "try 1").ends_with("! You aren't in a market. Type join MARKET NAME.\n")
-    seat(["ann", "bob", "cy"])
-    expect send("ann", each("try", "try 1")) == "! The night hasn't begun. Type start.\n"
-    _ = send("ann", "start 4\ndivide 1 2 3 / 4 5 6 / 7 8 9")
-    _ = send("bob", "pick b")
-    told = send("bob", "try b on mama-zuhura")
-    expect told.starts_with("Practice on mama-zuhura's coals:\n")
-    expect send("cy", "try 4 5 6 on mama-zuhura").ends_with(told)
-  })
-}
-
-test "a mistyped try is told how to type it, except at the grills" with scenarios {
-  with_server(() => {
-    how = "! Type try and some skewers or a portion, as in try 1 5 8 or try B on NAME.\n"
-    _ = receive("ann")
-    expect send("ann", "try it") == how
-    expect send("ann", "try") == "! You aren't in a market. Type join MARKET NAME.\n"
-    seat(["ann", "bob"])
-    expect send("ann", "try it") == how
-    _ = send("ann", "start\ndivide 1 2 3 4")
-    _ = send("bob", "pick a\nready")
-    _ = receive("ann")
-    expect send("ann", "try it") == "! The draft is over, so lay your own grill.\n"
-    expect send("ann", "ready").contains("== Round 2")
-    expect send("ann", "try it") == how
-  })
-}
-
-test "a mistyped try that's over a second late finds that the house has ended the draft" {
-  var world = World.new()
-  _ = world.start_night()
-  world.enter(ann, "divide 1 2 3 4")
-  run_after(edit world, 61_001ms, ann, "try it")
-  expect world.told(ann).ends_with("! The draft is over, so lay your own grill.\n")
-}
-
-test "a practice grill outlasts a drop, and a pause" with scenarios {
-  with_server(() => {
-    (anns, _) = start_night()
-    _ = send("ann", "try 1 5 8")
-    forecast = send("ann", "put 8 b1")
-    expect forecast.starts_with("Practice on ann's coals:")
-    close("ann")
-    if each(false, true) { close("bob") }
-    wait(5s)
-    expect send("ann", anns).contains("{forecast}> Divide the tray")
-  })
-}
-
-test "practice makes no news and buys no time" with scenarios {
-  with_server(turn: "10s", () => {
-    seat(["ann", "bob"])
-    start = checkpoint()
-    _ = send("ann", "start")
-    _ = receive("bob")
-    for second in 1..=9 {
-      wait(1s * second - time_since(start))
-      expect send("ann", "try {1 + second % 8}").starts_with("Practice on ann's coals:")
-    }
-
-    expect receive_until("bob", "> Pick").starts_with("ann is out of time.\nann has divided")
-    expect 10s <= time_since(start) - read_lag <= 11s
-  })
-}
-
-test "a put that races the last pick ends up on the real grill either way" with scenarios {
-  with_server(() => {
-    _ = start_night()
-    _ = send("ann", "divide 1 2 3 4\ntry a")
-    lines = [("ann", "put 1 b3"), ("bob", "try a on ann\nput 1 b2\npick b")]
-    _ = simulate(only: [], () => tasks.map(lines, ((cook, line)) => send(cook, line)))
-    told = look("ann")
-    expect told.contains("Your grill:") and not told.contains("Practice on")
-    expect forecast_rows(told).any(row => row.number == "1" and row.spot == "b3")
-  })
-}
-
-test "a try or a division with several faults is refused for the first" {
-  var night = World.with_deal()
-  (line, message) = each(
-    ("try 2 2 1 1", "Skewer 1 is listed more than once."),
-    ("try 1 2 3 4 5 6 6", "Skewer 6 is listed more than once."),
-    ("try 10 9 on cat", "The tray has no skewer 10."),
-    ("try A on cat", "There's no such portion."),
-    ("divide 2 2 3 / 4 5 6 7 8", "Skewer 1 isn't in any portion."),
-    ("divide 1 1 3 / 4 5 6 7 8", "Skewer 1 is listed more than once."),
-    ("divide 1 1 / 9", "The tray has no skewer 9."),
-    ("divide 9 / 1 / 2", "Make 2 portions, with a / between them."),
-  )
-  expect night.send(ann, line) == "! {message}\n"
 }

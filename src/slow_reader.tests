@@ -7,7 +7,7 @@ import ./transcript { answer, find_resume_line, resume_line }
 
 const missed = "You were behind, so you missed some news of who came, went or is ready.\n"
 
-test "a cook who lags gets her replies and no gossip, and is then shown how things stand" {
+test "a cook who is behind gets her replies and no gossip, and is then shown how things stand" {
   var world = World.new()
   (cy, di) = (world.arrive(), world.arrive())
   world.enter(ann, "join pier ann")
@@ -40,7 +40,7 @@ fn is_gossip(line: Str) -> Bool {
 }
 
 // Two copies of a night go through the same events, and in the second ann's link is jammed.
-test "a cook who lags is spared all that others make of who came, went or is ready, and no more" (
+test "a cook who is behind is spared others' news of who came, went or is ready, and no more" (
   seed: Int,
 ) {
   var world = World.new(), rng = random.new(seed)
@@ -66,7 +66,7 @@ test "a cook who lags is spared all that others make of who came, went or is rea
   expect worlds[1].told(ann).starts_with(missed) == has_missed
 }
 
-test "a night's text can be read in 30 seconds, and the next waits that long for a cook who lags" (
+test "a night's text can be read in 30 seconds, and the next waits that long for a jammed link" (
   cooks: CookCount,
   link: Link,
 ) {
@@ -93,7 +93,7 @@ test "a night's text can be read in 30 seconds, and the next waits that long for
   expect world.enter(guests[1], "start") succeeds
 }
 
-test "a cook who is behind can start the next night herself, and so can others once she's caught up" {
+test "a cook who is behind can start the next night, and so can others once she's caught up" {
   var world = World.new()
   _ = world.start_night()
 
