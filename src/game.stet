@@ -23,9 +23,7 @@ pub type Choice = skewers(numbers: List<Int>) | portion(Int)
 // flip leads to `:practiced` during the draft, and to `:rearranged` after it.
 pub type Outcome = divided | picked | drafted | practiced | rearranged | readied | reopened | served
 
-// A stall is touched once it has had a put or a flip, even one that left the grill as it was.
-// One on the practice grill that it started as counts too.
-pub data Stall { grill: Grill, is_touched: Bool = false, is_ready: Bool = false }
+pub data Stall { grill: Grill, is_ready: Bool = false }
 
 pub type Stage =
   | dividing
@@ -285,10 +283,10 @@ pub fn Game.play(edit self, cook: Int, move: Move) -> Outcome fails Refusal {
 
   // That marks the grill as one that the house has to leave alone.
   claim if succeeds and not is_practice and move is :put(_, _) | :flip(_, _) {
-    @stall(cook)?.is_touched == true
+    @stall(cook)?.grill.is_touched == true
   }
 
-  claim if succeeds and is_practice { @trial(cook)?.is_touched == true }
+  claim if succeeds and is_practice { @trial(cook)?.grill.is_touched == true }
 
   // A cook at the grills can always say ready, and the last one to do so has the crowd served.
   claim if move is :ready and old @stage is :grilling(_, _) and old @awaits(cook) { succeeds }
@@ -338,25 +336,13 @@ pub fn Game.play(edit self, cook: Int, move: Move) -> Outcome fails Refusal {
       :divided
     }
     :pick(portion) => @pick(cook, portion)
-    :put(skewer, spot) if @is_drafting() => {
-      @practices[cook].put(skewer, spot)
-      :practiced
-    }
-    :flip(skewer, beat) if @is_drafting() => {
-      @practices[cook].set_flip(skewer, beat)
-      :practiced
-    }
     :put(skewer, spot) => {
-      edit stall = @open_stall(cook)
-      stall.grill.put(skewer, spot)
-      stall.is_touched = true
-      :rearranged
+      @grill_to_lay(cook).put(skewer, spot)
+      @outcome_of_laying()
     }
     :flip(skewer, beat) => {
-      edit stall = @open_stall(cook)
-      stall.grill.set_flip(skewer, beat)
-      stall.is_touched = true
-      :rearranged
+      @grill_to_lay(cook).set_flip(skewer, beat)
+      @outcome_of_laying()
     }
     :ready => {
       @open_stall(cook).is_ready = true
@@ -374,13 +360,9 @@ pub fn Game.play(edit self, cook: Int, move: Move) -> Outcome fails Refusal {
 spec fn starts_as_practiced(stall: Stall, cook: Int, practice: Practice) -> Bool {
   not stall.is_ready
     and if any trial in practice.trials { trial.is_of(cook, stall.grill.skewers()) } {
-      practice.trials.has(Trial {
-        coals_of: cook,
-        grill: stall.grill,
-        is_touched: stall.is_touched,
-      })
+      practice.trials.has(Trial { coals_of: cook, grill: stall.grill })
     } else {
-      not stall.is_touched
+      not stall.grill.is_touched
     }
 }
 
@@ -412,7 +394,16 @@ fn starting_stall(cook: Int, coals: Coals, share: [Skewer], practice: Practice) 
   claim starts_as_practiced(result, cook, practice)
 
   at = practice.find(cook, share) else return Stall { grill: Grill.new(coals, share) }
-  Stall { grill: practice.trials[at].grill, is_touched: practice.trials[at].is_touched }
+  Stall { grill: practice.trials[at].grill }
+}
+
+// The grill that a cook's put or flip works on.
+fn Game.grill_to_lay(edit self, cook: Int) -> edit Grill fails Refusal {
+  if @is_drafting() { @practices[cook].latest_grill() } else { @open_stall(cook).grill }
+}
+
+fn Game.outcome_of_laying(self) -> Outcome {
+  if @is_drafting() { :practiced } else { :rearranged }
 }
 
 fn Game.open_stall(edit self, cook: Int) -> edit Stall fails Refusal {

@@ -23,7 +23,12 @@ pub type Flip = Int where 1 <= it < beat_count
 
 pub data Laid { skewer: Skewer, flip: Flip = beat_count / 2 }
 
-pub type Grill { pub readonly coals: Coals, pub readonly spots: [Laid?; spot_count] }
+// A grill is touched once it has had a put or a flip, even one that left the skewers as they were.
+pub type Grill {
+  pub readonly coals: Coals,
+  pub readonly spots: [Laid?; spot_count],
+  pub readonly is_touched: Bool = false,
+}
 
 // What lies on the grill, in the order of the spots.
 pub spec fn Grill.skewers(self) -> List<Skewer> { @spots.filter_map(laid => laid?.skewer) }
@@ -59,6 +64,7 @@ pub fn Grill.put(edit self, number: Int, spot: Spot) fails Refusal {
   claim if succeeds { @spots[spot]?.skewer.number == number } else { self == old self }
 
   @spots.swap(@spot_of(number), spot)
+  @is_touched = true
 }
 
 proof fn same_skewers(a: [Laid?], b: [Laid?]) {
@@ -95,6 +101,7 @@ pub fn Grill.set_flip(edit self, number: Int, flip: Flip) fails Refusal {
 
   spot = @spot_of(number)
   if edit @spots[spot] is some(laid) { laid.flip = flip }
+  @is_touched = true
 }
 
 fn Grill.spot_of(self, number: Int) -> Spot fails Refusal {

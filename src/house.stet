@@ -11,12 +11,12 @@ pub fn moves(game: Game, cook: Int) -> List<Move> {
   require game.awaits(cook)
 
   // It never rearranges a grill that its cook has begun to lay.
-  claim if game.stall(cook)?.is_touched == true { result == [:ready] }
+  claim if game.stall(cook)?.grill.is_touched == true { result == [:ready] }
 
   match game.stage {
     :dividing => [:divide(even_portions(game.deal, game.cooks))]
     :picking(draft) => [:pick(best_portion(game.deal, draft, cook))]
-    :grilling(_, stalls) if stalls[cook].is_touched => [:ready]
+    :grilling(_, stalls) if stalls[cook].grill.is_touched => [:ready]
     :grilling(_, stalls) => moves_to_lay(improved(stalls[cook].grill, game.deal.crowd))
     :over => panic("a game that's over awaits nobody")
   }

@@ -1,12 +1,12 @@
 // One cook's practice grills, which last until the round's draft ends.
 import ./food { Skewer }
-import ./grill { Coals, Flip, Grill, Spot }
+import ./grill { Coals, Grill }
 import ./refusal { Refusal }
 
 const max_trials = 20
 
-// A practice grill. `coals_of` is the cook whose coals it has, and a put or a flip touches it.
-pub data Trial { coals_of: Int, grill: Grill, is_touched: Bool = false }
+// A practice grill. `coals_of` is the cook whose coals it has.
+pub data Trial { coals_of: Int, grill: Grill }
 
 pub spec fn Trial.is_of(self, cook: Int, share: [Skewer]) -> Bool {
   @coals_of == cook and is_permutation(@grill.skewers(), share)
@@ -39,21 +39,9 @@ pub fn Practice.try_out(edit self, coals_of: Int, coals: Coals, share: [Skewer])
   @trials.truncate(max_trials)
 }
 
-pub fn Practice.put(edit self, number: Int, spot: Spot) fails Refusal {
-  edit trial = @latest()
-  trial.grill.put(number, spot)
-  trial.is_touched = true
-}
-
-pub fn Practice.set_flip(edit self, number: Int, flip: Flip) fails Refusal {
-  edit trial = @latest()
-  trial.grill.set_flip(number, flip)
-  trial.is_touched = true
-}
-
-fn Practice.latest(edit self) -> edit Trial fails Refusal {
+pub fn Practice.latest_grill(edit self) -> edit Grill fails Refusal {
   if @trials.is_empty() { fail Refusal.not_grilling }
-  @trials[0]
+  @trials[0].grill
 }
 
 // The position of the grill that has just these skewers on this cook's coals.
