@@ -67,23 +67,32 @@ pub fn divide(tray: [Skewer], cooks: CookCount, divider: Int, listed: [List<Int>
   if listed.size == cooks - 1 { portions.push(unlisted(listed, tray.size)) }
 
   if portions.size != cooks { fail Refusal.wrong_portion_count(cooks) }
+  check_portions(portions, tray.size, must_cover_tray: true)
+  Draft { tray: copy tray, cooks, divider, portions }
+}
+
+// The skewers with these numbers, if they could be one portion of a division.
+pub fn lone_portion(tray: [Skewer], numbers: List<Int>) -> List<Skewer> fails Refusal {
+  check_portions([numbers], tray.size, must_cover_tray: false)
+  numbers.map(number => tray[number - 1])
+}
+
+fn check_portions(portions: [List<Int>], tray_size: Size, must_cover_tray: Bool) fails Refusal {
   for portion in portions {
     for number in portion {
-      if not 1 <= number <= tray.size { fail Refusal.not_on_tray(number) }
+      if not 1 <= number <= tray_size { fail Refusal.not_on_tray(number) }
     }
   }
 
-  for number in 1..tray.size + 1 {
+  for number in 1..tray_size + 1 {
     times = times_listed(portions, number)
-    if times == 0 { fail Refusal.left_out(number) }
+    if times == 0 and must_cover_tray { fail Refusal.left_out(number) }
     if times > 1 { fail Refusal.used_twice(number) }
   }
 
   if not portions.all(portion => 1 <= portion.size <= spot_count) {
     fail Refusal.wrong_portion_size
   }
-
-  Draft { tray: copy tray, cooks, divider, portions }
 }
 
 // The numbers on the tray that are in none of the portions.

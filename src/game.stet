@@ -4,7 +4,7 @@ import ./crowd { Customer, Offer, Sales }
 import ./deal { Deal }
 import ./draft { CookCount, Draft, Pick, nothing_is_left_over }
 import ./food { Skewer }
-import ./grill { Coals, Cooked, Flip, Grill, Spot, spot_count }
+import ./grill { Coals, Cooked, Flip, Grill, Spot }
 import ./practice { Practice, Trial }
 import ./refusal { Refusal }
 
@@ -142,7 +142,7 @@ pub fn Game.try_out(edit self, cook: Int, choice: Choice, coals_of: Int?) fails 
 
   if not @is_drafting() { fail Refusal.draft_over }
   share = match choice {
-    :skewers(numbers) => skewers_on(@deal.tray, numbers)
+    :skewers(numbers) => draft.lone_portion(@deal.tray, numbers)
     :portion(portion) => {
       draft = @draft() else fail Refusal.no_such_portion
       if not 0 <= portion < @cooks { fail Refusal.no_such_portion }
@@ -184,20 +184,6 @@ spec fn Game.chosen(self, choice: Choice) -> List<Skewer> {
       draft.skewers_numbered(numbers)
     }
   }
-}
-
-// Refuses what `divide` would refuse as a portion.
-fn skewers_on(tray: [Skewer], numbers: [Int]) -> List<Skewer> fails Refusal {
-  for number in numbers {
-    if not 1 <= number <= tray.size { fail Refusal.not_on_tray(number) }
-  }
-
-  for number in 1..tray.size + 1 {
-    if numbers.count(each => each == number) > 1 { fail Refusal.used_twice(number) }
-  }
-
-  if not 1 <= numbers.size <= spot_count { fail Refusal.wrong_portion_size }
-  numbers.map(number => tray[number - 1])
 }
 
 pub fn Game.play(edit self, cook: Int, move: Move) -> Outcome fails Refusal {
