@@ -19,9 +19,8 @@ pub type Command =
   | resume(market: Name, ticket: Text)
   | start(cooks: CookCount?)
   | play(move: Move)
-  | try_out(choice: Choice, coals_of: Text?)
+  | try_out(choice: Choice?, coals_of: Text?)
   | list_trials
-  | mistyped_try  // how it's refused depends on whether the draft is over
   | look
   | leave
   | quit
@@ -51,7 +50,7 @@ pub fn parse(line: Str) -> Command fails Refusal {
     ["ready"] => :play(:ready)
     ["unready"] => :play(:unready)
     ["try"] => :list_trials
-    ["try", ..] => parse_try(words[1..]) else :mistyped_try
+    ["try", ..] => parse_try(words[1..])
     ["look"] => :look
     ["leave"] => :leave
     ["quit"] => :quit
@@ -86,10 +85,11 @@ fn parse_flip(skewer: Str, beat: Str) -> Move? {
   :flip(try skewer.to_int(), try Flip.of(try beat.to_int()))
 }
 
-// The cook isn't read as a Name, since a house cook's has a hyphen.
-fn parse_try(words: [Str]) -> Command? {
-  ["on", cook] = words.last_items(2) else return :try_out(try parse_choice(words), none)
-  :try_out(try parse_choice(words[..words.size - 2]), cook)
+// A choice that can't be read is none, since how that's refused depends on whether the draft is
+// over. The cook isn't read as a Name, since a house cook's has a hyphen.
+fn parse_try(words: [Str]) -> Command {
+  ["on", cook] = words.last_items(2) else return :try_out(parse_choice(words), none)
+  :try_out(parse_choice(words[..words.size - 2]), cook)
 }
 
 fn parse_choice(words: [Str]) -> Choice? {
@@ -120,6 +120,6 @@ expect parse("try 1 5 8") == :try_out(:skewers([1, 5, 8]), none)
 expect parse("try B on Mzee-Juma") == :try_out(:portion(1), "mzee-juma")
 expect parse("try 1 on 2") == :try_out(:skewers([1]), "2")
 expect parse("try 1 on on") == :try_out(:skewers([1]), "on")
-expect parse("try 1 on") == :mistyped_try
-expect parse("try A 1") == :mistyped_try
-expect parse("try 1 on ann bob") == :mistyped_try
+expect parse("try 1 on") == :try_out(none, none)
+expect parse("try A 1") == :try_out(none, none)
+expect parse("try 1 on ann bob") == :try_out(none, none)

@@ -13,12 +13,11 @@ pub fn Waterfront.run(edit self, edit tx: Tx, guest: GuestId, command: Command) 
       @market_to_edit(guest).start(edit mail, cooks, gap)
     }
     :play(move) => @market_to_edit(guest).play(edit mail, guest, move)
-    :try_out(choice, coals_of) => @market_to_edit(guest).try_out(edit mail, guest, choice, coals_of)
-    :list_trials => mail.send(guest, @market_of(guest).list_trials(guest))
-    :mistyped_try => {
-      is_late = @is_seated(guest) and @market_of(guest).is_draft_over()
-      fail if is_late { Refusal.draft_over } else { Refusal.bad_try }
+    :try_out(choice, coals_of) => {
+      if choice is none and not @is_seated(guest) { fail Refusal.bad_try }
+      @market_to_edit(guest).try_out(edit mail, guest, choice, coals_of)
     }
+    :list_trials => mail.send(guest, @market_of(guest).list_trials(guest))
     :look => mail.send(guest, @market_of(guest).look(guest, Clock.monotonic()))
     :leave => {
       if not @is_seated(guest) { fail Refusal.not_seated }

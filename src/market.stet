@@ -277,8 +277,8 @@ pub fn Market.play(edit self, edit mail: Mail, guest: GuestId, move: Move) fails
   @let_house_play(edit mail)
 }
 
-// Without `coals_of`, a cook tries their own coals.
-pub fn Market.try_out(edit self, edit mail: Mail, guest: GuestId, choice: Choice, coals_of: Text?)
+// `choice` is none if it was mistyped. Without `coals_of`, a cook tries their own coals.
+pub fn Market.try_out(edit self, edit mail: Mail, guest: GuestId, choice: Choice?, coals_of: Text?)
     fails Refusal {
   // Only the cook who tried is sent anything, and the seats and the clock are left alone.
   claim every letter in mail.letters { letter.to == guest or (old mail.letters).has(letter) }
@@ -286,10 +286,12 @@ pub fn Market.try_out(edit self, edit mail: Mail, guest: GuestId, choice: Choice
   claim Game.play never called
   claim before Game.try_out(_, mover, _, _) { (old @seats).get(mover)?.guest == guest }
 
+  if @night?.is_drafting() == false { fail Refusal.draft_over }
+  chosen = choice else fail Refusal.bad_try
   cook = @seat_of(guest)
   owner = if coals_of is some(name) { @seats.find_where(seat => seat.name == name) } else { cook }
   edit night = @night else fail Refusal.not_started
-  night.try_out(cook, choice, owner)
+  night.try_out(cook, chosen, owner)
   mail.send(guest, narrator.practice_grill(@game(), @names(), cook))
 }
 
@@ -298,8 +300,6 @@ pub fn Market.list_trials(self, guest: GuestId) -> Text fails Refusal {
   if not night.is_drafting() { fail Refusal.draft_over }
   narrator.practice_list(night, @names(), @seat_of(guest))
 }
-
-pub fn Market.is_draft_over(self) -> Bool { @night is some(night) and not night.is_drafting() }
 
 // When the clock next has something to do here. No hold ends while a night is paused.
 pub fn Market.due_time(self) -> MonotonicTime? {
