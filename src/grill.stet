@@ -198,7 +198,11 @@ fn Cooking.advance(edit self, beat: Int) -> [Int; spot_count] {
 
   // Every heat is worked out before anything cooks, so the order of the spots doesn't matter.
   var heats = [0; spot_count]
-  for spot in 0..spot_count { heats[spot] = @grill.coals[spot] + @flare_up(spot) }
+  for spot in 0..spot_count { heats[spot] = @grill.coals[spot] }
+  for (one, other) in neighbors {
+    heats[one] += @drip(other)
+    heats[other] += @drip(one)
+  }
 
   for spot in 0..spot_count {
     laid = @grill.spots[spot] else continue
@@ -212,14 +216,7 @@ fn Cooking.advance(edit self, beat: Int) -> [Int; spot_count] {
   heats
 }
 
-// The extra heat that a spot gets from the skewers to its left and right, and in the other row.
-fn Cooking.flare_up(self, spot: Spot) -> Int {
-  column = spot % columns
-  left = if column > 0 { @drip(spot - 1) } else { 0 }
-  right = if column < columns - 1 { @drip(spot + 1) } else { 0 }
-  left + right + @drip((spot + columns) % spot_count)
-}
-
+// The extra heat that the skewer on this spot gives to each of its neighbors.
 fn Cooking.drip(self, spot: Spot) -> Fat {
   laid = @grill.spots[spot] else return 0
   has_melted = @sides[spot].first + @sides[spot].second >= melting_point
