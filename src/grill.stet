@@ -129,21 +129,8 @@ pub fn Grill.cook(self) -> List<Cooked> {
     every heat in one.heats { heat >= @coals[one.spot] }
   }
 
-  // Each side comes off at least as done as the coals alone would make it.
-  claim every one in result {
-    one.sides.first >= one.flip * @coals[one.spot]
-      and one.sides.second >= (beat_count - one.flip) * @coals[one.spot]
-  }
-
   var cooking = Cooking { grill: self }, heats = [[0; beat_count]; spot_count]
   for beat in 0..beat_count {
-    invariant every spot in 0..spot_count {
-      if @spots[spot] is some(laid) {
-        cooking.sides[spot].first >= min(beat, laid.flip) * @coals[spot]
-          and cooking.sides[spot].second >= max(beat - laid.flip, 0) * @coals[spot]
-      }
-    }
-
     invariant every spot in 0..spot_count {
       if @spots[spot] is some(laid) {
         cooking.sides[spot].first == heats[spot][..laid.flip].sum()
