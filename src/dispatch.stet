@@ -14,8 +14,9 @@ pub fn Waterfront.run(edit self, edit tx: Tx, guest: GuestId, command: Command) 
     }
     :play(move) => @market_to_edit(guest).play(edit mail, guest, move)
     :try_out(choice, coals_of) => {
-      if choice is none and not @is_seated(guest) { fail Refusal.bad_try }
-      @market_to_edit(guest).try_out(edit mail, guest, choice, coals_of)
+      if @is_seated(guest) { @market_of(guest).allow_practice() }
+      chosen = choice else fail Refusal.bad_try
+      @market_to_edit(guest).try_out(edit mail, guest, chosen, coals_of)
     }
     :list_trials => mail.send(guest, @market_of(guest).list_trials(guest))
     :look => mail.send(guest, @market_of(guest).look(guest, Clock.monotonic()))

@@ -277,8 +277,13 @@ pub fn Market.play(edit self, edit mail: Mail, guest: GuestId, move: Move) fails
   @let_house_play(edit mail)
 }
 
-// `choice` is none if it was mistyped. Without `coals_of`, a cook tries their own coals.
-pub fn Market.try_out(edit self, edit mail: Mail, guest: GuestId, choice: Choice?, coals_of: Text?)
+// At the grills, every `try` is refused for that reason before any other.
+pub fn Market.allow_practice(self) fails Refusal {
+  if @night?.is_drafting() == false { fail Refusal.draft_over }
+}
+
+// Without `coals_of`, a cook tries their own coals.
+pub fn Market.try_out(edit self, edit mail: Mail, guest: GuestId, choice: Choice, coals_of: Text?)
     fails Refusal {
   // Only the cook who tried is sent anything, and the seats and the clock are left alone.
   claim every letter in mail.letters { letter.to == guest or (old mail.letters).has(letter) }
@@ -286,18 +291,16 @@ pub fn Market.try_out(edit self, edit mail: Mail, guest: GuestId, choice: Choice
   claim Game.play never called
   claim before Game.try_out(_, mover, _, _) { (old @seats).get(mover)?.guest == guest }
 
-  if @night?.is_drafting() == false { fail Refusal.draft_over }
-  chosen = choice else fail Refusal.bad_try
   cook = @seat_of(guest)
   owner = if coals_of is some(name) { @seats.find_where(seat => seat.name == name) } else { cook }
   edit night = @night else fail Refusal.not_started
-  night.try_out(cook, chosen, owner)
+  night.try_out(cook, choice, owner)
   mail.send(guest, narrator.practice_grill(@game(), @names(), cook))
 }
 
 pub fn Market.list_trials(self, guest: GuestId) -> Text fails Refusal {
+  @allow_practice()
   night = @night else fail Refusal.not_started
-  if not night.is_drafting() { fail Refusal.draft_over }
   narrator.practice_list(night, @names(), @seat_of(guest))
 }
 

@@ -57,7 +57,9 @@ pub proof fn a_move_tells_no_practice(a: Game, b: Game, viewer: Int, cook: Int, 
       } else {
         drafts_look_alike(first.night, second.night, viewer)
       }
-  } by { cases move }
+  } by {
+    cases move
+  }
 }
 
 // So does the viewer's own try, whoever's coals and skewers it has.
