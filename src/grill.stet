@@ -184,11 +184,15 @@ fn Cooking.advance(edit self, beat: Int) -> [Int; spot_count] {
   }
 
   // Every heat is worked out before anything cooks, so the order of the spots doesn't matter.
-  var heats = [0; spot_count]
-  for spot in 0..spot_count { heats[spot] = @grill.coals[spot] }
+  var heats = [0; spot_count], drips: [Fat; spot_count] = [0; spot_count]
+  for spot in 0..spot_count {
+    heats[spot] = @grill.coals[spot]
+    drips[spot] = @drip(spot)
+  }
+
   for (one, other) in neighbors {
-    heats[one] += @drip(other)
-    heats[other] += @drip(one)
+    heats[one] += drips[other]
+    heats[other] += drips[one]
   }
 
   for spot in 0..spot_count {
