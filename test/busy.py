@@ -2,46 +2,23 @@
 # A stranger keeps the built server busy with 9,000 nights, which mustn't make anyone else's late.
 import os
 import resource
-import socket
-import struct
-import subprocess
 import sys
 import time
 from concurrent.futures import ThreadPoolExecutor
 
-PORT = int(os.environ["PORT"])
-HOME, STRANGER = "127.0.0.1", "127.0.0.4"
+from client import Client, server
+
+STRANGER = "127.0.0.4"
 NIGHTS = 9000
 
 
-class Cook:
-    def __init__(self, address, market, name):
-        self.connection = socket.create_connection(("127.0.0.1", PORT), 60, (address, 0))
-        # A reset frees the port at once. Otherwise a few runs in a row would use them all up.
-        self.connection.setsockopt(socket.SOL_SOCKET, socket.SO_LINGER, struct.pack("ii", 1, 0))
-        self.unread = ""
-        self.send(f"join {market} {name}")
-        self.read_past("Type start")
-
-    def send(self, lines):
-        self.connection.sendall(f"{lines}\n".encode())
-
-    def read_past(self, wanted):
-        """Returns what came before `wanted`."""
-        while wanted not in self.unread:
-            arrived = self.connection.recv(65536)
-            assert arrived, f"never got {wanted!r}"
-            self.unread += arrived.decode()
-        before, self.unread = self.unread.split(wanted, 1)
-        return before
-
-
 def seat_pairs(prefix, count):
-    return [[Cook(HOME, f"{prefix}{n}", name) for name in ("ann", "bob")] for n in range(count)]
+    markets = [f"{prefix}{n}" for n in range(count)]
+    return [[Client().join(market, name) for name in ("ann", "bob")] for market in markets]
 
 
 def expect_on_time(cook, wanted, due):
-    cook.read_past(wanted)
+    cook.wait_for(wanted)
     late = time.monotonic() - due
     assert late <= 1, f"{wanted!r} came {late:.1f} s late"
     return late
@@ -51,22 +28,20 @@ def run_out_of_time(delay, ann, bob):
     time.sleep(delay)
     asked = time.monotonic()
     ann.send("start")
-    bob.read_past("Round 1")
+    bob.wait_for("Round 1")
     start = time.monotonic()
     late = expect_on_time(bob, "ann is out of time.", start + 10)
     assert time.monotonic() >= asked + 10, "the turn ended early"
     time.sleep(start + 11.5 - time.monotonic())
-    ann.send("divide 1 2 3")
-    assert "ann has divided" in ann.read_past("! It isn't your turn to divide.")
+    assert "ann has divided" in ann.ask("divide 1 2 3", "! It isn't your turn to divide.")
     return late
 
 
 def stay_away(delay, ann, bob):
     time.sleep(delay)
-    ann.send("start")
-    ann.read_past("Round 1")
+    ann.ask("start", "Round 1")
     drop = time.monotonic()
-    ann.connection.close()
+    ann.close()
     late = expect_on_time(bob, "A house cook minds ann's stall.", drop + 30)
     assert late >= 0, "the hold ended early"
     return late
@@ -81,11 +56,12 @@ def report(what, waits):
 
 
 def time_turns_and_holds(threads):
-    eves = list(threads.map(lambda n: Cook(STRANGER, f"m{n}", "eve"), range(NIGHTS)))
+    eves = list(threads.map(lambda n: Client(STRANGER).join(f"m{n}", "eve"), range(NIGHTS)))
     first, absent, later = seat_pairs("first", 12), seat_pairs("away", 60), seat_pairs("later", 180)
 
     # The stranger also has a seat in some of the others' nights.
-    _seated = [Cook(STRANGER, f"{kind}{n}", "eve") for kind in ("away", "later") for n in range(40)]
+    shared = [f"{kind}{n}" for kind in ("away", "later") for n in range(40)]
+    _seated = [Client(STRANGER).join(market, "eve") for market in shared]
 
     turns = begin(threads, run_out_of_time, first, 0.25)
     holds = begin(threads, stay_away, absent, 0.05)
@@ -111,10 +87,5 @@ if 0 <= most_files < NIGHTS + 1000:
     sys.exit()
 
 resource.setrlimit(resource.RLIMIT_NOFILE, (NIGHTS + 1000, most_files))
-command = [os.environ["PROGRAM"], "--listen", f"127.0.0.1:{PORT}", "--turn-time", "10s"]
-with subprocess.Popen(command, stdout=subprocess.PIPE) as server, ThreadPoolExecutor(240) as pool:
-    try:
-        assert server.stdout.readline(), "the server didn't start"
-        time_turns_and_holds(pool)
-    finally:
-        server.kill()
+with server("--turn-time", "10s"), ThreadPoolExecutor(240) as pool:
+    time_turns_and_holds(pool)
