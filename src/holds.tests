@@ -204,7 +204,7 @@ fn turn_of(night: Game) -> (Int, Int?) { (night.history.size, night.draft()?.pic
 
 type Presence = here | cut_off(until: MonotonicTime) | minded | gone
 
-// Who moves when, as NOTES.md puts it. It shares the game and the house's choice of moves with a
+// Who moves when, as the rules put it. It shares the game and the house's choice of moves with a
 // market, but none of its timing.
 type Model { night: Game, cooks: List<Presence>, turn_ends: MonotonicTime }
 

@@ -1,8 +1,11 @@
 // Rounds and whole nights, played through the real main.
+import random
 import tasks
 import server/scenarios
+import ./deal
 import ./main { with_server }
 import ./scene { play_alone, reach_the_grills, receive, seat, send }
+import ./waterfront { World, ann }
 
 test "the divider is left the last portion" with scenarios {
   with_server(() => {
@@ -52,4 +55,15 @@ test "the house takes over from a cook who leaves" with scenarios {
     _ = send("bob", "quit")
     expect play_alone("ann", "").count("The skewers come off the coals") == 4
   })
+}
+
+test "the lines of README.md's example play a round on any deal" (seed: Int) {
+  var rng = random.new(seed), world = World.new()
+  for line in ["join pier ann", "start 3"] { world.enter(ann, line) }
+  world.redeal(deal.deal(edit rng, 3))
+  for line in ["try 1 5 8", "put 8 b1", "flip 1 5", "divide 1 5 8 / 2 4 7 10", "ready"] {
+    world.enter(ann, line)
+  }
+
+  expect world.told(ann).contains("== Round 2 of 6")
 }

@@ -124,8 +124,13 @@ pub const dealt = Deal {
 pub fn World.with_deal(first: Deal = dealt) -> World {
   var world = World.new()
   _ = world.start_night()
-  market.redeal(edit world.state.sites.at_to_edit("pier").market, first)
+  world.redeal(first)
   world
+}
+
+// Replaces the deal of the round that has just begun at "pier".
+pub fn World.redeal(edit self, other: Deal) {
+  market.redeal(edit @state.sites.at_to_edit("pier").market, other)
 }
 
 // Lines that take a seat, start a night or give a seat up.
