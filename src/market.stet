@@ -479,11 +479,7 @@ fn Market.tell(self, edit mail: Mail, cook: Int, text: Str, weight: Weight = :es
 fn Market.announce(self, edit mail: Mail, text: Str, weight: Weight) {
   claim mail.letters == old mail.letters + letters_to(@seats, text, weight)
 
-  for cook in 0..@seats.size {
-    invariant mail.letters == old mail.letters + letters_to(@seats[..cook], text, weight)
-
-    @tell(edit mail, cook, text, weight)
-  }
+  for cook in 0..@seats.size { @tell(edit mail, cook, text, weight) }
 }
 
 spec fn letters_to(seats: [Seat], text: Str, weight: Weight) -> List<Letter> {

@@ -115,6 +115,7 @@ pub fn a_move_tells_nothing(
 
   (first, second) = (attempt(a.game(), cook, move), attempt(b.game(), cook, move))
   proof {
+    // The move ends alike in both, and so do the viewer's own grill and the news.
     play_alike(a.game(), b.game(), viewer, cook, move)
     the_narrator_tells_nothing(first.night, second.night, viewer, a.names())
     the_news_tells_nothing(first.night, second.night, viewer, a.names(), cook, :readied)
